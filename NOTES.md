@@ -1,0 +1,22 @@
+# Notes
+
+## Open questions
+- **Do registers carry from one iteration to the next?** The spec speaks only of memory. Here they
+  don't: each iteration starts with the registers that the loop began with, so a running total has
+  to be kept in memory.
+- **Is a store of the value that was already read a "correction"?** Here it isn't, and it restarts
+  nobody.
+- **What is "the answer"?** Here it's the numbers that the program gives to `out`, in order.
+- **May marked loops nest?** Here a `loop` inside a loop is a fault. Inner loops use plain branches.
+
+## Rules that must always hold
+1. My program's answer, its final memory and its fault, if it has one, are those of running the
+   iterations in order, whatever the number of cores and the size of the buffers.
+2. A load gets each byte from its own iteration's latest store, or else from the nearest earlier
+   iteration that has stored it, or else from memory. It never sees a later iteration's store.
+3. When a store changes a value that a later iteration has already read, that reader and all its
+   successors start again, and the report blames that load and that store.
+4. An iteration beyond the loop's exit never writes memory, prints or raises a fault that I see.
+5. A buffer never holds more than its size, and if my program ends when it's run in order, no full
+   buffer or waiting load keeps it from ending here.
+6. The speedup is honest: it's measured against the cycles that one core really takes.
