@@ -1,0 +1,66 @@
+// Main memory. Programs address it by bytes, lowest first, and it's kept as 64-bit words. Every
+// access is aligned, so it touches only one word.
+import ./fault { Fault }
+
+pub const word_size = 8
+
+pub table Width | size: u8 | mask: u64 {
+  one           | 1        | 0xff
+  two           | 2        | 0xffff
+  four          | 4        | 0xffff_ffff
+  eight         | 8        | 0xffff_ffff_ffff_ffff
+}
+
+// Part of a word's value. Only the bits that are in the mask mean anything.
+pub data Patch { mask: u64 = 0, bits: u64 = 0 }
+
+// Returns the word with this part of it replaced.
+pub fn Patch.over(self, word: u64) -> u64 { (word & ~@mask) | (@bits & @mask) }
+
+type Shift = Int where 0 <= it < 64
+
+// The bytes that a load or a store touches, as a mask within one word.
+pub data Access { word: Size, shift: Shift, mask: u64 }
+
+// Returns what a load gets from the word. A narrow load fills the upper bits with zeros.
+pub fn Access.value_in(self, word: u64) -> Int { Int.wrap((word & @mask) >> @shift) }
+
+// Returns what a store of the value does to the word.
+pub fn Access.patch_for(self, value: Int) -> Patch {
+  Patch { mask: @mask, bits: u64.wrap(value) <<% @shift }
+}
+
+pub type Memory { pub readonly words: List<u64>, size: Size }
+
+// Makes a memory that has `data_address` zeros, and then ends with the data.
+pub fn Memory.new(data_address: Size, data: [u8]) -> Memory {
+  require data_address % word_size == 0
+
+  size = data_address + data.size
+  var words = List.filled(size.ceil_div(word_size), u64(0))
+  for start in 0..data.size by word_size {
+    part = data[start..].first_items(word_size)
+    var padded = [u8(0); word_size]
+    padded[..part.size].copy_from(part)
+    words[(data_address + start) / word_size] = padded.load_le64(0)
+  }
+
+  Memory { words, size }
+}
+
+pub fn Memory.locate(self, address: Int, width: Width) -> Access {
+  if not 0 <= address <= @size - width.size { fail Fault.outside_memory(address) }
+  if (address & (width.size - 1)) != 0 { fail Fault.misaligned(address) }
+
+  shift = address % word_size * 8
+  Access { word: address / word_size, shift, mask: width.mask <<% shift }
+}
+
+pub fn Memory.write(edit self, word: Size, patch: Patch) { @words[word] = patch.over(@words[word]) }
+
+pub fn Memory.bytes(self) -> List<u8> {
+  var bytes = List<u8>()
+  for word in @words { bytes.put_le64(word) }
+  bytes.truncate(@size)
+  bytes
+}
