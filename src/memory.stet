@@ -17,6 +17,21 @@ pub data Patch { mask: u64 = 0, bits: u64 = 0 }
 // Returns the word with this part of it replaced.
 pub fn Patch.over(self, word: u64) -> u64 { (word & ~@mask) | (@bits & @mask) }
 
+// Returns one patch that does what this one and then the other do.
+pub fn Patch.followed_by(self, newer: Patch) -> Patch {
+  Patch { mask: @mask | newer.mask, bits: newer.over(@bits) }
+}
+
+// Returns the part of this patch that the other doesn't cover.
+pub fn Patch.outside(self, other: Patch) -> Patch {
+  Patch { mask: @mask & ~other.mask, bits: @bits }
+}
+
+// Whether the two have different values for a bit that both cover.
+pub fn Patch.contradicts(self, other: Patch) -> Bool {
+  ((@bits ^ other.bits) & @mask & other.mask) != 0
+}
+
 type Shift = Int where 0 <= it < 64
 
 // The bytes that a load or a store touches, as a mask within one word.

@@ -1,0 +1,145 @@
+import random
+import ./memory { Width }
+
+fn four_cores(buffer_size: Size = 64) -> SpeculativeMemory {
+  SpeculativeMemory(Memory(16, []), 4, buffer_size, buffer_size)
+}
+
+fn SpeculativeMemory.get(
+  edit self,
+  rank: Size,
+  address: Int,
+  width: Width = :one,
+  pc: Size = 0,
+) -> Int? {
+  @load(rank, @committed.locate(address, width), pc)
+}
+
+fn SpeculativeMemory.put(
+  edit self,
+  rank: Size,
+  address: Int,
+  value: Int,
+  width: Width = :one,
+) -> StoreResult {
+  access = @committed.locate(address, width)
+  @store(rank, Write { word: access.word, patch: access.patch_for(value) })
+}
+
+test "a load takes each byte from the nearest iteration that isn't later" {
+  var subject = four_cores()
+  _ = subject.put(3, 0, 0x44, :one)
+  _ = subject.put(2, 0, 0x3333, :two)
+  _ = subject.put(1, 0, 0x2222_2222, :four)
+  _ = subject.put(0, 0, 0x11_1111_1111, :eight)
+  expect subject.get(0, 0, :eight) == 0x11_1111_1111
+  expect subject.get(2, 0, :eight) == 0x11_2222_3333
+  expect subject.get(3, 0, :eight) == 0x11_2222_3344
+}
+
+test "a correction blames the load that read that byte, and discards the reader's successors" {
+  var subject = four_cores()
+  _ = subject.get(2, 0, pc: 7)
+  _ = subject.get(2, 1, pc: 8)
+  _ = subject.put(3, 8, 9)
+  expect subject.put(1, 1, 5) == :corrected(EarlyRead { rank: 2, load_pc: 8 })
+  expect subject.get(3, 8) == 0 and subject.get(3, 1) == 5
+}
+
+test "the same value, a neighboring byte and a hidden store correct nothing" {
+  var subject = four_cores()
+  _ = subject.put(1, 0, 5)
+  _ = subject.get(2, 0)
+  expect subject.put(1, 0, 5) == :stored
+  expect subject.put(1, 1, 6) == :stored
+  expect subject.put(0, 0, 7) == :stored
+}
+
+test "a full buffer refuses a new word, and the oldest iteration needs no room" {
+  var subject = four_cores(buffer_size: 1)
+  expect subject.put(1, 0, 5) == :stored and subject.put(1, 1, 5) == :stored
+  expect subject.put(1, 8, 5) == :full
+  expect subject.get(2, 8) == 0 and subject.get(2, 9) == 0
+  expect subject.get(2, 0) is none
+  expect subject.retire_oldest() == 1
+  expect subject.put(0, 15, 5) == :stored
+}
+
+// The model keeps single bytes, and checks every read again after each store.
+data ByteRead { address: Int, value: u8, pc: Size }
+data ModelIteration { stored: Map<Int, u8> = Map(), reads: List<ByteRead> = [] }
+data Model { bytes: List<u8>, iterations: List<ModelIteration> }
+
+fn Model.byte_for(self, rank: Int, address: Int) -> u8 {
+  nearest = @iterations[..rank + 1].last_where(iteration => iteration.stored.has(address))
+  nearest?.stored.get(address) else @bytes[address]
+}
+
+fn Model.load(edit self, rank: Int, start: Int, size: Int, pc: Size) -> Int {
+  var loaded = [u8(0); 8]
+  for address in start..start + size {
+    value = @byte_for(rank, address)
+    loaded[address - start] = value
+    if rank > 0 and not @iterations[rank].stored.has(address) {
+      @iterations[rank].reads.push(ByteRead { address, value, pc })
+    }
+  }
+
+  Int.wrap(loaded.load_le64(0))
+}
+
+fn Model.stale_loads(self, rank: Int) -> List<Size> {
+  @iterations[rank].reads
+    .filter(seen => seen.value != @byte_for(rank - 1, seen.address))
+    .map(seen => seen.pc)
+}
+
+fn Model.commit_oldest(edit self) {
+  for address, value in @iterations[0].stored { @bytes[address] = value }
+  @iterations[0] = ModelIteration {}
+}
+
+fn Model.discard(edit self, first_rank: Int) {
+  for rank in first_rank..4 { @iterations[rank] = ModelIteration {} }
+}
+
+test "it agrees with a model that works a byte at a time" (seed: u64) {
+  var rng = random.new(seed), subject = four_cores()
+  var model = Model { bytes: List.filled(16, u8(0)), iterations: List.filled(4, ModelIteration {}) }
+  for _ in 0..200 {
+    (rank, width, pc) = (rng.below(4), Width.all[rng.below(4)], rng.below(3))
+    address = rng.below(16 / width.size) * width.size
+    match rng.below(20) {
+      0 => {
+        subject.discard_speculation()
+        model.discard(1)
+      }
+      1 | 2 => {
+        _ = subject.retire_oldest()
+        model.iterations = model.iterations[1..] + [ModelIteration {}]
+        model.commit_oldest()
+      }
+      3..=9 => {
+        expected = model.load(rank, address, width.size, pc)
+        expect subject.get(rank, address, width, pc) == expected
+      }
+      else => {
+        // With two values for a byte, a store often writes what was read.
+        value = List.filled_by(8, _ => u8(rng.below(2) * 255))
+        for i in 0..Int(width.size) { model.iterations[rank].stored[address + i] = value[i] }
+        model.commit_oldest()
+        actual = subject.put(rank, address, Int.wrap(value.load_le64(0)), width)
+        if [1, 2, 3].first_where(later => not model.stale_loads(later).is_empty()) is some(reader) {
+          expect actual is :corrected(early)
+            and early.rank == reader
+            and model.stale_loads(reader).has(early.load_pc)
+          model.discard(reader)
+        } else {
+          expect actual == :stored
+        }
+      }
+    }
+
+    expect subject.committed.bytes() == model.bytes
+  }
+}
