@@ -1,0 +1,254 @@
+// The processor, which hands a loop's iterations to its cores and retires them in order.
+//
+// In each cycle the iterations in flight take turns, oldest first. After its turn, a core runs
+// ahead through the instructions that no other core could notice, and then sleeps for the cycles
+// that they take. That gives the same timing as one instruction a turn, with far fewer turns.
+import ./buffers { Write }
+import ./core { Core }
+import ./fault { Fault }
+import ./isa { Instruction, Register }
+import ./memory { Memory, Width }
+import ./speculation { EarlyRead, SpeculativeMemory }
+import ./statistics { Pair, Statistics }
+
+const max_cores = 64
+
+// The cycles that it takes to send a core the loop's registers, at first and after a restart.
+const start_delay = 4
+
+const never_ready = Int.max_value()
+
+pub type CoreCount = Int where 1 <= it <= max_cores
+pub type BufferSize = Int where 1 <= it <= 256
+pub type DataAddress = u32 where it % memory.word_size == 0, "has to be a multiple of 8"
+pub type RunAhead = u16 where it >= 1
+
+pub data Config {
+  cores: CoreCount = 4,
+  read_buffer: BufferSize = 32,
+  write_buffer: BufferSize = 16,
+  data_address: DataAddress = 65_536,
+  max_cycles: Size? = none,
+  run_ahead: RunAhead = 64,  // changes only how fast the emulator is
+}
+
+pub type Ending = halted | faulted(pc: Int, Fault) | out_of_cycles
+
+// Why an iteration can't go on until it's the oldest.
+type Hold = finished | printing | faulted | buffer_full
+
+// An iteration in flight. Outside a loop, the program runs as the only one.
+data Iteration {
+  core: Core = Core {},
+  ready_at: Int = 0,
+  hold: Hold? = none,
+  work: Int = 0,  // the cycles of the instructions that it has run since it last started
+}
+
+// Every iteration starts as a copy of `entry`, with its own number in `counter`.
+data Loop { entry: Core, counter: Register }
+
+pub type Processor {
+  pub readonly memory: SpeculativeMemory,
+  pub readonly statistics: Statistics = Statistics {},
+  program: [Instruction],
+  config: Config,
+  now: Int = 0,
+  current_loop: Loop? = none,
+  oldest: Size = 0,  // the number of the oldest iteration in flight
+  ring: [Iteration; max_cores] = [Iteration {}; max_cores],
+}
+
+// The program starts at instruction 0, with the data's address in r1 and its size in r2.
+pub fn Processor.new(program: [Instruction], data: [u8], config: Config) -> Processor {
+  var processor = Processor {
+    program,
+    config,
+    memory: SpeculativeMemory(
+      Memory(config.data_address, data),
+      config.cores,
+      config.read_buffer,
+      config.write_buffer,
+    ),
+  }
+
+  processor.ring[0].core.set(1, config.data_address)
+  processor.ring[0].core.set(2, data.size)
+  processor
+}
+
+// Runs the program to its end, and passes `print` each number of the answer.
+pub fn Processor.run(edit self, print: fn(Int)) -> Ending {
+  loop {
+    if @config.max_cycles is some(limit) and @now >= limit { return :out_of_cycles }
+
+    // A turn only wakes or restarts later iterations, so one pass also finds the next busy cycle.
+    var next_cycle = never_ready, rank: Size = 0
+    while rank < @in_flight() {
+      // If the oldest retires, another takes its rank, and may be ready too.
+      while @at(rank).ready_at <= @now {
+        if @take_turn(rank, print) is some(ending) { return ending }
+      }
+
+      next_cycle = min(next_cycle, @at(rank).ready_at)
+      rank += 1
+    }
+
+    if next_cycle == never_ready { panic("the oldest iteration is never held") }
+    @now = next_cycle
+  }
+}
+
+fn Processor.in_flight(self) -> CoreCount {
+  if @current_loop is none { 1 } else { @config.cores }
+}
+
+fn Processor.at(self, rank: Size) -> edit Iteration { @ring[(@oldest + rank) % max_cores] }
+
+fn Processor.take_turn(edit self, rank: Size, print: fn(Int)) -> Ending? {
+  @execute(rank, print) catch fault {
+    if rank == 0 { return :faulted(@at(0).core.pc, fault) }
+
+    // It may have read a value too early, or be beyond the exit. If the fault is real, it happens
+    // again when this iteration is the oldest.
+    @hold(rank, :faulted)
+    none
+  }
+}
+
+fn Processor.execute(edit self, rank: Size, print: fn(Int)) -> Ending? {
+  instruction = @program.get(@at(rank).core.pc) else fail Fault.no_instruction
+  match instruction.opcode {
+    :ld8 => @load(rank, instruction, :one)
+    :ld16 => @load(rank, instruction, :two)
+    :ld32 => @load(rank, instruction, :four)
+    :ld64 => @load(rank, instruction, :eight)
+    :st8 => @store(rank, instruction, :one)
+    :st16 => @store(rank, instruction, :two)
+    :st32 => @store(rank, instruction, :four)
+    :st64 => @store(rank, instruction, :eight)
+
+    // These can't be undone, so only the oldest iteration may do them.
+    :next | :exit | :halt if rank > 0 => @hold(rank, :finished)
+    :out if rank > 0 => @hold(rank, :printing)
+    :out => {
+      print(@at(0).core.value(instruction))
+      @complete(0, instruction)
+    }
+    :begin_loop => @begin_loop(instruction)
+    :next => @retire_oldest(instruction)
+    :exit => {
+      if @current_loop is none { fail Fault.no_loop }
+      @end_loop()
+      @complete(0, instruction)
+    }
+    :halt => {
+      if @current_loop is not none { @end_loop() }
+      @statistics.cycles = @keep_oldest_work(instruction)
+      return :halted
+    }
+    :div | :rem if @at(rank).core.value(instruction) == 0 => fail Fault.division_by_zero
+    else => @run_ahead(rank, 0)
+  }
+
+  none
+}
+
+fn Processor.load(edit self, rank: Size, instruction: Instruction, width: Width) {
+  access = @memory.committed.locate(@at(rank).core.address(instruction), width)
+  value = @memory.load(rank, access, @at(rank).core.pc) else return @hold(rank, :buffer_full)
+  @at(rank).core.set(instruction.d, value)
+  @complete(rank, instruction)
+}
+
+fn Processor.store(edit self, rank: Size, instruction: Instruction, width: Width) {
+  access = @memory.committed.locate(@at(rank).core.address(instruction), width)
+  patch = access.patch_for(@at(rank).core.registers[instruction.d])
+  match @memory.store(rank, Write { word: access.word, patch }) {
+    :stored => {}
+    :corrected(early) => @restart(early, @at(rank).core.pc)
+    :full => return @hold(rank, :buffer_full)
+  }
+
+  @complete(rank, instruction)
+}
+
+fn Processor.restart(edit self, early: EarlyRead, store_pc: Size) {
+  @statistics.count_restart(Pair { load_pc: early.load_pc, store_pc }, @config.cores - early.rank)
+  for rank in early.rank..@config.cores { @start(rank, @now + 1 + start_delay) }
+}
+
+fn Processor.begin_loop(edit self, instruction: Instruction) {
+  if @current_loop is not none { fail Fault.nested_loop }
+
+  done_at = @keep_oldest_work(instruction)
+  entry = Core { ..@at(0).core, pc: @at(0).core.pc + 1 }
+  @current_loop = Loop { entry, counter: instruction.d }
+  @oldest = 0
+  @start(0, done_at)
+  for rank in 1..@config.cores { @start(rank, done_at + start_delay) }
+}
+
+fn Processor.retire_oldest(edit self, instruction: Instruction) {
+  if @current_loop is none { fail Fault.no_loop }
+
+  done_at = @keep_oldest_work(instruction)
+  @statistics.kept_iterations += 1
+  @oldest += 1
+  @start(@config.cores - 1, done_at)
+
+  // The successor spends a cycle on each word that it moves from its buffer to memory.
+  words = @memory.retire_oldest()
+  @at(0).release(done_at)
+  @at(0).ready_at += words
+}
+
+// The oldest iteration carries on as the program, and the others are dropped.
+fn Processor.end_loop(edit self) {
+  @statistics.kept_iterations += 1
+  for rank in 1..@config.cores {
+    @statistics.discarded_iterations += 1
+    if @at(rank).hold == :faulted { @statistics.hidden_faults += 1 }
+  }
+
+  @memory.discard_speculation()
+  @current_loop = none
+}
+
+// Counts the oldest iteration's work, which ends with this instruction, and returns when it ends.
+fn Processor.keep_oldest_work(edit self, last: Instruction) -> Int {
+  @statistics.in_order_cycles += @at(0).work + last.opcode.cycles
+  @now + last.opcode.cycles
+}
+
+fn Processor.start(edit self, rank: Size, ready_at: Int) {
+  Loop { entry, counter } = @current_loop else panic("iterations only start in a loop")
+  number = @oldest + rank
+  edit iteration = @at(rank)
+  iteration = Iteration { core: entry, ready_at }
+  iteration.core.set(counter, number)
+}
+
+fn Processor.complete(edit self, rank: Size, instruction: Instruction) {
+  @at(rank).core.pc += 1
+  @run_ahead(rank, instruction.opcode.cycles)
+}
+
+fn Processor.run_ahead(edit self, rank: Size, spent: u8) {
+  (program, limit, now) = (@program, @config.run_ahead, @now)
+  edit iteration = @at(rank)
+  cycles = spent + iteration.core.run_private(program, limit)
+  iteration.work += cycles
+  iteration.ready_at = now + cycles
+}
+
+fn Processor.hold(edit self, rank: Size, reason: Hold) {
+  if reason == :buffer_full { @statistics.buffer_waits += 1 }
+  @at(rank).hold = reason
+  @at(rank).ready_at = never_ready
+}
+
+// If the iteration is held, lets it try the same instruction again.
+fn Iteration.release(edit self, ready_at: Int) {
+  if @hold.take() is not none { @ready_at = ready_at }
+}

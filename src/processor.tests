@@ -1,0 +1,116 @@
+import ./assembly { assemble }
+
+data Run { ending: Ending, answer: List<Int>, memory: List<u8>, statistics: Statistics }
+
+const small = Config { data_address: 32, max_cycles: 1_000_000 }
+
+fn run_source(source: Str, data: [u8] = [], config: Config = small) -> Run {
+  program = assemble(source)
+  var processor = Processor(program, data, config), answer = List<Int>()
+  ending = processor.run(number => answer.push(number))
+  Run {
+    ending,
+    answer,
+    memory: processor.memory.committed.bytes(),
+    statistics: processor.statistics,
+  }
+}
+
+// Runs the body for each r3 below the count, and then prints the word at address 0.
+fn counted(count: Int, body: Str) -> Text {
+  "mov r15, {count}\nloop r3\nbge r3, r15, done\n{body}\nnext\ndone: exit\nld64 r4, [0]\nout r4\nhalt"
+}
+
+const add_to_total = "ld64 r4, [0]\nadd r4, r4, r3+1\nst64 r4, [0]"
+
+test "independent iterations overlap, with timing worked by hand" {
+  run = run_source(counted(2, "div r4, r3, 1\nst8 r4, [r3]"), config: Config { ..small, cores: 2 })
+  expect run.answer == [256] and run.statistics.blame.is_empty()
+  expect run.statistics.in_order_cycles == 2 + 15 + 15 + 6
+
+  // Iteration 0 runs from cycle 2 to 17, and iteration 1 from 6 to 21. Iteration 2 has reached the
+  // exit by then, and has 5 cycles to go.
+  expect run.statistics.cycles == 26
+}
+
+test "a correction restarts the reader and its successors, with timing worked by hand" {
+  run = run_source(counted(2, "ld64 r4, [0]\ndiv r4, r4, 1\nadd r4, r4, 5\nst64 r4, [0]"))
+  expect run.answer == [10]
+  expect run.statistics.blame == Map.of_pairs([
+    (Pair { load_pc: 3, store_pc: 6 }, statistics.Blame { restarts: 1, iterations: 3 }),
+  ])
+
+  // The first store ends at cycle 19. Iteration 1 starts again at 23 and takes 18 cycles.
+  expect run.statistics.cycles == 23 + 18 + 5
+}
+
+test "buffered words take a cycle each to reach memory" {
+  body = "bne r3, r0, quick\ndiv r4, r3, 1\nquick: st8 r3, [r3]\nst8 r3, [r3+8]"
+
+  // Iteration 0 ends at cycle 19. Iteration 1 then has two words to write, and its `next`.
+  expect run_source(counted(2, body)).statistics.cycles == 19 + 2 + 1 + 5
+}
+
+test "each iteration starts with the loop's registers, and the last one's are kept" {
+  source =
+    "mov r4, 10\nloop r3\nadd r4, r4, r3\nout r4\nbeq r3, r2, done\nnext\ndone: exit\nout r4\nhalt"
+  expect run_source(source, "abc").answer == [10, 11, 12, 13, 13]
+}
+
+test "iterations beyond the exit don't write, print or fault" {
+  (trouble, faults) = each(
+    ("out 1", 0),
+    ("halt", 0),
+    ("spin: jmp spin", 0),
+    ("st8 r3, [8]\nst8 r3, [16]", 0),
+    ("ld8 r4, [-1]", 3),
+    ("st16 r4, [1]", 3),
+    ("div r4, r4, 0", 3),
+    ("jmp 999", 3),
+    ("loop r4", 3),
+  )
+  leave = each("exit\nhalt", "halt")
+  run = run_source(
+    "loop r3\nbeq r3, r0, done\nst8 r3, [0]\n{trouble}\nnext\ndone: div r4, r4, 1\n{leave}",
+    config: Config { ..small, write_buffer: 2 },
+  )
+  expect run.ending == :halted and run.answer.is_empty() and run.memory.all(byte => byte == 0)
+  expect run.statistics.discarded_iterations == 3 and run.statistics.hidden_faults == faults
+}
+
+test "a fault that comes from reading too early is forgotten" {
+  body = "beq r3, r0, slow\nld64 r4, [0]\ndiv r4, r4, r4\nslow: div r4, r15, 1\nst64 r4, [0]"
+  run = run_source(counted(3, body))
+  expect run.ending == :halted and run.answer == [3]
+}
+
+test "a real fault comes after all that's before it, and nothing that's after it" {
+  run = run_source(counted(9, "st8 r15, [r3]\ndiv r4, r4, r3-2\nout r3"))
+  expect run.ending == :faulted(4, :division_by_zero)
+  expect run.answer == [0, 1] and run.memory[..5] == [9, 9, 9, 0, 0]
+}
+
+fn ending_of(source: Str) -> Ending {
+  run_source(source, config: Config { ..small, max_cycles: 3 }).ending
+}
+
+test ending_of {
+  ""                          => :faulted(0, :no_instruction)
+  "next"                      => :faulted(0, :no_loop)
+  "exit"                      => :faulted(0, :no_loop)
+  "loop r1\nloop r2"          => :faulted(1, :nested_loop)
+  "ld8 r1, [32]"              => :faulted(0, :outside_memory(32))
+  "st32 r1, [2]"              => :faulted(0, :misaligned(2))
+  "out 1\nout 2\nhalt"        => :halted
+  "out 1\nout 2\nout 3\nhalt" => :out_of_cycles
+  "jmp 0"                     => :out_of_cycles
+}
+
+test "an iteration whose buffer is full goes on when it's the oldest" {
+  config = each(Config { ..small, read_buffer: 1 }, Config { ..small, write_buffer: 1 })
+  run = run_source(
+    counted(10, "ld8 r5, [8]\nst8 r5, [16]\n{add_to_total}\ndiv r4, r4, 1"),
+    config: config,
+  )
+  expect run.answer == [55] and run.statistics.buffer_waits > 0
+}
