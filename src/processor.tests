@@ -1,4 +1,8 @@
+import random
 import ./assembly { assemble }
+import ./in_order
+import ./random_programs
+import ./statistics { Blame }
 
 data Run { ending: Ending, answer: List<Int>, memory: List<u8>, statistics: Statistics }
 
@@ -36,9 +40,8 @@ test "independent iterations overlap, with timing worked by hand" {
 test "a correction restarts the reader and its successors, with timing worked by hand" {
   run = run_source(counted(2, "ld64 r4, [0]\ndiv r4, r4, 1\nadd r4, r4, 5\nst64 r4, [0]"))
   expect run.answer == [10]
-  expect run.statistics.blame == Map.of_pairs([
-    (Pair { load_pc: 3, store_pc: 6 }, statistics.Blame { restarts: 1, iterations: 3 }),
-  ])
+  expect run.statistics.blame
+    == Map.of_pairs([(Pair { load_pc: 3, store_pc: 6 }, Blame { restarts: 1, iterations: 3 })])
 
   // The first store ends at cycle 19. Iteration 1 starts again at 23 and takes 18 cycles.
   expect run.statistics.cycles == 23 + 18 + 5
@@ -113,4 +116,46 @@ test "an iteration whose buffer is full goes on when it's the oldest" {
     config: config,
   )
   expect run.answer == [55] and run.statistics.buffer_waits > 0
+}
+
+data Case { source: Text, data: List<u8>, config: Config }
+
+fn random_cases(seed: u64) -> List<Case> {
+  var rng = random.new(seed)
+  List.filled_by(10, _ => Case {
+    source: random_programs.source(edit rng),
+    data: List.filled_by(random_programs.memory_size - small.data_address, _ => u8(rng.below(256))),
+    config: Config {
+      ..small,
+      cores: [2, 3, 4, 5, 8, 64][rng.below(6)],
+      read_buffer: [1, 2, 32][rng.below(3)],
+      write_buffer: [1, 2, 16][rng.below(3)],
+    },
+  })
+}
+
+test "random programs do what they do in order" (seed: u64) {
+  for Case { source, data, config } in random_cases(seed) {
+    expected = in_order.run(isa.encode(assemble(source)), data, config.data_address)
+    run = run_source(source, data, config)
+    expect run.answer == expected.answer
+    expect run.memory == expected.memory
+    expect run.statistics.kept_iterations == expected.iterations
+    if expected.fault is some(expected_fault) {
+      expect run.ending is :faulted(pc, fault) and (pc, "{fault}") == expected_fault
+    } else {
+      expect run.ending == :halted
+      expect run.statistics.in_order_cycles == expected.cycles
+      expect run.statistics.cycles * config.cores >= expected.cycles
+      expect run_source(source, data, Config { ..config, cores: 1 }).statistics.cycles
+        == expected.cycles
+    }
+  }
+}
+
+test "running ahead changes neither the timing nor the restarts" (seed: u64) {
+  for Case { source, data, config } in random_cases(seed) {
+    expect run_source(source, data, config)
+      == run_source(source, data, Config { ..config, run_ahead: 1 })
+  }
 }
