@@ -8,6 +8,7 @@ import ./core { Core }
 import ./fault { Fault }
 import ./isa { Instruction, Register }
 import ./memory { Memory, Width }
+import ./predictor { Predictor, StoreHistory, Wait }
 import ./speculation { EarlyRead, SpeculativeMemory }
 import ./statistics { Pair, Statistics }
 
@@ -34,8 +35,9 @@ pub data Config {
 
 pub type Ending = halted | faulted(pc: Int, Fault) | out_of_cycles
 
-// Why an iteration can't go on until it's the oldest.
-type Hold = finished | printing | faulted | buffer_full
+// Why an iteration can't go on. Every hold ends when it becomes the oldest, and a load's may end
+// sooner.
+type Hold = finished | printing | faulted | buffer_full | load(Wait)
 
 // An iteration in flight. Outside a loop, the program runs as the only one.
 data Iteration {
@@ -43,6 +45,8 @@ data Iteration {
   ready_at: Int = 0,
   hold: Hold? = none,
   work: Int = 0,  // the cycles of the instructions that it has run since it last started
+  stores: StoreHistory = StoreHistory(),
+  early_value: Int? = none,  // what a load that's waiting would have read if it hadn't waited
 }
 
 // Every iteration starts as a copy of `entry`, with its own number in `counter`.
@@ -53,6 +57,7 @@ pub type Processor {
   pub readonly statistics: Statistics = Statistics {},
   program: [Instruction],
   config: Config,
+  predictor: Predictor,
   now: Int = 0,
   current_loop: Loop? = none,
   oldest: Size = 0,  // the number of the oldest iteration in flight
@@ -64,6 +69,7 @@ pub fn Processor.new(program: [Instruction], data: [u8], config: Config) -> Proc
   var processor = Processor {
     program,
     config,
+    predictor: Predictor(program.size),
     memory: SpeculativeMemory(
       Memory(config.data_address, data),
       config.cores,
@@ -129,7 +135,10 @@ fn Processor.execute(edit self, rank: Size, print: fn(Int)) -> Ending? {
     :st64 => @store(rank, instruction, :eight)
 
     // These can't be undone, so only the oldest iteration may do them.
-    :next | :exit | :halt if rank > 0 => @hold(rank, :finished)
+    :next | :exit | :halt if rank > 0 => {
+      @hold(rank, :finished)
+      @release_loads_after(rank)
+    }
     :out if rank > 0 => @hold(rank, :printing)
     :out => {
       print(@at(0).core.value(instruction))
@@ -156,7 +165,18 @@ fn Processor.execute(edit self, rank: Size, print: fn(Int)) -> Ending? {
 
 fn Processor.load(edit self, rank: Size, instruction: Instruction, width: Width) {
   access = @memory.committed.locate(@at(rank).core.address(instruction), width)
-  value = @memory.load(rank, access, @at(rank).core.pc) else return @hold(rank, :buffer_full)
+  pc = @at(rank).core.pc
+  if @predictor.wait_for(pc) is some(wait) and not @is_wait_over(rank, wait) {
+    @statistics.load_waits += 1
+    @at(rank).early_value = access.value_in(@memory.word_for(rank, access.word))
+    return @hold(rank, :load(wait))
+  }
+
+  value = @memory.load(rank, access, pc) else return @hold(rank, :buffer_full)
+  if @at(rank).early_value.take() is some(early_value) {
+    @predictor.note_wait(pc, was_needed: value != early_value)
+  }
+
   @at(rank).core.set(instruction.d, value)
   @complete(rank, instruction)
 }
@@ -164,13 +184,36 @@ fn Processor.load(edit self, rank: Size, instruction: Instruction, width: Width)
 fn Processor.store(edit self, rank: Size, instruction: Instruction, width: Width) {
   access = @memory.committed.locate(@at(rank).core.address(instruction), width)
   patch = access.patch_for(@at(rank).core.registers[instruction.d])
+  pc = @at(rank).core.pc
   match @memory.store(rank, Write { word: access.word, patch }) {
     :stored => {}
-    :corrected(early) => @restart(early, @at(rank).core.pc)
+    :corrected(early) => {
+      @predictor.note_restart(early.load_pc, @at(rank).stores.remedy_for(pc))
+      @restart(early, pc)
+    }
     :full => return @hold(rank, :buffer_full)
   }
 
+  @at(rank).stores.add(pc)
+  @release_loads_after(rank)
   @complete(rank, instruction)
+}
+
+fn Processor.is_wait_over(self, rank: Size, wait: Wait) -> Bool {
+  // The nearest iteration is the likeliest to be behind.
+  for earlier in reverse 0..rank {
+    if not @at(earlier).satisfies(wait) { return false }
+  }
+
+  true
+}
+
+fn Processor.release_loads_after(edit self, rank: Size) {
+  for later in rank + 1..@in_flight() {
+    if @at(later).hold is some(:load(wait)) and @is_wait_over(later, wait) {
+      @at(later).release(@now + 1)
+    }
+  }
 }
 
 fn Processor.restart(edit self, early: EarlyRead, store_pc: Size) {
@@ -201,6 +244,7 @@ fn Processor.retire_oldest(edit self, instruction: Instruction) {
   words = @memory.retire_oldest()
   @at(0).release(done_at)
   @at(0).ready_at += words
+  @release_loads_after(0)
 }
 
 // The oldest iteration carries on as the program, and the others are dropped.
@@ -246,6 +290,10 @@ fn Processor.hold(edit self, rank: Size, reason: Hold) {
   if reason == :buffer_full { @statistics.buffer_waits += 1 }
   @at(rank).hold = reason
   @at(rank).ready_at = never_ready
+}
+
+fn Iteration.satisfies(self, wait: Wait) -> Bool {
+  @hold == :finished or (wait is :for_store(store_pc) and @stores.has(store_pc))
 }
 
 // If the iteration is held, lets it try the same instruction again.

@@ -26,14 +26,18 @@ pub fn SpeculativeMemory.new(
   SpeculativeMemory { committed, by_rank: List.filled(cores, empty) }
 }
 
+// Returns a word as an iteration would see it now, without recording a read.
+pub fn SpeculativeMemory.word_for(self, rank: Size, word: Size) -> u64 {
+  var value = @committed.words[word]
+  for writer in 1..rank + 1 { value = @by_rank[writer].writes.patch_of(word).over(value) }
+  value
+}
+
 // Returns none if the iteration's read buffer has no room to record the load.
 pub fn SpeculativeMemory.load(edit self, rank: Size, access: Access, load_pc: Size) -> Int? {
-  var inherited = @committed.words[access.word]
-  if rank == 0 { return access.value_in(inherited) }
-  for earlier in 1..rank {
-    inherited = @by_rank[earlier].writes.patch_of(access.word).over(inherited)
-  }
+  if rank == 0 { return access.value_in(@committed.words[access.word]) }
 
+  inherited = @word_for(rank - 1, access.word)
   own = @by_rank[rank].writes.patch_of(access.word)
   seen = Patch { mask: access.mask, bits: inherited }.outside(own)
   if seen.mask != 0 and not @by_rank[rank].reads.add(Read { word: access.word, seen, load_pc }) {

@@ -14,6 +14,7 @@ pub data Statistics {
   kept_iterations: Int = 0,
   discarded_iterations: Int = 0,  // those that were started beyond a loop's exit
   hidden_faults: Int = 0,         // how many of those had faulted
+  load_waits: Int = 0,
   buffer_waits: Int = 0,
   blame: Map<Pair, Blame> = Map(),
 }
