@@ -4,21 +4,39 @@ import io
 import system
 import ./assembly
 import ./isa
+import ./processor { BufferSize, Config, CoreCount, DataAddress, Processor }
+import ./report
+
+const defaults = Config {}
 
 // Emulates a processor that runs a loop's iterations on several cores at once.
 type Command =
+  | run(RunOptions)  // run a program, and print its answer, its speedup and what restarted
   | asm(source: cli.File, AsmOptions)  // turn assembly language into program bytes
+
+data RunOptions {
+  program: cli.File,  // the program's bytes
+  data: cli.FileOrDash?,  // what to put in memory, or - for standard input
+  cores: CoreCount = defaults.cores,  // how many cores there are, up to 64
+  read_buffer: BufferSize = defaults.read_buffer,  // entries for each core's reads, up to 256
+  write_buffer: BufferSize = defaults.write_buffer,  // entries for each core's writes, up to 256
+  scratch: DataAddress = defaults.data_address,  // bytes of zeroed memory below the data
+  max_cycles: Size?,  // give up after this many cycles
+  dump: cli.File?,  // write the final memory to this file
+}
 
 data AsmOptions {
   output: cli.File,  // where to write the program
 }
 
 Command is cli.Cli
+RunOptions is cli.Cli { program as "PROGRAM", data as "DATA" }
 AsmOptions is cli.Cli { output as "-o PROGRAM" }
 
-table Exit    | code: u8 {
-  bad_input   | 2
-  lost_output | 3
+table Exit     | code: u8 {
+  did_not_halt | 1
+  bad_input    | 2
+  lost_output  | 3
 }
 
 data Failure { exit: Exit, message: Text }
@@ -45,8 +63,45 @@ fn assemble_file(source: cli.File, output: cli.File) {
   save(output, isa.encode(program))
 }
 
+fn read_data(options: RunOptions) -> List<u8> {
+  file = options.data else return []
+  io.reader_or_stdin(file.path()).read_all() catch e { fail bad_input("{e}") }
+}
+
+fn RunOptions.config(self) -> Config {
+  Config {
+    cores: @cores,
+    read_buffer: @read_buffer,
+    write_buffer: @write_buffer,
+    data_address: @scratch,
+    max_cycles: @max_cycles,
+  }
+}
+
+fn run_program(options: RunOptions) {
+  if options.dump is some(dump) {
+    refuse_to_overwrite(dump, options.program)
+    if options.data?.file() is some(data) { refuse_to_overwrite(dump, data) }
+  }
+
+  bytes = io.read(options.program.path()) catch e { fail bad_input("{e}") }
+  program = isa.decode(bytes) catch e { fail bad_input("{options.program.text()}: {e}") }
+  var machine = Processor(program, read_data(options), options.config())
+  ending = machine.run(number => Console.print("answer      {number}"))
+  if options.dump is some(dump) { save(dump, machine.memory.committed.bytes()) }
+
+  message = match ending {
+    :halted => return Console.print(report.summary(machine.statistics, program, options.cores))
+    :faulted(pc, fault) => "fault at instruction {report.describe(program, pc)}: {fault}"
+    :out_of_cycles => "the program didn't halt within --max-cycles"
+  }
+
+  fail Failure { exit: :did_not_halt, message }
+}
+
 fn perform(command: Command) {
   match command {
+    :run(options) => run_program(options)
     :asm(source, options) => assemble_file(source, options.output)
   }
 }

@@ -25,3 +25,83 @@ test "asm writes nothing if its input is wrong" with scenarios {
     expect read_file("p") is none
   })
 }
+
+// Runs a test's commands on a machine that has the assembled program in the file p.
+fn with_program(source: Str, scene: fn()) {
+  with_tool(() => {
+    write_file("p", isa.encode(assembly.assemble(source)))
+    scene()
+  })
+}
+
+const sum_of_bytes = """
+    loop r3
+    bge r3, r2, done
+    ld64 r4, [0]
+    ld8 r5, [r1+r3]
+    add r4, r4, r5
+    st64 r4, [0]
+    next
+  done: exit
+    ld64 r4, [0]
+    out r4
+    halt
+  """
+
+test "run prints the answer and the speedup" with scenarios {
+  with_program(sum_of_bytes, () => {
+    expected = """
+      answer      294
+      speedup     1.00x on 1 core
+      cycles      31, against 31 in order
+      iterations  4 kept, 0 beyond an exit (0 of them faulted)
+      waits       0 by loads that learned to, 0 for a full buffer
+      restarts    0
+
+      """
+    write_file("letters", "abc")
+    expect run_command("run p letters --cores 1") == CommandResult { stdout: expected }
+    expect run_command("run p - --cores 1", input: "abc") == CommandResult { stdout: expected }
+    expect run_command("run p").stdout.starts_with("answer      0\n")
+  })
+}
+
+test "run names the pair that caused restarts, and dumps the final memory" with scenarios {
+  with_program(sum_of_bytes, () => {
+    result = run_command("run p - --scratch 8 --dump memory", input: "abc")
+    expect result.stdout.ends_with("2: ld64 r4, [0]  5: st64 r4, [0]\n")
+    expect read_file_bytes("memory") == concat([u64(294).le_bytes(), "abc"])
+  })
+}
+
+test "a program that doesn't halt exits with 1, after what it had printed" with scenarios {
+  (trouble, message) = each(
+    ("div r1, r1, 0", "fault at instruction 1: div r1, r1, 0: division by zero"),
+    ("next", "fault at instruction 1: next: no loop is running"),
+    ("jmp -4", "fault at instruction -4: there's no instruction there"),
+    ("jmp 1", "the program didn't halt within --max-cycles"),
+  )
+  with_program("out 7\n{trouble}", () => {
+    expect run_command("run p --max-cycles 100")
+      == CommandResult { exit_code: 1, stdout: "answer      7\n", stderr: "slp: {message}\n" }
+  })
+}
+
+test "run refuses bad files and options" with scenarios {
+  with_program("halt", () => {
+    write_file("text", "halt")
+    write_file("short", "SLP1a")
+    write_file("wrong", "SLP1abcdefgh")
+    expect run_command("run text")
+      == refusal("text: not an assembled program, as it doesn't begin with SLP1")
+    expect run_command("run short") == refusal("short: the last instruction is incomplete")
+    expect run_command("run wrong") == refusal("wrong: instruction 0 isn't valid")
+    expect run_command("run p x") == refusal("\"x\": no such file or folder")
+    expect run_command("run p --dump p") == refusal("p is an input, so it can't be written to")
+    expect run_command("run p text --dump text")
+      == refusal("text is an input, so it can't be written to")
+    for option in ["cores 0", "cores 65", "read-buffer 0", "write-buffer 257", "scratch 12"] {
+      expect run_command("run p --{option}").exit_code == 2
+    }
+  })
+}

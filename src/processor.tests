@@ -120,15 +120,13 @@ test "an iteration whose buffer is full goes on when it's the oldest" {
 
 const slow_work = "div r5, r5, 1\ndiv r5, r5, 1\ndiv r5, r5, 1"
 
-fn Run.restarts(self) -> Int { @statistics.blame.values().sum(blame => blame.restarts) }
-
 fn Run.speedup(self) -> F64 { F64(@statistics.in_order_cycles) / F64(@statistics.cycles) }
 
 test "after two restarts a load waits for its store, and the rest still overlaps" {
   run = run_source(
     counted(500, "ld64 r4, [0]\nmul r4, r4, 1\nadd r4, r4, 1\nst64 r4, [0]\n{slow_work}")
   )
-  expect run.answer == [500] and run.restarts() == 2
+  expect run.answer == [500] and run.statistics.restarts() == 2
 
   // Each core runs 125 iterations, which take 45 cycles and one more to write back a word. Starting
   // up and learning cost less than another.
@@ -139,20 +137,20 @@ test "a load waits for the finish if its store is in an inner loop" {
   run = run_source(
     counted(100, "mov r6, 5\ninner: {add_to_total}\nsub r6, r6, 1\nbne r6, r0, inner")
   )
-  expect run.answer == [5 * 5050] and run.restarts() == 2
+  expect run.answer == [5 * 5050] and run.statistics.restarts() == 2
 }
 
 test "a load doesn't wait forever for a store that's skipped" {
   body =
     "ld64 r4, [0]\n{slow_work}\nand r6, r3, 1\nbne r6, r0, skip\nadd r4, r4, 1\nst64 r4, [0]\nskip:"
   run = run_source(counted(100, body), config: Config { ..small, cores: each(2, 4, 64) })
-  expect run.answer == [50] and run.restarts() == 2
+  expect run.answer == [50] and run.statistics.restarts() == 2
 }
 
 test "a load stops waiting once its value stops changing" {
   body = "ld64 r4, [0]\n{slow_work}\nmov r6, 5\nbge r3, r6, skip\nst64 r3, [0]\nskip:"
   run = run_source(counted(1000, body))
-  expect run.answer == [4] and run.restarts() == 2
+  expect run.answer == [4] and run.statistics.restarts() == 2
   expect 8 <= run.statistics.load_waits < 20 and run.speedup() > 3.7
 }
 

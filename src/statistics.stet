@@ -24,3 +24,5 @@ pub fn Statistics.count_restart(edit self, pair: Pair, iterations: Int) {
   blame.restarts += 1
   blame.iterations += iterations
 }
+
+pub fn Statistics.restarts(self) -> Int { @blame.values().sum(blame => blame.restarts) }
