@@ -17,9 +17,9 @@ type Command =
 data RunOptions {
   program: cli.File,  // the program's bytes
   data: cli.FileOrDash?,  // what to put in memory, or - for standard input
-  cores: CoreCount = defaults.cores,  // how many cores there are, up to 64
-  read_buffer: BufferSize = defaults.read_buffer,  // entries for each core's reads, up to 256
-  write_buffer: BufferSize = defaults.write_buffer,  // entries for each core's writes, up to 256
+  cores: CoreCount = defaults.cores,  // how many cores there are
+  read_buffer: BufferSize = defaults.read_buffer,  // entries for each core's reads
+  write_buffer: BufferSize = defaults.write_buffer,  // entries for each core's writes
   scratch: DataAddress = defaults.data_address,  // bytes of zeroed memory below the data
   max_cycles: Size?,  // give up after this many cycles
   dump: cli.File?,  // write the final memory to this file

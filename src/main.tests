@@ -105,3 +105,23 @@ test "run refuses bad files and options" with scenarios {
     }
   })
 }
+
+const examples = embed "../examples/"
+
+// Assembles and runs one of the examples, and returns the numbers of its answer.
+fn answer_of(example: Str, data: Str) -> List<Text> {
+  for (name, source) in examples { write_file(name, source) }
+  expect run_command("asm {example} -o p") == CommandResult {}
+  result = run_command("run p -", input: data)
+  expect result.exit_code == 0
+  result.stdout.lines().filter_map(line => "{(try line.strip_prefix("answer")).trim()}")
+}
+
+test "the examples give the right answers" with scenarios {
+  with_tool(() => {
+    expect answer_of("histogram.s", "abracadabra") == ["97", "5"]
+    expect answer_of("hash.s", "foobar") == ["{0xbf9cf968}"]
+    expect answer_of("line_length.s", "hello\n") == ["5"]
+    expect answer_of("collatz.s", "") == ["6171", "261"]
+  })
+}
