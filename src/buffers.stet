@@ -2,33 +2,102 @@
 //
 // Most searches find nothing. So each buffer has a signature, with a bit set for each word that it
 // holds, and is only searched if the word's bit is set.
-import ./memory { Patch }
+import ./memory { Memory, Patch }
 
-fn signature_bit(word: Size) -> u64 { u64(1) << (word % 64) }
+fn may_hold(signature: u64, word: Size) -> Bool { ((signature >> (word % 64)) & 1) == 1 }
+
+fn with_word(signature: u64, word: Size) -> u64 {
+  claim may_hold(result, word)
+  claim every other: Size {
+    if may_hold(signature, other) { may_hold(result, other) }
+  }
+
+  signature | (u64(1) << (word % 64))
+}
 
 pub data Write { word: Size, patch: Patch }
 
 // Has one entry for each word that has been stored to.
-pub type WriteBuffer { pub readonly entries: List<Write> = [], capacity: Size, signature: u64 = 0 }
+pub type WriteBuffer {
+  pub readonly entries: List<Write> = [],
+  pub readonly capacity: Size,
+  signature: u64 = 0,
+}
+  claim @entries.size <= @capacity
+  claim every entry in @entries { may_hold(@signature, entry.word) }
+  claim every i in 0..@entries.size {
+    every j in 0..i { @entries[i].word != @entries[j].word }
+  }
+
+pub spec fn patch_in(entries: [Write], word: Size) -> Patch {
+  if entries.find_where(entry => entry.word == word) is some(at) {
+    entries[at].patch
+  } else {
+    Patch {}
+  }
+}
 
 pub fn WriteBuffer.new(capacity: Size) -> WriteBuffer { WriteBuffer { capacity } }
 
 // Returns what has been stored to the word, which has an empty mask if nothing has.
 pub fn WriteBuffer.patch_of(self, word: Size) -> Patch {
+  claim result == patch_in(@entries, word)
+
   if @find(word) is some(at) { @entries[at].patch } else { Patch {} }
 }
 
 // Returns false, and changes nothing, if there's no room.
 pub fn WriteBuffer.add(edit self, write: Write) -> Bool {
+  claim result
+    == (old @entries.size < @capacity or (old @entries).any(entry => entry.word == write.word))
+  claim if not result { self == old self }
+  claim if result {
+    patch_in(@entries, write.word) == patch_in(old @entries, write.word).followed_by(write.patch)
+  }
+
+  claim every other: Size {
+    if other != write.word { patch_in(@entries, other) == patch_in(old @entries, other) }
+  }
+
   if @find(write.word) is some(at) {
     @entries[at].patch = @entries[at].patch.followed_by(write.patch)
     return true
   }
 
   if @entries.size >= @capacity { return false }
-  @entries.push(write)
-  @signature |= signature_bit(write.word)
+  @entries.push(Write { word: write.word, patch: Patch {}.followed_by(write.patch) })
+  @signature = with_word(@signature, write.word)
   true
+}
+
+pub fn WriteBuffer.write_to(self, edit target: Memory) {
+  claim every word: Size {
+    (target.words.get(word) else 0)
+      == patch_in(@entries, word).over((old target).words.get(word) else 0)
+  }
+
+  for done, entry in @entries {
+    invariant every word: Size {
+      (target.words.get(word) else 0)
+        == patch_in(@entries[..done], word).over((old target).words.get(word) else 0)
+    }
+
+    proof one_more_entry(@entries, done)
+    target.write(entry.word, entry.patch)
+  }
+}
+
+proof fn one_more_entry(entries: [Write], done: Int) {
+  require 0 <= done < entries.size, every i in 0..done { entries[i].word != entries[done].word }
+  claim patch_in(entries[..done], entries[done].word) == Patch {}
+  claim every word: Size {
+    patch_in(entries[..done + 1], word)
+      == if word == entries[done].word {
+        entries[done].patch
+      } else {
+        patch_in(entries[..done], word)
+      }
+  }
 }
 
 pub fn WriteBuffer.clear(edit self) {
@@ -37,20 +106,53 @@ pub fn WriteBuffer.clear(edit self) {
 }
 
 fn WriteBuffer.find(self, word: Size) -> Size? {
-  if (@signature & signature_bit(word)) == 0 { return none }
+  if not may_hold(@signature, word) { return none }
   @entries.find_where(entry => entry.word == word)
 }
 
 // What the instruction at `load_pc` saw of a word, apart from bytes that its own iteration stored.
 pub data Read { word: Size, seen: Patch, load_pc: Size }
 
+pub fn Read.is_corrected_by(self, write: Write) -> Bool {
+  @word == write.word and @seen.contradicts(write.patch)
+}
+
 // Has one entry for each word that each load instruction has read.
-pub type ReadBuffer { pub readonly entries: List<Read> = [], capacity: Size, signature: u64 = 0 }
+pub type ReadBuffer {
+  pub readonly entries: List<Read> = [],
+  pub readonly capacity: Size,
+  signature: u64 = 0,
+}
+  claim @entries.size <= @capacity
+  claim every entry in @entries { may_hold(@signature, entry.word) }
+
+// Whether every recorded read of the word would have seen the same if the word had this value.
+pub spec fn reads_agree(entries: [Read], word: Size, value: u64) -> Bool {
+  every entry in entries { entry.agrees(word, value) }
+}
+
+pub spec fn Read.agrees(self, word: Size, value: u64) -> Bool {
+  @word != word or @seen.matches(value)
+}
 
 pub fn ReadBuffer.new(capacity: Size) -> ReadBuffer { ReadBuffer { capacity } }
 
 // Returns false, and changes nothing, if there's no room.
 pub fn ReadBuffer.add(edit self, added: Read) -> Bool {
+  claim if not result { self == old self and @entries.size == @capacity }
+
+  // It remembers the new read, and forgets no other.
+  claim if result and every entry in old @entries {
+    entry.word != added.word or not entry.seen.contradicts(added.seen)
+  } {
+    every word: Size {
+      every value: u64 {
+        reads_agree(@entries, word, value)
+          == (reads_agree(old @entries, word, value) and added.agrees(word, value))
+      }
+    }
+  }
+
   if @find(added.word, added.load_pc) is some(at) {
     @entries[at].seen = @entries[at].seen.followed_by(added.seen)
     return true
@@ -58,16 +160,20 @@ pub fn ReadBuffer.add(edit self, added: Read) -> Bool {
 
   if @entries.size >= @capacity { return false }
   @entries.push(added)
-  @signature |= signature_bit(added.word)
+  @signature = with_word(@signature, added.word)
   true
 }
 
 // Returns the position of the first load that saw something other than what's now written.
 pub fn ReadBuffer.load_corrected_by(self, write: Write) -> Size? {
-  if (@signature & signature_bit(write.word)) == 0 { return none }
-  @entries.first_where(
-    entry => entry.word == write.word and entry.seen.contradicts(write.patch)
-  )?.load_pc
+  claim if result is some(load_pc) {
+    any entry in @entries { entry.is_corrected_by(write) and entry.load_pc == load_pc }
+  } else {
+    every entry in @entries { not entry.is_corrected_by(write) }
+  }
+
+  if not may_hold(@signature, write.word) { return none }
+  @entries.first_where(entry => entry.is_corrected_by(write))?.load_pc
 }
 
 pub fn ReadBuffer.clear(edit self) {
@@ -76,6 +182,6 @@ pub fn ReadBuffer.clear(edit self) {
 }
 
 fn ReadBuffer.find(self, word: Size, load_pc: Size) -> Size? {
-  if (@signature & signature_bit(word)) == 0 { return none }
+  if not may_hold(@signature, word) { return none }
   @entries.find_last_where(entry => entry.word == word and entry.load_pc == load_pc)
 }

@@ -17,18 +17,37 @@ pub data Patch { mask: u64 = 0, bits: u64 = 0 }
 // Returns the word with this part of it replaced.
 pub fn Patch.over(self, word: u64) -> u64 { (word & ~@mask) | (@bits & @mask) }
 
+pub spec fn Patch.matches(self, word: u64) -> Bool { @over(word) == word }
+
+pub spec fn Patch.is_part_of(self, whole: Patch) -> Bool {
+  @bits == whole.bits and (@mask & ~whole.mask) == 0
+}
+
 // Returns one patch that does what this one and then the other do.
 pub fn Patch.followed_by(self, newer: Patch) -> Patch {
+  claim every word: u64 { result.over(word) == newer.over(@over(word)) }
+  claim if not @contradicts(newer) {
+    every word: u64 {
+      result.matches(word) == (@matches(word) and newer.matches(word))
+    }
+  }
+
   Patch { mask: @mask | newer.mask, bits: newer.over(@bits) }
 }
 
 // Returns the part of this patch that the other doesn't cover.
 pub fn Patch.outside(self, other: Patch) -> Patch {
+  claim every word: u64 { result.over(other.over(word)) == other.over(@over(word)) }
+
   Patch { mask: @mask & ~other.mask, bits: @bits }
 }
 
 // Whether the two have different values for a bit that both cover.
 pub fn Patch.contradicts(self, other: Patch) -> Bool {
+  claim every word: u64 {
+    if @matches(word) { result == not @matches(other.over(word)) }
+  }
+
   ((@bits ^ other.bits) & @mask & other.mask) != 0
 }
 

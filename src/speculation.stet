@@ -2,12 +2,36 @@
 //
 // An iteration's rank is the number of earlier iterations that are still in flight. Nothing can
 // restart the one of rank 0, so it reads and writes main memory itself, and its buffers stay empty.
-import ./buffers { Read, ReadBuffer, Write, WriteBuffer }
+part speculation_lemmas
+
+import ./buffers { Read, ReadBuffer, Write, WriteBuffer, patch_in, reads_agree }
 import ./memory { Access, Memory, Patch }
 
 type Buffers { reads: ReadBuffer, writes: WriteBuffer }
 
 pub type SpeculativeMemory { pub readonly committed: Memory, by_rank: List<Buffers> }
+  claim @by_rank.size >= 1 and @by_rank[0].is_empty()
+
+  // No iteration goes on with a value that's out of date.
+  claim every rank in 1..@by_rank.size { is_up_to_date(@committed.words, @by_rank, rank) }
+
+// What a word would hold if the stores so far were made in order, up to and including this rank's.
+spec fn in_order(words: [u64], by_rank: [Buffers], rank: Int, word: Size) -> u64 {
+  if not 0 < rank < by_rank.size { return words.get(word) else 0 }
+  patch_in(by_rank[rank].writes.entries, word).over(in_order(words, by_rank, rank - 1, word))
+}
+
+spec fn is_up_to_date(words: [u64], by_rank: [Buffers], rank: Int) -> Bool {
+  0 <= rank < by_rank.size and every word: Size {
+    reads_agree(by_rank[rank].reads.entries, word, in_order(words, by_rank, rank - 1, word))
+  }
+}
+
+spec fn Buffers.is_empty(self) -> Bool { @reads.entries.size == 0 and @writes.entries.size == 0 }
+
+spec fn SpeculativeMemory.view(self, rank: Int, word: Size) -> u64 {
+  in_order(@committed.words, @by_rank, rank, word)
+}
 
 // The iteration of this rank read a value too early, with the load at this position.
 pub data EarlyRead { rank: Size, load_pc: Size }
@@ -28,59 +52,180 @@ pub fn SpeculativeMemory.new(
 
 // Returns a word as an iteration would see it now, without recording a read.
 pub fn SpeculativeMemory.word_for(self, rank: Size, word: Size) -> u64 {
+  claim result == @view(rank, word)
+
   var value = @committed.words[word]
-  for writer in 1..rank + 1 { value = @by_rank[writer].writes.patch_of(word).over(value) }
+  for writer in 1..rank + 1 {
+    invariant value == @view(writer - 1, word)
+
+    value = @by_rank[writer].writes.patch_of(word).over(value)
+  }
+
   value
 }
 
 // Returns none if the iteration's read buffer has no room to record the load.
 pub fn SpeculativeMemory.load(edit self, rank: Size, access: Access, load_pc: Size) -> Int? {
+  claim if result is some(value) {
+    value == access.value_in((old self).view(rank, access.word))
+  } else {
+    rank > 0 and @by_rank[rank].reads.entries.size == @by_rank[rank].reads.capacity
+  }
+
+  claim @committed == old @committed
+
+  // The read is recorded, so any change that would alter the result puts the buffer out of date.
+  claim if rank > 0 and result is some(value) {
+    every inherited: u64 {
+      if reads_agree(@by_rank[rank].reads.entries, access.word, inherited) {
+        value
+          == access.value_in(patch_in(@by_rank[rank].writes.entries, access.word).over(inherited))
+      }
+    }
+  }
+
   if rank == 0 { return access.value_in(@committed.words[access.word]) }
 
   inherited = @word_for(rank - 1, access.word)
   own = @by_rank[rank].writes.patch_of(access.word)
   seen = Patch { mask: access.mask, bits: inherited }.outside(own)
-  if seen.mask != 0 and not @by_rank[rank].reads.add(Read { word: access.word, seen, load_pc }) {
-    return none
-  }
-
-  access.value_in(own.over(inherited))
+  proof current_reads_never_clash(@by_rank[rank].reads.entries, access.word, seen, inherited)
+  proof seen_part_decides(access, own, inherited)
+  has_room = seen.mask == 0 or @by_rank[rank].reads.add(Read { word: access.word, seen, load_pc })
+  proof same_writes_same_order(@committed.words, old @by_rank, @by_rank, @by_rank.size - 1)
+  if has_room { access.value_in(own.over(inherited)) } else { none }
 }
 
 // If the store corrects what a later iteration read, this empties the buffers of that reader and
 // its successors, and the caller has to restart them.
 pub fn SpeculativeMemory.store(edit self, rank: Size, write: Write) -> StoreResult {
+  claim if rank > 0 { @committed == old @committed } else { result is not :full }
+
+  // The load that's blamed really did see something else.
+  claim if result is :corrected(early) {
+    early.rank > rank and any entry in (old @by_rank)[early.rank].reads.entries {
+      entry.load_pc == early.load_pc and entry.is_corrected_by(write)
+    }
+  }
+
+  // The reader and its successors lose their work, and nobody else does.
+  claim every other in 0..@by_rank.size {
+    if result is :corrected(early) and other >= early.rank {
+      @by_rank[other].is_empty()
+    } else {
+      other == rank or @by_rank[other] == (old @by_rank)[other]
+    }
+  }
+
+  claim if result is not :full {
+    every word: Size {
+      @view(rank, word)
+        == if word == write.word {
+          write.patch.over((old self).view(rank, word))
+        } else {
+          (old self).view(rank, word)
+        }
+    }
+  }
+
   if rank == 0 {
     @committed.write(write.word, write.patch)
   } else if not @by_rank[rank].writes.add(write) {
     return :full
   }
 
+  spec written = @by_rank
+  proof store_spreads(
+    old @committed.words,
+    old @by_rank,
+    @committed.words,
+    @by_rank,
+    rank,
+    write,
+    @by_rank.size - 1,
+  )
+  prove every reader in 1..@by_rank.size {
+    reader > rank and is_corrected(@by_rank, rank, reader, write)
+      or is_up_to_date(@committed.words, @by_rank, reader)
+  } by {
+    only_corrected_reads_go_stale(
+      @by_rank[reader].reads.entries,
+      Write { word: write.word, patch: reaching(@by_rank, rank, reader - 1, write) },
+      (old self).view(reader - 1, write.word),
+    )
+  }
+
   early = find_early_read(@by_rank, rank, write) else return :stored
   discard(edit @by_rank, early.rank)
+  proof same_writes_same_order(@committed.words, written, @by_rank, early.rank - 1)
   :corrected(early)
 }
 
 // Ends the oldest iteration. The next takes its place, and a new one begins with the last rank.
 // Returns the number of words that were written to main memory.
 pub fn SpeculativeMemory.retire_oldest(edit self) -> Size {
+  claim every rank in 0..@by_rank.size - 1 {
+    every word: Size { @view(rank, word) == (old self).view(rank + 1, word) }
+  }
+
   @by_rank.rotate_left(1)
-  edit oldest = @by_rank[0]
-  words = oldest.writes.entries.size
-  for write in oldest.writes.entries { @committed.write(write.word, write.patch) }
-  oldest.clear()
+  words = @by_rank[0].writes.entries.size
+  @by_rank[0].writes.write_to(edit @committed)
+  @by_rank[0].clear()
+  proof ranks_move_up(
+    old @committed.words,
+    old @by_rank,
+    @committed.words,
+    @by_rank,
+    @by_rank.size - 2,
+  )
   words
 }
 
 // Forgets all that every iteration but the oldest has done.
-pub fn SpeculativeMemory.discard_speculation(edit self) { discard(edit @by_rank, 1) }
+pub fn SpeculativeMemory.discard_speculation(edit self) {
+  claim @committed == old @committed
+  claim every buffers in @by_rank { buffers.is_empty() }
+
+  discard(edit @by_rank, 1)
+}
+
+// The part of the writer's write that this rank sees. Bytes that an iteration has stored itself
+// hide the write from it, and from all that come after it.
+spec fn reaching(by_rank: [Buffers], writer: Int, rank: Int, write: Write) -> Patch {
+  claim result.is_part_of(write.patch)
+
+  if not 0 <= writer < rank < by_rank.size { return write.patch }
+  reaching(by_rank, writer, rank - 1, write)
+    .outside(patch_in(by_rank[rank].writes.entries, write.word))
+}
+
+spec fn is_corrected(by_rank: [Buffers], writer: Int, reader: Int, write: Write) -> Bool {
+  visible = Write { word: write.word, patch: reaching(by_rank, writer, reader - 1, write) }
+  0 <= reader < by_rank.size
+    and any entry in by_rank[reader].reads.entries { entry.is_corrected_by(visible) }
+}
 
 // Finds the earliest iteration after the writer that read a value which this write changes.
 fn find_early_read(by_rank: [Buffers], writer: Size, write: Write) -> EarlyRead? {
-  // Bytes that an iteration has stored itself hide this write from all that come after it.
+  claim if result is some(early) {
+    early.rank > writer and any entry in by_rank[early.rank].reads.entries {
+      entry.load_pc == early.load_pc and entry.is_corrected_by(write)
+    }
+  }
+
+  claim every rank in writer + 1..(result?.rank else by_rank.size) {
+    not is_corrected(by_rank, writer, rank, write)
+  }
+
   var visible = write
   for rank in writer + 1..by_rank.size {
+    invariant visible.word == write.word
+      and visible.patch == reaching(by_rank, writer, rank - 1, write)
+    invariant every passed in writer + 1..rank { not is_corrected(by_rank, writer, passed, write) }
+
     if by_rank[rank].reads.load_corrected_by(visible) is some(load_pc) {
+      proof part_contradicts_less(visible.patch, write.patch)
       return EarlyRead { rank, load_pc }
     }
 
@@ -91,6 +236,10 @@ fn find_early_read(by_rank: [Buffers], writer: Size, write: Write) -> EarlyRead?
 }
 
 fn discard(edit by_rank: [Buffers], first_rank: Size) {
+  claim every rank in 0..by_rank.size {
+    if rank < first_rank { by_rank[rank] == (old by_rank)[rank] } else { by_rank[rank].is_empty() }
+  }
+
   for rank in first_rank..by_rank.size { by_rank[rank].clear() }
 }
 
