@@ -55,11 +55,7 @@ pub fn SpeculativeMemory.word_for(self, rank: Size, word: Size) -> u64 {
   claim result == @view(rank, word)
 
   var value = @committed.words[word]
-  for writer in 1..rank + 1 {
-    invariant value == @view(writer - 1, word)
-
-    value = @by_rank[writer].writes.patch_of(word).over(value)
-  }
+  for writer in 1..rank + 1 { value = @by_rank[writer].writes.patch_of(word).over(value) }
 
   value
 }
