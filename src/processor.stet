@@ -112,6 +112,11 @@ fn Processor.in_flight(self) -> CoreCount {
 fn Processor.at(self, rank: Size) -> edit Iteration { @ring[(@oldest + rank) % max_cores] }
 
 fn Processor.take_turn(edit self, rank: Size, print: fn(Int)) -> Ending? {
+  // An iteration that may yet be thrown away can't change memory, halt or fault.
+  claim if rank > 0 {
+    result is none and @memory.committed == old @memory.committed
+  }
+
   @execute(rank, print) catch fault {
     if rank == 0 { return :faulted(@at(0).core.pc, fault) }
 
