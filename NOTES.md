@@ -20,3 +20,16 @@
 5. A buffer never holds more than its size, and if my program ends when it's run in order, no full
    buffer or waiting load keeps it from ending here.
 6. The speedup is honest: it's measured against the cycles that one core really takes.
+
+## Other rules
+- The iteration that runs `exit` or `halt` counts as kept, so a loop that tests for its end first
+  shows one more iteration than it has items.
+- Restarts and waits are counted even in iterations that are later redone or dropped.
+- Every pair is listed, with the most restarts first, and in the program's order if they tie.
+- If a store corrects several loads, the blame goes to the earliest reader, and to the first such
+  entry in its read buffer.
+- A waiting load can't tell apart two stores that are a multiple of 64 instructions apart. That can
+  cost time, but never changes a result.
+- After a fault or `--max-cycles`, the answers so far are printed and `--dump` is written, but
+  there's no speedup or list of pairs.
+- `-o` and `--dump` refuse a file that the command line also names as an input.

@@ -20,7 +20,8 @@ expect_text() {
 
 printf 'out 7\nhalt\n' > seven.s
 expect_exit 0 "$PROGRAM" asm seven.s -o seven.slp
-expect_text seven.slp SLP1
+expect_exit 0 "$PROGRAM" run seven.slp
+expect_text out 'answer      7'
 
 expect_exit 2 "$PROGRAM" asm missing -o missing.slp
 expect_text err 'no such file or folder'
