@@ -1,19 +1,9 @@
 // The two small buffers in which a speculative iteration keeps what it has read and written.
 //
-// Most searches find nothing. So each buffer has a signature, with a bit set for each word that it
-// holds, and is only searched if the word's bit is set.
+// Most searches would find nothing, so a buffer is only searched if its signature may hold the
+// word.
 import ./memory { Memory, Patch }
-
-fn may_hold(signature: u64, word: Size) -> Bool { ((signature >> (word % 64)) & 1) == 1 }
-
-fn with_word(signature: u64, word: Size) -> u64 {
-  claim may_hold(result, word)
-  claim every other: Size {
-    if may_hold(signature, other) { may_hold(result, other) }
-  }
-
-  signature | (u64(1) << (word % 64))
-}
+import ./signature { Signature }
 
 pub data Write { word: Size, patch: Patch }
 
@@ -21,10 +11,10 @@ pub data Write { word: Size, patch: Patch }
 pub type WriteBuffer {
   pub readonly entries: List<Write> = [],
   pub readonly capacity: Size,
-  signature: u64 = 0,
+  signature: Signature = Signature(),
 }
   claim @entries.size <= @capacity
-  claim every entry in @entries { may_hold(@signature, entry.word) }
+  claim every entry in @entries { @signature.may_hold(entry.word) }
   claim every i in 0..@entries.size {
     every j in 0..i { @entries[i].word != @entries[j].word }
   }
@@ -66,7 +56,7 @@ pub fn WriteBuffer.add(edit self, write: Write) -> Bool {
 
   if @entries.size >= @capacity { return false }
   @entries.push(Write { word: write.word, patch: Patch {}.followed_by(write.patch) })
-  @signature = with_word(@signature, write.word)
+  @signature.add(write.word)
   true
 }
 
@@ -101,12 +91,12 @@ proof fn one_more_entry(entries: [Write], done: Int) {
 }
 
 pub fn WriteBuffer.clear(edit self) {
+  for entry in @entries { @signature.clear_row_of(entry.word) }
   @entries.clear()
-  @signature = 0
 }
 
 fn WriteBuffer.find(self, word: Size) -> Size? {
-  if not may_hold(@signature, word) { return none }
+  if not @signature.may_hold(word) { return none }
   @entries.find_where(entry => entry.word == word)
 }
 
@@ -121,10 +111,10 @@ pub fn Read.is_corrected_by(self, write: Write) -> Bool {
 pub type ReadBuffer {
   pub readonly entries: List<Read> = [],
   pub readonly capacity: Size,
-  signature: u64 = 0,
+  signature: Signature = Signature(),
 }
   claim @entries.size <= @capacity
-  claim every entry in @entries { may_hold(@signature, entry.word) }
+  claim every entry in @entries { @signature.may_hold(entry.word) }
 
 // Whether every recorded read of the word would have seen the same if the word had this value.
 pub spec fn reads_agree(entries: [Read], word: Size, value: u64) -> Bool {
@@ -160,7 +150,7 @@ pub fn ReadBuffer.add(edit self, added: Read) -> Bool {
 
   if @entries.size >= @capacity { return false }
   @entries.push(added)
-  @signature = with_word(@signature, added.word)
+  @signature.add(added.word)
   true
 }
 
@@ -172,16 +162,16 @@ pub fn ReadBuffer.load_corrected_by(self, write: Write) -> Size? {
     every entry in @entries { not entry.is_corrected_by(write) }
   }
 
-  if not may_hold(@signature, write.word) { return none }
+  if not @signature.may_hold(write.word) { return none }
   @entries.first_where(entry => entry.is_corrected_by(write))?.load_pc
 }
 
 pub fn ReadBuffer.clear(edit self) {
+  for entry in @entries { @signature.clear_row_of(entry.word) }
   @entries.clear()
-  @signature = 0
 }
 
 fn ReadBuffer.find(self, word: Size, load_pc: Size) -> Size? {
-  if not may_hold(@signature, word) { return none }
+  if not @signature.may_hold(word) { return none }
   @entries.find_last_where(entry => entry.word == word and entry.load_pc == load_pc)
 }
