@@ -236,11 +236,7 @@ fn discard(edit by_rank: [Buffers], first_rank: Size) {
     if rank < first_rank { by_rank[rank] == (old by_rank)[rank] } else { by_rank[rank].is_empty() }
   }
 
-  for rank in first_rank..by_rank.size {
-    invariant every done in first_rank..rank { by_rank[done].is_empty() }
-
-    by_rank[rank].clear()
-  }
+  for rank in first_rank..by_rank.size { by_rank[rank].clear() }
 }
 
 fn Buffers.clear(edit self) {
