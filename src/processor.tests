@@ -87,6 +87,28 @@ test "a fault that comes from reading too early is forgotten" {
   expect run.ending == :halted and run.answer == [3]
 }
 
+test "an exit, a halt or an endless loop that comes from reading too early is forgotten" {
+  mistake = each("jmp done", "halt", "spin: jmp spin", "jmp again")
+  body = """
+    again: ld64 r4, [0]
+    beq r4, r3, right
+    {mistake}
+    right: div r4, r4, 1
+    add r4, r4, 1
+    st64 r4, [0]
+    """
+  run = run_source(counted(9, body))
+  expect run.ending == :halted and run.answer == [9] and run.statistics.restarts() > 0
+}
+
+test "a loop never sees what was stored beyond the exit of the loop before it" {
+  count = each(0, 1, 63, 64, 300, 70_000)
+  first =
+    "mov r15, {count}\nloop r3\nst64 r3, [0]\nbeq r3, r15, last\nnext\nlast: div r4, r4, 1\nexit"
+  run = run_source("{first}\n{counted(4, "ld64 r4, [0]\nout r4")}")
+  expect run.answer == List.filled(5, count)
+}
+
 test "a real fault comes after all that's before it, and nothing that's after it" {
   run = run_source(counted(9, "st8 r15, [r3]\ndiv r4, r4, r3-2\nout r3"))
   expect run.ending == :faulted(4, :division_by_zero)
@@ -158,15 +180,20 @@ data Case { source: Text, data: List<u8>, config: Config }
 
 fn random_cases(seed: u64) -> List<Case> {
   var rng = random.new(seed)
-  List.filled_by(10, _ => Case {
-    source: random_programs.source(edit rng),
-    data: List.filled_by(random_programs.memory_size - small.data_address, _ => u8(rng.below(256))),
-    config: Config {
-      ..small,
-      cores: [2, 3, 4, 5, 8, 64][rng.below(6)],
-      read_buffer: [1, 2, 32][rng.below(3)],
-      write_buffer: [1, 2, 16][rng.below(3)],
-    },
+  List.filled_by(10, _ => {
+    random_programs.Program { source, memory_size } =
+      random_programs.program(u64(rng.below(1 << 56)))
+    Case {
+      source,
+      data: List.filled_by(memory_size - small.data_address, _ => u8(rng.below(256))),
+      config: Config {
+        ..small,
+        cores: [2, 3, 4, 5, 8, 64][rng.below(6)],
+        read_buffer: [1, 2, 4, 32][rng.below(4)],
+        write_buffer: [1, 2, 4, 16][rng.below(4)],
+        max_cycles: 20_000_000,  // more than the longest of these programs can take
+      },
+    }
   })
 }
 
@@ -194,4 +221,15 @@ test "running ahead changes neither the timing nor the restarts" (seed: u64) {
     expect run_source(source, data, config)
       == run_source(source, data, Config { ..config, run_ahead: 1 })
   }
+}
+
+test "the random programs run long, restart, wait and fault often enough to be a test" {
+  runs = [u64(1), 2, 3, 4, 5, 6, 7, 8, 9, 10].flat_map(random_cases)
+    .map(case => run_source(case.source, case.data, case.config))
+  expect runs.count(run => run.ending == :halted) >= 70
+  expect runs.count(run => run.ending is :faulted(_, _)) >= 5
+  expect runs.count(run => run.statistics.kept_iterations > 400) >= 3
+  expect runs.count(run => run.statistics.restarts() > 0) >= 20
+  expect runs.count(run => run.statistics.load_waits > 0) >= 20
+  expect runs.count(run => run.statistics.buffer_waits > 0) >= 20
 }

@@ -1,73 +1,143 @@
 // Random programs whose iterations often depend on one another.
 //
-// They always end. Branches only go forward, and a loop exits when its counter, r13, reaches r15.
-// The other instructions leave those two alone, and use r14 to work out addresses.
+// They always end. A marked loop exits, at the latest, when its counter r13 reaches r15. An inner
+// loop counts r12 down, and a subroutine returns through r11. The other instructions leave those
+// four alone, only branch forward, and use r14 to work out addresses.
 import random
 
-// The programs expect this much memory, and seldom reach beyond it.
-pub const memory_size = 64
+const subroutine_count = 2
 
-pub fn source(edit rng: random.Rng) -> Text {
-  var lines = List<Text>()
-  for _ in 0..1 + rng.below(3) {
-    for _ in 0..rng.below(4) { lines.append(statement(edit rng)) }
-    exit = "exit{lines.size}"
-    lines.extend(["mov r15, {rng.below(100)}", "loop r13", "bge r13, r15, {exit}"])
-    for _ in 0..rng.below(12) { add_to_body(edit lines, exit, edit rng) }
-    lines.extend(["next", "{exit}: exit"])
-  }
+// The program seldom reaches beyond `memory_size`, which is a power of two.
+pub data Program { source: Text, memory_size: Size }
 
-  for number in 1..16 { lines.push("out r{number}") }
-  lines.push("halt")
-  lines.join("\n")
+data Writer { rng: random.Rng, memory_size: Size, lines: List<Text> = [] }
+
+pub fn program(seed: u64) -> Program {
+  var rng = random.new(seed)
+
+  // Iterations collide in a small memory, and fill their buffers in a large one.
+  memory_size = if rng.below(4) == 0 { 8192 } else { 64 }
+  var writer = Writer { rng, memory_size }
+  writer.add_program()
+  Program { source: writer.lines.join("\n"), memory_size }
 }
 
-fn add_to_body(edit lines: List<Text>, exit: Str, edit rng: random.Rng) {
-  skip = "skip{lines.size}"
-  match rng.below(20) {
-    0 => {
-      // Only one iteration does this, and it may be beyond the exit.
-      rare =
-        one_of(edit rng, "jmp {exit};halt;loop r1;jmp -1;div r1, r1, 0;ld8 r1, [64];st32 r1, [2]")
-      lines.extend(["sub r14, r13, {rng.below(100)}", "bne r14, r0, {skip}", rare])
-    }
-    1..=6 => {
-      lines.push(
-        "{one_of(edit rng, "beq;bne;blt;bge")} {input(edit rng)}, {input(edit rng)}, {skip}"
-      )
-      lines.append(if rng.below(6) == 0 { ["next"] } else { statement(edit rng) })
-    }
-    else => lines.append(statement(edit rng))
+fn Writer.add_program(edit self) {
+  for _ in 0..1 + @rng.below(3) {
+    for _ in 0..@rng.below(4) { @add_statement() }
+    @add_marked_loop()
   }
 
-  lines.push("{skip}:")
-}
-
-fn statement(edit rng: random.Rng) -> List<Text> {
-  result = "r{rng.below(5)}"
-  operands = "{result}, {input(edit rng)}, {input(edit rng)}+{rng.below(300)}"
-  match rng.below(20) {
-    0 => ["out {input(edit rng)}"]
-    1 | 2 => ["{one_of(edit rng, "div;rem")} {operands}"]
-    3..=8 => ["{one_of(edit rng, "add;add;sub;mul;and;or;xor;shl;shr;sar")} {operands}"]
-    9..=14 => access(edit rng, "ld", result)
-    else => {
-      stored = input(edit rng)
-      access(edit rng, "st", stored)
-    }
+  for number in 1..16 { @lines.push("out r{number}") }
+  @lines.push("halt")
+  for number in 0..subroutine_count {
+    @lines.push("subroutine{number}:")
+    for _ in 0..1 + @rng.below(3) { @add_statement() }
+    @lines.push("jmp r11")
   }
 }
 
-fn access(edit rng: random.Rng, kind: Str, register: Str) -> List<Text> {
-  size = 1 << rng.below(4)
-  start = "{kind}{8 * size} {register}"
-  if rng.below(2) == 0 { return ["{start}, [{rng.below(16 / size) * size}]"] }
-  ["and r14, {input(edit rng)}, {memory_size - size}", "{start}, [r14]"]
+fn Writer.add_marked_loop(edit self) {
+  count = @rng.below(if @rng.below(12) == 0 { 1100 } else { 100 })
+  exit = "exit{@lines.size}"
+  @lines.extend(["mov r15, {count}", "loop r13", "bge r13, r15, {exit}"])
+  for _ in 0..@rng.below(12) {
+    match @rng.below(26) {
+      0 => @add_rare_event(exit, count)
+      1 | 2 => @add_loaded_exit(exit)
+      3 | 4 => @add_inner_loop()
+      5 | 6 => @add_call()
+      7..=12 => @add_branch()
+      else => @add_statement()
+    }
+  }
+
+  @lines.extend(["next", "{exit}: exit"])
 }
 
-fn input(edit rng: random.Rng) -> Text { one_of(edit rng, "r0;r1;r2;r3;r4;r13;r13") }
+// Only one iteration does this, and it may be beyond the exit.
+fn Writer.add_rare_event(edit self, exit: Str, count: Int) {
+  skip = "skip{@lines.size}"
+  event =
+    @one_of("jmp {exit};halt;loop r1;jmp -1;div r1, r1, 0;ld8 r1, [{@memory_size}];st32 r1, [2]")
+  number = @rng.below(max(count + 8, 100))
+  @lines.extend(["sub r14, r13, {number}", "bne r14, r0, {skip}", event, "{skip}:"])
+}
 
-fn one_of(edit rng: random.Rng, choices: Str) -> Text {
+// An iteration that loads too early may take this exit when it shouldn't, or miss it.
+fn Writer.add_loaded_exit(edit self, exit: Str) {
+  @add_access("ld", "r14")
+  (offset, mask) = (@rng.below(256), @one_of("3;15;255"))
+  @lines.extend(["add r14, r14, r13+{offset}", "and r14, r14, {mask}", "beq r14, r0, {exit}"])
+}
+
+// It runs up to four times, and the count may come from a load.
+fn Writer.add_inner_loop(edit self) {
+  (top, count) = ("top{@lines.size}", @input())
+  @lines.extend(["and r12, {count}, 3", "{top}:"])
+  for _ in 0..1 + @rng.below(3) {
+    match @rng.below(6) {
+      0 => @add_call()
+      1 => @add_branch()
+      else => @add_statement()
+    }
+  }
+
+  @lines.extend(["sub r12, r12, 1", "bge r12, r0, {top}"])
+}
+
+fn Writer.add_call(edit self) {
+  number = @rng.below(subroutine_count)
+  @lines.push("call r11, subroutine{number}")
+}
+
+fn Writer.add_branch(edit self) {
+  skip = "skip{@lines.size}"
+  branch = "{@one_of("beq;bne;blt;bge")} {@input()}, {@input()}, {skip}"
+  @lines.push(branch)
+  if @rng.below(6) == 0 { @lines.push("next") } else { @add_statement() }
+  @lines.push("{skip}:")
+}
+
+fn Writer.add_statement(edit self) {
+  (result, input) = ("r{@rng.below(5)}", @input())
+  operands = "{result}, {input}, {@input()}+{@rng.below(300)}"
+  match @rng.below(24) {
+    0 => @lines.push("out {input}")
+    1 | 2 => @lines.push("{@one_of("div;rem")} {operands}")
+    3..=8 => @lines.push("{@one_of("add;add;sub;mul;and;or;xor;shl;shr;sar")} {operands}")
+    9..=14 => @add_access("ld", result)
+    15..=19 => @add_access("st", input)
+    else => @add_update(result, input)
+  }
+}
+
+fn Writer.add_access(edit self, kind: Str, register: Str) {
+  (bits, address) = @add_address()
+  @lines.push("{kind}{bits} {register}, [{address}]")
+}
+
+// Adds to a number in memory, which is the commonest way for iterations to depend on each other.
+fn Writer.add_update(edit self, register: Str, input: Str) {
+  (bits, address) = @add_address()
+  @lines.extend([
+    "ld{bits} {register}, [{address}]",
+    "add {register}, {register}, {input}",
+    "st{bits} {register}, [{address}]",
+  ])
+}
+
+// Returns a width in bits and an address that suits it, after adding any code that works it out.
+fn Writer.add_address(edit self) -> (Int, Text) {
+  size = 1 << @rng.below(4)
+  if @rng.below(2) == 0 { return (8 * size, "{@rng.below(16 / size) * size}") }
+  @lines.push("and r14, {@input()}, {@memory_size - size}")
+  (8 * size, "r14")
+}
+
+fn Writer.input(edit self) -> Text { @one_of("r0;r1;r2;r3;r4;r12;r13;r13") }
+
+fn Writer.one_of(edit self, choices: Str) -> Text {
   all = choices.split(';').list()
-  all[rng.below(all.size)]
+  all[@rng.below(all.size)]
 }
