@@ -176,6 +176,52 @@ test "a load stops waiting once its value stops changing" {
   expect 8 <= run.statistics.load_waits < 20 and run.speedup() > 3.7
 }
 
+// Returns the cycle in which a load that has learned this wait goes on, after waiting at most once.
+// The iterations before it run the body, which begins at instruction 2. The first begins it in
+// cycle 2 and the others in cycle 6, which is when the load is reached.
+fn cycle_of_load(wait: Wait, earlier: u8, body: Str) -> Int {
+  program =
+    assemble("loop r3\nbeq r3, r2, last\n{body}\nnext\nlast: ld64 r4, [0]\n{slow_work}\nhalt")
+  config = Config { ..small, cores: earlier + 1 }
+  var processor = Processor(program, List.filled(earlier, u8(0)), config)
+  for _ in 0..2 { processor.predictor.note_restart(program.size - 5, wait) }
+  expect processor.run(_ => {}) == :halted and processor.statistics.load_waits <= 1
+
+  // The load, three divisions and the halt come last.
+  processor.statistics.cycles - (2 + 3 * 12 + 1)
+}
+
+// It stores after 12 cycles, and reaches `next` after 25.
+const store_midway = "div r4, r4, 1\nst64 r1, [0]\ndiv r4, r4, 1"
+
+test "a waiting load goes on in the cycle after the last of its stores" {
+  expect cycle_of_load(:for_store(3), 1, store_midway) == 2 + 12 + 1
+  expect cycle_of_load(:for_store(3), each(2, 5), store_midway) == 6 + 12 + 1
+}
+
+test "a load doesn't wait if its store has already run" {
+  expect cycle_of_load(:for_store(2), 1, "st64 r1, [0]\ndiv r4, r4, 1") == 6
+}
+
+test "a load that waits for the finish goes on in the cycle after the last `next`" {
+  expect cycle_of_load(:for_finish, 1, store_midway) == 2 + 25 + 1
+
+  // The second iteration also spends a cycle writing its word to memory.
+  expect cycle_of_load(:for_finish, 2, store_midway) == 6 + 25 + 1 + 1
+}
+
+test "a waiting load goes on when an earlier iteration finishes without its store" {
+  // The oldest stores at once, and is still running when the second reaches `next`.
+  body = "bne r3, r0, skip\nst64 r1, [0]\ndiv r4, r4, 1\nskip: div r4, r4, 1"
+  expect cycle_of_load(:for_store(3), 2, body) == 6 + 13 + 1
+}
+
+test "a waiting load goes on when the oldest retires without its store" {
+  // The second stores at once, and is still running when the oldest reaches `next`.
+  body = "beq r3, r0, skip\nst64 r1, [0]\ndiv r4, r4, 1\nskip: div r4, r4, 1"
+  expect cycle_of_load(:for_store(3), 2, body) == 2 + 13 + 1
+}
+
 data Case { source: Text, data: List<u8>, config: Config }
 
 fn random_cases(seed: u64) -> List<Case> {
