@@ -37,13 +37,14 @@ pub type Ending = halted | faulted(pc: Int, Fault) | out_of_cycles
 
 // Why an iteration can't go on. Every hold ends when it becomes the oldest, and a load's may end
 // sooner.
-type Hold = finished | printing | faulted | buffer_full | load(Wait)
+type Hold = cannot_undo | faulted | buffer_full | load(Wait)
 
 // An iteration in flight. Outside a loop, the program runs as the only one.
 data Iteration {
   core: Core = Core {},
   ready_at: Int = 0,
   hold: Hold? = none,
+  has_finished: Bool = false,  // it has reached `next`, `exit` or `halt`, and has yet to run it
   work: Int = 0,  // the cycles of the instructions that it has run since it last started
   stores: StoreHistory = StoreHistory(),
   early_value: Int? = none,  // what a load that's waiting would have read if it hadn't waited
@@ -141,10 +142,11 @@ fn Processor.execute(edit self, rank: Size, print: fn(Int)) -> Ending? {
 
     // These can't be undone, so only the oldest iteration may do them.
     :next | :exit | :halt if rank > 0 => {
-      @hold(rank, :finished)
+      @hold(rank, :cannot_undo)
+      @at(rank).has_finished = true
       @release_loads_after(rank)
     }
-    :out if rank > 0 => @hold(rank, :printing)
+    :out if rank > 0 => @hold(rank, :cannot_undo)
     :out => {
       print(@at(0).core.value(instruction))
       @complete(0, instruction)
@@ -298,7 +300,7 @@ fn Processor.hold(edit self, rank: Size, reason: Hold) {
 }
 
 fn Iteration.satisfies(self, wait: Wait) -> Bool {
-  @hold == :finished or (wait is :for_store(store_pc) and @stores.has(store_pc))
+  @has_finished or (wait is :for_store(store_pc) and @stores.has(store_pc))
 }
 
 // If the iteration is held, lets it try the same instruction again.

@@ -222,6 +222,18 @@ test "a waiting load goes on when the oldest retires without its store" {
   expect cycle_of_load(:for_store(3), 2, body) == 2 + 13 + 1
 }
 
+test "a load doesn't wait for an iteration that has finished and is writing to memory" {
+  // The others finish first, and each has two words to write once it's the oldest.
+  body = "bne r3, r0, quick\ndiv r4, r4, 1\nquick: st64 r1, [0]\nst64 r1, [8]"
+  expect cycle_of_load(:for_finish, each(2, 5), body) == 2 + 15 + 1
+}
+
+test "a load that has been woken doesn't wait again when the oldest retires" {
+  // The second iteration finishes in cycle 7, and the oldest, which has stored, in cycle 8.
+  body = "bne r3, r0, skip\nst64 r1, [0]\nmul r4, r4, 1\nmov r4, 0\nskip:"
+  expect cycle_of_load(:for_store(3), 2, body) == 8
+}
+
 data Case { source: Text, data: List<u8>, config: Config }
 
 fn random_cases(seed: u64) -> List<Case> {
