@@ -9,16 +9,26 @@ pub data Outcome {
   fault: (Int, Text)? = none,  // the position of the instruction, and the message
 }
 
-data Trap { message: Text }
-data Loop { registers: List<Int>, body: Int, counter: Int, number: Int }
-data Machine { outcome: Outcome, registers: List<Int>, pc: Int = 0, marked: Loop? = none }
+pub data Trap { message: Text }
+pub data Loop { registers: List<Int>, body: Int, counter: Int, number: Int }
 
-pub fn run(program: [u8], data: [u8], data_address: Size) -> Outcome {
-  var machine = Machine {
+pub data Machine {
+  outcome: Outcome,
+  registers: List<Int>,
+  pc: Int = 0,
+  marked: Loop? = none,
+  last_access: (Int, Int) = (0, 0),  // where the latest load or store began and ended
+}
+
+pub fn start(data: [u8], data_address: Size) -> Machine {
+  Machine {
     outcome: Outcome { memory: concat([List.filled(data_address, u8(0)), data]) },
     registers: [0, data_address, data.size] + List.filled(13, 0),
   }
+}
 
+pub fn run(program: [u8], data: [u8], data_address: Size) -> Outcome {
+  var machine = start(data, data_address)
   loop {
     pc = machine.pc
     goes_on = machine.step(program[4..]) catch trap {
@@ -30,7 +40,7 @@ pub fn run(program: [u8], data: [u8], data_address: Size) -> Outcome {
   }
 }
 
-fn Machine.step(edit self, code: [u8]) -> Bool {
+pub fn Machine.step(edit self, code: [u8]) -> Bool {
   if @pc < 0 or @pc >= code.size / 8 { fail Trap { message: "there's no instruction there" } }
   bytes = code[8 * @pc..]
   (opcode, d) = (Int(bytes[0]), Int(bytes[1]))
@@ -90,7 +100,16 @@ fn Machine.begin_iteration(edit self, take marked: Loop) {
   @marked = marked
 }
 
-fn Machine.checked(self, address: Int, size: Int) -> (Int, Int) {
+// Returns a machine that's at the start of the iteration which comes this many after this one.
+pub fn Machine.iteration_after(self, count: Int) -> Machine {
+  marked = @marked else panic("no loop is running")
+  var later = self
+  later.begin_iteration(Loop { ..marked, number: marked.number + count })
+  later.registers[0] = 0
+  later
+}
+
+fn Machine.checked(edit self, address: Int, size: Int) -> (Int, Int) {
   if address < 0 or i128(address) + size > @outcome.memory.size {
     fail Trap { message: "the access at address {address} is outside memory" }
   }
@@ -99,6 +118,7 @@ fn Machine.checked(self, address: Int, size: Int) -> (Int, Int) {
     fail Trap { message: "address {address} isn't a multiple of the access's size" }
   }
 
+  @last_access = (address, address + size)
   (address, size)
 }
 

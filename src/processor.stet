@@ -44,7 +44,7 @@ data Iteration {
   core: Core = Core {},
   ready_at: Int = 0,
   hold: Hold? = none,
-  has_finished: Bool = false,  // it has reached `next`, `exit` or `halt`, and has yet to run it
+  has_finished: Bool = false,  // it has reached `next`, `exit` or `halt`
   work: Int = 0,  // the cycles of the instructions that it has run since it last started
   stores: StoreHistory = StoreHistory(),
   early_value: Int? = none,  // what a load that's waiting would have read if it hadn't waited

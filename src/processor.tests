@@ -1,5 +1,6 @@
 import random
 import ./assembly { assemble }
+import ./cycle_model { Counts, Hardware }
 import ./in_order
 import ./random_programs
 import ./statistics { Blame }
@@ -270,6 +271,30 @@ test "random programs do what they do in order" (seed: u64) {
       expect run.statistics.cycles * config.cores >= expected.cycles
       expect run_source(source, data, Config { ..config, cores: 1 }).statistics.cycles
         == expected.cycles
+    }
+  }
+}
+
+test "the cycles, waits and restarts are those of a model that visits every cycle" (seed: u64) {
+  cycles = 2000
+  for Case { source, data, config } in random_cases(seed) {
+    Config { cores, read_buffer, write_buffer, data_address, .. } = config
+    hardware = Hardware { cores, read_buffer, write_buffer }
+    expected = cycle_model.run(isa.encode(assemble(source)), data, data_address, hardware, cycles)
+    Run { ending, statistics, .. } =
+      run_source(source, data, Config { ..config, max_cycles: cycles })
+
+    expect expected.halted_after == if ending == :halted { statistics.cycles } else { none }
+    expect statistics.load_waits == expected.load_waits
+    expect statistics.buffer_waits == expected.buffer_waits
+    expect statistics.discarded_iterations == expected.discarded
+    expect statistics.hidden_faults == expected.hidden_faults
+    expect statistics.restarts() == expected.restarts.size
+    for pair, blame in statistics.blame {
+      same = expected.restarts.filter(
+        restart => restart.load_pc == pair.load_pc and restart.store_pc == pair.store_pc
+      )
+      expect blame == Blame { restarts: same.size, iterations: same.sum(restart => restart.redone) }
     }
   }
 }

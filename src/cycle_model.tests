@@ -1,0 +1,236 @@
+// A slow model of the rules under "How it runs" in README.md. It visits every cycle, runs one
+// instruction at a time and keeps single bytes. It looks at every waiting load after each cycle,
+// and at every read after each store.
+//
+// It shares nothing with the emulator, so keep it from importing any of that.
+import ./in_order { Machine, Outcome }
+
+pub data Restart { load_pc: Int, store_pc: Int, redone: Int }
+
+pub data Counts {
+  halted_after: Int? = none,  // in cycles
+  load_waits: Int = 0,
+  buffer_waits: Int = 0,
+  discarded: Int = 0,
+  hidden_faults: Int = 0,
+  restarts: List<Restart> = [],
+}
+
+pub data Hardware { cores: Int, read_buffer: Int, write_buffer: Int }
+
+type Wait = for_store(Int) | for_finish
+type Hold = until_oldest | faulted | load(Wait)
+
+data Habit { restarts: Int = 0, wait: Wait? = none, needless_waits: Int = 0 }
+data ByteRead { address: Int, value: u8, pc: Int }
+
+data Iteration {
+  machine: Machine,  // it's only given a memory for the length of a step
+  ready_at: Int,
+  hold: Hold? = none,
+  has_finished: Bool = false,
+  stored: Map<Int, u8> = Map(),
+  store_pcs: List<Int> = [],
+  reads: List<ByteRead> = [],
+  early_bytes: List<u8>? = none,
+}
+
+data Model {
+  code: List<u8>,
+  hardware: Hardware,
+  memory: List<u8>,
+  iterations: List<Iteration>,  // the oldest is first
+  habits: Map<Int, Habit> = Map(),
+  counts: Counts = Counts {},
+  now: Int = 0,
+  has_ended: Bool = false,
+}
+
+// Returns the counts when the program ends, or after this many cycles.
+pub fn run(
+  program: [u8],
+  data: [u8],
+  data_address: Size,
+  hardware: Hardware,
+  cycles: Int,
+) -> Counts {
+  var machine = in_order.start(data, data_address)
+  memory = replace(edit machine.outcome.memory, [])
+  var model = Model {
+    code: program[4..],
+    hardware,
+    memory,
+    iterations: [Iteration { machine, ready_at: 0 }],
+  }
+
+  while model.now < cycles and not model.has_ended { model.run_cycle() }
+  model.counts
+}
+
+fn Model.run_cycle(edit self) {
+  while not @has_ended
+      and @iterations.find_where(one => one.hold is none and one.ready_at <= @now) is some(rank) {
+    @step(rank)
+  }
+
+  @now += 1
+  for rank in 0..@iterations.size {
+    if @iterations[rank].hold is some(:load(wait)) and @is_over(rank, wait) {
+      @iterations[rank].hold = none
+      @iterations[rank].ready_at = @now
+    }
+  }
+}
+
+// Tries the iteration's next instruction on a copy of its machine, and keeps that if it may go on.
+fn Model.step(edit self, rank: Int) {
+  before = @iterations[rank].machine
+  var after = Machine { ..before, outcome: Outcome { memory: @memory_for(rank) } }
+  _ = after.step(@code) catch _ {
+    if rank == 0 { @has_ended = true } else { @iterations[rank].hold = :faulted }
+    return
+  }
+
+  Outcome { memory, cycles, .. } = replace(edit after.outcome, Outcome { memory: [] })
+  (first, end) = after.last_access
+  opcode = @code[8 * before.pc]
+  match opcode {
+    0 | 1 | 3 | 4 if rank > 0 => {  // halt, out, next, exit
+      @iterations[rank].hold = :until_oldest
+      @iterations[rank].has_finished = opcode != 1
+    }
+    0 => {
+      @drop_later_iterations()
+      (@has_ended, @counts.halted_after) = (true, @now + 1)
+    }
+    2 => return @begin_loop(after)
+    3 => return @retire()
+    4 => @drop_later_iterations()
+    23..=26 => @load(rank, before.pc, first, memory[first..end])
+    27..=30 => @store(rank, before.pc, first, memory[first..end])
+    else => {}
+  }
+
+  if @iterations[rank].hold is none {
+    @iterations[rank].machine = after
+    @iterations[rank].ready_at = @now + cycles
+  }
+}
+
+fn Model.memory_for(self, rank: Int) -> List<u8> {
+  var memory = copy @memory
+  for iteration in @iterations[..rank + 1] {
+    for address, value in iteration.stored { memory[address] = value }
+  }
+
+  memory
+}
+
+fn Model.begin_loop(edit self, first: Machine) {
+  @iterations = List.filled_by(@hardware.cores, number => Iteration {
+    machine: first.iteration_after(number),
+    ready_at: @now + 1 + (if number == 0 { 0 } else { 4 }),
+  })
+}
+
+fn Model.retire(edit self) {
+  machine = @iterations[0].machine.iteration_after(@hardware.cores)
+  @iterations.push(Iteration { machine, ready_at: @now + 1 })
+  @iterations.remove(0)
+
+  @memory = @memory_for(0)
+  edit oldest = @iterations[0]
+  if oldest.hold.take() is not none { oldest.ready_at = @now + 1 }
+  oldest.ready_at += word_count(oldest.stored.keys())
+  oldest.stored = Map()
+}
+
+fn Model.drop_later_iterations(edit self) {
+  dropped = @iterations.split_off(1)
+  @counts.discarded += dropped.size
+  @counts.hidden_faults += dropped.count(iteration => iteration.hold == :faulted)
+}
+
+fn Model.load(edit self, rank: Int, pc: Int, first: Int, bytes: [u8]) {
+  if @habits.get(pc)?.wait is some(wait) and not @is_over(rank, wait) {
+    @counts.load_waits += 1
+    @iterations[rank].early_bytes = copy bytes
+    @iterations[rank].hold = :load(wait)
+    return
+  }
+
+  if rank > 0 {
+    var reads = @iterations[rank].reads
+    for i, value in bytes {
+      address = first + i
+      if not @iterations[rank].stored.has(address) { reads.push(ByteRead { address, value, pc }) }
+    }
+
+    if Set.of(reads.map(entry_of)).size > @hardware.read_buffer { return @wait_for_room(rank) }
+    @iterations[rank].reads = reads
+  }
+
+  early_bytes = @iterations[rank].early_bytes.take() else return
+  edit habit = @habits.get_or_insert(pc, Habit {})
+  if habit.wait is none { return }
+  habit.needless_waits = if early_bytes == bytes { habit.needless_waits + 1 } else { 0 }
+  if habit.needless_waits == 8 { habit = Habit {} }
+}
+
+fn Model.store(edit self, rank: Int, pc: Int, first: Int, bytes: [u8]) {
+  if rank == 0 {
+    for i, value in bytes { @memory[first + i] = value }
+  } else if word_count(@iterations[rank].stored.keys() + [first]) <= @hardware.write_buffer {
+    for i, value in bytes { @iterations[rank].stored[first + i] = value }
+  } else {
+    return @wait_for_room(rank)
+  }
+
+  for reader in rank + 1..@iterations.size {
+    load_pc = @stale_load(reader) else continue
+    @counts.restarts.push(Restart { load_pc, store_pc: pc, redone: @iterations.size - reader })
+    @learn(load_pc, if @iterations[rank].has_run(pc) { :for_finish } else { :for_store(pc) })
+    for edit later in @iterations[reader..] {
+      later = Iteration { machine: later.machine.iteration_after(0), ready_at: @now + 1 + 4 }
+    }
+  }
+
+  @iterations[rank].store_pcs.push(pc)
+}
+
+// Returns the load of the first entry in the read buffer that has a byte which is out of date.
+fn Model.stale_load(self, rank: Int) -> Int? {
+  reads = @iterations[rank].reads
+  stale = reads.filter(seen => {
+    writer = @iterations[..rank].last_where(earlier => earlier.stored.has(seen.address))
+    seen.value != (writer?.stored.get(seen.address) else @memory[seen.address])
+  })
+
+  reads.first_where(seen => stale.any(other => entry_of(other) == entry_of(seen)))?.pc
+}
+
+fn Model.learn(edit self, load_pc: Int, wait: Wait) {
+  edit habit = @habits.get_or_insert(load_pc, Habit {})
+  habit.restarts += 1
+  habit.needless_waits = 0
+  if habit.restarts >= 2 and habit.wait != :for_finish { habit.wait = wait }
+}
+
+fn Model.wait_for_room(edit self, rank: Int) {
+  @counts.buffer_waits += 1
+  @iterations[rank].hold = :until_oldest
+}
+
+fn Model.is_over(self, rank: Int, wait: Wait) -> Bool {
+  @iterations[..rank].all(
+    earlier => earlier.has_finished or (wait is :for_store(pc) and earlier.has_run(pc))
+  )
+}
+
+fn Iteration.has_run(self, store_pc: Int) -> Bool {
+  @store_pcs.any(pc => (pc - store_pc) % 64 == 0)
+}
+
+fn entry_of(seen: ByteRead) -> (Int, Int) { (seen.address / 8, seen.pc) }
+
+fn word_count(addresses: [Int]) -> Int { Set.of(addresses.map(address => address / 8)).size }
