@@ -121,6 +121,15 @@ pub spec fn reads_agree(entries: [Read], word: Size, value: u64) -> Bool {
   every entry in entries { entry.agrees(word, value) }
 }
 
+// Whether every value that the earlier entries ruled out is still ruled out.
+pub spec fn keeps_reads(before: [Read], after: [Read]) -> Bool {
+  every word: Size {
+    every value: u64 {
+      if reads_agree(after, word, value) { reads_agree(before, word, value) }
+    }
+  }
+}
+
 pub spec fn Read.agrees(self, word: Size, value: u64) -> Bool {
   @word != word or @seen.matches(value)
 }

@@ -4,7 +4,7 @@
 // restart the one of rank 0, so it reads and writes main memory itself, and its buffers stay empty.
 part speculation_lemmas
 
-import ./buffers { Read, ReadBuffer, Write, WriteBuffer, patch_in, reads_agree }
+import ./buffers { Read, ReadBuffer, Write, WriteBuffer, keeps_reads, patch_in, reads_agree }
 import ./memory { Access, Memory, Patch }
 
 type Buffers { reads: ReadBuffer, writes: WriteBuffer }
@@ -68,7 +68,17 @@ pub fn SpeculativeMemory.load(edit self, rank: Size, access: Access, load_pc: Si
     rank > 0 and @by_rank[rank].reads.entries.size == @by_rank[rank].reads.capacity
   }
 
-  claim @committed == old @committed
+  // It changes nothing but this iteration's read buffer, which forgets no read.
+  claim if result is none { self == old self }
+  claim @committed == old @committed and @by_rank.size == old @by_rank.size
+  claim every other in 0..@by_rank.size {
+    @by_rank[other].writes == (old @by_rank)[other].writes
+      and if other == rank {
+        keeps_reads((old @by_rank)[rank].reads.entries, @by_rank[rank].reads.entries)
+      } else {
+        @by_rank[other].reads == (old @by_rank)[other].reads
+      }
+  }
 
   // The read is recorded, so any change that would alter the result puts the buffer out of date.
   claim if rank > 0 and result is some(value) {
@@ -96,6 +106,21 @@ pub fn SpeculativeMemory.load(edit self, rank: Size, access: Access, load_pc: Si
 // its successors, and the caller has to restart them.
 pub fn SpeculativeMemory.store(edit self, rank: Size, write: Write) -> StoreResult {
   claim if rank > 0 { @committed == old @committed } else { result is not :full }
+
+  claim @by_rank.size == old @by_rank.size
+  claim if result is :full {
+    self == old self and @by_rank[rank].writes.entries.size == @by_rank[rank].writes.capacity
+  }
+
+  // The writer keeps its reads and its other writes. The store is buffered even if it changes no
+  // value, since it has to hide an earlier iteration's later store.
+  claim if rank > 0 and result is not :full {
+    @by_rank[rank].reads == (old @by_rank)[rank].reads and every word: Size {
+      before = patch_in((old @by_rank)[rank].writes.entries, word)
+      patch_in(@by_rank[rank].writes.entries, word)
+        == if word == write.word { before.followed_by(write.patch) } else { before }
+    }
+  }
 
   // The load that's blamed really did see something else.
   claim if result is :corrected(early) {
@@ -163,6 +188,10 @@ pub fn SpeculativeMemory.retire_oldest(edit self) -> Size {
   claim every rank in 0..@by_rank.size - 1 {
     every word: Size { @view(rank, word) == (old self).view(rank + 1, word) }
   }
+
+  // Those that are still speculative keep their reads and writes, and the new one has none.
+  claim @by_rank.size == old @by_rank.size and @by_rank[@by_rank.size - 1].is_empty()
+  claim every rank in 1..@by_rank.size - 1 { @by_rank[rank] == (old @by_rank)[rank + 1] }
 
   @by_rank.rotate_left(1)
   words = @by_rank[0].writes.entries.size
