@@ -69,6 +69,8 @@ fn read_data(options: RunOptions) -> List<u8> {
 }
 
 fn RunOptions.config(self) -> Config {
+  claim result.read_buffer == @read_buffer and result.write_buffer == @write_buffer
+
   Config {
     cores: @cores,
     read_buffer: @read_buffer,

@@ -74,6 +74,32 @@ test "run names the pair that caused restarts, and dumps the final memory" with 
   })
 }
 
+// Whether the second iteration overflows a buffer when it accesses this many words. The first is
+// slow enough to leave it the time.
+fn overflows(mnemonic: Str, words: Int, options: Str) -> Bool {
+  accesses = List.filled_by(words, word => "{mnemonic} r4, [{8 * word}]\n").join("")
+  delay = "div r4, r4, 1\n".repeat(words)
+  source = "loop r3\nbeq r3, r0, first\n{accesses}next\nfirst: {delay}halt"
+  write_file("p", isa.encode(assembly.assemble(source)))
+  result = run_command("run p --cores 2 {options}")
+  expect result.exit_code == 0
+  not result.stdout.contains(" 0 for a full buffer")
+}
+
+test "each buffer has room for exactly the entries that its own option gives it" with scenarios {
+  (options, reads, writes) = each(
+    ("", 32, 16),
+    ("--read-buffer 3", 3, 16),
+    ("--write-buffer 3", 32, 3),
+    ("--read-buffer 1 --write-buffer 256", 1, 256),
+    ("--read-buffer 256 --write-buffer 1", 256, 1),
+  )
+  with_tool(() => {
+    expect not overflows("ld64", reads, options) and overflows("ld64", reads + 1, options)
+    expect not overflows("st64", writes, options) and overflows("st64", writes + 1, options)
+  })
+}
+
 test "a program that doesn't halt exits with 1, after what it had printed" with scenarios {
   (trouble, message) = each(
     ("div r1, r1, 0", "fault at instruction 1: div r1, r1, 0: division by zero"),

@@ -9,7 +9,7 @@ import ./fault { Fault }
 import ./isa { Instruction, Register }
 import ./memory { Memory, Width }
 import ./predictor { Predictor, StoreHistory, Wait }
-import ./speculation { EarlyRead, SpeculativeMemory }
+import ./speculation { EarlyRead, Sizes, SpeculativeMemory }
 import ./statistics { Pair, Statistics }
 
 const max_cores = 64
@@ -64,19 +64,23 @@ pub type Processor {
   oldest: Size = 0,  // the number of the oldest iteration in flight
   ring: [Iteration; max_cores] = [Iteration {}; max_cores],
 }
+  // Every core has buffers of the sizes that were asked for.
+  claim @memory.sizes
+    == Sizes { cores: @config.cores, reads: @config.read_buffer, writes: @config.write_buffer }
 
 // The program starts at instruction 0, with the data's address in r1 and its size in r2.
 pub fn Processor.new(program: [Instruction], data: [u8], config: Config) -> Processor {
+  claim result.config == config
+
   var processor = Processor {
     program,
     config,
     predictor: Predictor(program.size),
-    memory: SpeculativeMemory(
-      Memory(config.data_address, data),
-      config.cores,
-      config.read_buffer,
-      config.write_buffer,
-    ),
+    memory: SpeculativeMemory(Memory(config.data_address, data), Sizes {
+      cores: config.cores,
+      reads: config.read_buffer,
+      writes: config.write_buffer,
+    }),
   }
 
   processor.ring[0].core.set(1, config.data_address)

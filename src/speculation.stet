@@ -9,8 +9,16 @@ import ./memory { Access, Memory, Patch }
 
 type Buffers { reads: ReadBuffer, writes: WriteBuffer }
 
-pub type SpeculativeMemory { pub readonly committed: Memory, by_rank: List<Buffers> }
+// How many cores there are, and how many entries each one's buffers have room for.
+pub data Sizes { cores: Size, reads: Size, writes: Size }
+
+pub type SpeculativeMemory {
+  pub readonly committed: Memory,
+  pub readonly sizes: Sizes,
+  by_rank: List<Buffers>,
+}
   claim @by_rank.size >= 1 and @by_rank[0].is_empty()
+  claim @by_rank.size == @sizes.cores and every buffers in @by_rank { buffers.has_sizes(@sizes) }
 
   // No iteration goes on with a value that's out of date.
   claim every rank in 1..@by_rank.size { is_up_to_date(@committed.words, @by_rank, rank) }
@@ -29,6 +37,10 @@ spec fn is_up_to_date(words: [u64], by_rank: [Buffers], rank: Int) -> Bool {
 
 spec fn Buffers.is_empty(self) -> Bool { @reads.entries.size == 0 and @writes.entries.size == 0 }
 
+spec fn Buffers.has_sizes(self, sizes: Sizes) -> Bool {
+  @reads.capacity == sizes.reads and @writes.capacity == sizes.writes
+}
+
 spec fn SpeculativeMemory.view(self, rank: Int, word: Size) -> u64 {
   in_order(@committed.words, @by_rank, rank, word)
 }
@@ -38,16 +50,11 @@ pub data EarlyRead { rank: Size, load_pc: Size }
 
 pub type StoreResult = stored | corrected(EarlyRead) | full
 
-pub fn SpeculativeMemory.new(
-  take committed: Memory,
-  cores: Size,
-  reads: Size,
-  writes: Size,
-) -> SpeculativeMemory {
-  require cores >= 1
+pub fn SpeculativeMemory.new(take committed: Memory, sizes: Sizes) -> SpeculativeMemory {
+  require sizes.cores >= 1
 
-  empty = Buffers { reads: ReadBuffer(reads), writes: WriteBuffer(writes) }
-  SpeculativeMemory { committed, by_rank: List.filled(cores, empty) }
+  empty = Buffers { reads: ReadBuffer(sizes.reads), writes: WriteBuffer(sizes.writes) }
+  SpeculativeMemory { committed, sizes, by_rank: List.filled(sizes.cores, empty) }
 }
 
 // Returns a word as an iteration would see it now, without recording a read.

@@ -2,7 +2,7 @@ import random
 import ./memory { Width }
 
 fn four_cores(buffer_size: Size = 64) -> SpeculativeMemory {
-  SpeculativeMemory(Memory(16, []), 4, buffer_size, buffer_size)
+  SpeculativeMemory(Memory(16, []), Sizes { cores: 4, reads: buffer_size, writes: buffer_size })
 }
 
 fn SpeculativeMemory.get(
