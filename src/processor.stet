@@ -35,6 +35,9 @@ pub data Config {
 
 pub type Ending = halted | faulted(pc: Int, Fault) | out_of_cycles
 
+// What a turn shows the outside world. Only `run` acts on it, so that claims on a turn cover it.
+type Event = prints(Int) | ends(Ending)
+
 // Why an iteration can't go on. Every hold ends when it becomes the oldest, and a load's may end
 // sooner.
 type Hold = cannot_undo | faulted | buffer_full | load(Wait)
@@ -98,7 +101,11 @@ pub fn Processor.run(edit self, print: fn(Int)) -> Ending {
     while rank < @in_flight() {
       // If the oldest retires, another takes its rank, and may be ready too.
       while @at(rank).ready_at <= @now {
-        if @take_turn(rank, print) is some(ending) { return ending }
+        match @take_turn(rank) {
+          some(:prints(number)) => print(number)
+          some(:ends(ending)) => return ending
+          none => {}
+        }
       }
 
       next_cycle = min(next_cycle, @at(rank).ready_at)
@@ -116,14 +123,14 @@ fn Processor.in_flight(self) -> CoreCount {
 
 fn Processor.at(self, rank: Size) -> edit Iteration { @ring[(@oldest + rank) % max_cores] }
 
-fn Processor.take_turn(edit self, rank: Size, print: fn(Int)) -> Ending? {
-  // An iteration that may yet be thrown away can't change memory, halt or fault.
+fn Processor.take_turn(edit self, rank: Size) -> Event? {
+  // An iteration that may yet be thrown away can't change memory, print, halt or fault.
   claim if rank > 0 {
     result is none and @memory.committed == old @memory.committed
   }
 
-  @execute(rank, print) catch fault {
-    if rank == 0 { return :faulted(@at(0).core.pc, fault) }
+  @execute(rank) catch fault {
+    if rank == 0 { return :ends(:faulted(@at(0).core.pc, fault)) }
 
     // It may have read a value too early, or be beyond the exit. If the fault is real, it happens
     // again when this iteration is the oldest.
@@ -132,7 +139,7 @@ fn Processor.take_turn(edit self, rank: Size, print: fn(Int)) -> Ending? {
   }
 }
 
-fn Processor.execute(edit self, rank: Size, print: fn(Int)) -> Ending? {
+fn Processor.execute(edit self, rank: Size) -> Event? {
   instruction = @program.get(@at(rank).core.pc) else fail Fault.no_instruction
   match instruction.opcode {
     :ld8 => @load(rank, instruction, :one)
@@ -152,8 +159,9 @@ fn Processor.execute(edit self, rank: Size, print: fn(Int)) -> Ending? {
     }
     :out if rank > 0 => @hold(rank, :cannot_undo)
     :out => {
-      print(@at(0).core.value(instruction))
+      number = @at(0).core.value(instruction)
       @complete(0, instruction)
+      return :prints(number)
     }
     :begin_loop => @begin_loop(instruction)
     :next => @retire_oldest(instruction)
@@ -165,7 +173,7 @@ fn Processor.execute(edit self, rank: Size, print: fn(Int)) -> Ending? {
     :halt => {
       if @current_loop is not none { @end_loop() }
       @statistics.cycles = @keep_oldest_work(instruction)
-      return :halted
+      return :ends(:halted)
     }
     :div | :rem if @at(rank).core.value(instruction) == 0 => fail Fault.division_by_zero
     else => @run_ahead(rank, 0)
