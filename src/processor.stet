@@ -71,6 +71,9 @@ pub type Processor {
   claim @memory.sizes
     == Sizes { cores: @config.cores, reads: @config.read_buffer, writes: @config.write_buffer }
 
+  // Nothing that was done beyond a loop's exit is left for the next loop to find.
+  claim if @current_loop is none { @memory.is_empty_from(0) }
+
 // The program starts at instruction 0, with the data's address in r1 and its size in r2.
 pub fn Processor.new(program: [Instruction], data: [u8], config: Config) -> Processor {
   claim result.config == config
@@ -101,6 +104,8 @@ pub fn Processor.run(edit self, print: fn(Int)) -> Ending {
     while rank < @in_flight() {
       // If the oldest retires, another takes its rank, and may be ready too.
       while @at(rank).ready_at <= @now {
+        invariant rank < @in_flight()
+
         match @take_turn(rank) {
           some(:prints(number)) => print(number)
           some(:ends(ending)) => return ending
@@ -124,9 +129,13 @@ fn Processor.in_flight(self) -> CoreCount {
 fn Processor.at(self, rank: Size) -> edit Iteration { @ring[(@oldest + rank) % max_cores] }
 
 fn Processor.take_turn(edit self, rank: Size) -> Event? {
-  // An iteration that may yet be thrown away can't change memory, print, halt or fault.
+  proved require rank < @in_flight()
+
+  // An iteration that may yet be thrown away can't change memory, print, halt, fault or exit.
   claim if rank > 0 {
-    result is none and @memory.committed == old @memory.committed
+    result is none
+      and @memory.committed == old @memory.committed
+      and @in_flight() == (old self).in_flight()
   }
 
   @execute(rank) catch fault {
@@ -140,6 +149,8 @@ fn Processor.take_turn(edit self, rank: Size) -> Event? {
 }
 
 fn Processor.execute(edit self, rank: Size) -> Event? {
+  proved require rank < @in_flight()
+
   instruction = @program.get(@at(rank).core.pc) else fail Fault.no_instruction
   match instruction.opcode {
     :ld8 => @load(rank, instruction, :one)
@@ -183,6 +194,8 @@ fn Processor.execute(edit self, rank: Size) -> Event? {
 }
 
 fn Processor.load(edit self, rank: Size, instruction: Instruction, width: Width) {
+  proved require rank < @in_flight()
+
   access = @memory.committed.locate(@at(rank).core.address(instruction), width)
   pc = @at(rank).core.pc
   if @predictor.wait_for(pc) is some(wait) and not @is_wait_over(rank, wait) {
@@ -201,6 +214,8 @@ fn Processor.load(edit self, rank: Size, instruction: Instruction, width: Width)
 }
 
 fn Processor.store(edit self, rank: Size, instruction: Instruction, width: Width) {
+  proved require rank < @in_flight()
+
   access = @memory.committed.locate(@at(rank).core.address(instruction), width)
   patch = access.patch_for(@at(rank).core.registers[instruction.d])
   pc = @at(rank).core.pc
@@ -268,6 +283,8 @@ fn Processor.retire_oldest(edit self, instruction: Instruction) {
 
 // The oldest iteration carries on as the program, and the others are dropped.
 fn Processor.end_loop(edit self) {
+  claim @current_loop is none and @memory.committed == old @memory.committed
+
   @statistics.kept_iterations += 1
   for rank in 1..@config.cores {
     @statistics.discarded_iterations += 1

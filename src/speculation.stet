@@ -45,6 +45,11 @@ spec fn SpeculativeMemory.view(self, rank: Int, word: Size) -> u64 {
   in_order(@committed.words, @by_rank, rank, word)
 }
 
+// Whether the iterations from this rank on have no recorded reads and no buffered writes.
+pub spec fn SpeculativeMemory.is_empty_from(self, first_rank: Int) -> Bool {
+  every rank, buffers in @by_rank { rank < first_rank or buffers.is_empty() }
+}
+
 // The iteration of this rank read a value too early, with the load at this position.
 pub data EarlyRead { rank: Size, load_pc: Size }
 
