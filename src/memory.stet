@@ -64,7 +64,44 @@ pub fn Access.patch_for(self, value: Int) -> Patch {
   Patch { mask: @mask, bits: u64.wrap(value) <<% @shift }
 }
 
-pub type Memory { pub readonly words: List<u64>, size: Size }
+// The bytes that begin at an address.
+pub spec fn access_at(address: Size, width: Width) -> Access {
+  shift = address % 8 * 8
+  Access { word: address / 8, shift, mask: width.mask <<% shift }
+}
+
+pub spec fn access_fault(memory_size: Size, address: Int, width: Width) -> Fault? {
+  if address < 0 or address + width.size > memory_size { return :outside_memory(address) }
+  if address % width.size != 0 { :misaligned(address) } else { none }
+}
+
+spec fn byte_of(word: u64, index: Int) -> u8 { u8.wrap(word >> ((index & 7) * 8)) }
+
+// A load gets the addressed bytes, lowest first, and then zeros. A store changes just those bytes.
+pub proof fn access_covers_its_bytes(
+  address: Size,
+  width: Width,
+  word: u64,
+  value: u64,
+  index: u8,
+) {
+  require address % width.size == 0, index < 8
+
+  spec access = access_at(address, width)
+  spec first = address - 8 * access.word
+  claim 0 <= first and first + width.size <= 8
+  claim byte_of(u64.wrap(access.value_in(word)), index)
+    == if index < width.size { byte_of(word, first + index) } else { 0 }
+  claim byte_of(access.patch_for(Int.wrap(value)).over(word), index)
+    == if first <= index < first + width.size {
+      byte_of(value, index - first)
+    } else {
+      byte_of(word, index)
+    }
+}
+
+pub type Memory { pub readonly words: List<u64>, pub readonly size: Size }
+  claim @words.size == @size.ceil_div(word_size)
 
 // Makes a memory that has `data_address` zeros, and then ends with the data.
 pub fn Memory.new(data_address: Size, data: [u8]) -> Memory {
@@ -83,6 +120,12 @@ pub fn Memory.new(data_address: Size, data: [u8]) -> Memory {
 }
 
 pub fn Memory.locate(self, address: Int, width: Width) -> Access {
+  claim if access_fault(@size, address, width) is some(fault) {
+    fails fault
+  } else {
+    succeeds and result == access_at(address, width)
+  }
+
   if not 0 <= address <= @size - width.size { fail Fault.outside_memory(address) }
   if (address & (width.size - 1)) != 0 { fail Fault.misaligned(address) }
 
