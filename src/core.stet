@@ -1,5 +1,6 @@
 // One core's registers, and the instructions that touch nothing else.
 import ./isa { Instruction, Register, register_count }
+import ./sequential { private_runs_join, runs_privately }
 
 pub data Core { registers: [Int; register_count] = [0; register_count], pc: Int = 0 }
 
@@ -20,8 +21,13 @@ pub fn Core.address(self, instruction: Instruction) -> Int {
 // Runs up to `limit` instructions, and returns the cycles that they take. It stops before one that
 // faults, or that another core could notice. Arithmetic wraps, as it does in hardware.
 pub fn Core.run_private(edit self, program: [Instruction], limit: u16) -> Int {
+  claim result >= 0 and runs_privately(program, old self, self, result)
+
   var pc = @pc, cycles = 0
   for _ in 0..limit {
+    invariant cycles >= 0 and runs_privately(program, old self, Core { ..self, pc }, cycles)
+
+    spec before = Core { ..self, pc }
     instruction = program.get(pc) else break
     a = @registers[instruction.a]
     b = @registers[instruction.b]
@@ -55,6 +61,14 @@ pub fn Core.run_private(edit self, program: [Instruction], limit: u16) -> Int {
     }
 
     pc = next
+    proof private_runs_join(
+      program,
+      old self,
+      before,
+      Core { ..self, pc },
+      cycles,
+      instruction.opcode.cycles,
+    )
     cycles += instruction.opcode.cycles
   }
 

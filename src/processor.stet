@@ -54,7 +54,7 @@ data Iteration {
 }
 
 // Every iteration starts as a copy of `entry`, with its own number in `counter`.
-data Loop { entry: Core, counter: Register }
+pub data Loop { entry: Core, counter: Register }
 
 pub type Processor {
   pub readonly memory: SpeculativeMemory,
