@@ -45,7 +45,7 @@ pub spec fn State.ending(self, program: [Instruction]) -> Ending? {
 
 // Runs an instruction that doesn't end the program.
 pub spec fn State.step(self, instruction: Instruction) -> State {
-  core = Core { ..@core, pc: Int.wrap(@core.pc + 1) }
+  core = past_instruction(@core)
   if width_of(instruction.opcode) is some(width) {
     access = access_at(Size.of(address(@core, instruction)) else 0, width)
     word = @words.get(access.word) else return self
@@ -74,6 +74,8 @@ spec fn State.beginning(self, marked: Loop, iteration: Int) -> State {
 pub spec fn first_core(marked: Loop, iteration: Int) -> Core {
   with_register(marked.entry, marked.counter, iteration)
 }
+
+pub spec fn past_instruction(core: Core) -> Core { Core { ..core, pc: Int.wrap(core.pc + 1) } }
 
 // Does arithmetic or a branch, for a core whose position is already past the instruction.
 spec fn computed(core: Core, instruction: Instruction) -> Core {

@@ -1,0 +1,141 @@
+// What makes a speculative iteration's work safe to keep, and why each of its instructions
+// preserves that. This is only for proofs.
+import ./buffers { Read, Write, keeps_reads, patch_in, reads_agree }
+import ./core { Core }
+import ./isa { Instruction }
+import ./memory { Access, access_at, access_fault }
+import ./sequential {
+  State, address, past_instruction, runs_join, runs_privately, width_of, with_register,
+}
+
+// What an iteration has done since it last started.
+pub spec data Attempt { start: Core, core: Core, work: Int, reads: List<Read>, writes: List<Write> }
+
+// Whether running in order would have done the same, from any memory that agrees with the reads.
+// So it doesn't matter what the earlier iterations go on to store, unless they correct a read.
+pub spec fn Attempt.is_faithful(self, program: [Instruction], memory_size: Size) -> Bool {
+  @work >= 0 and every state: State {
+    if @can_follow(state, memory_size) { @replays(program, state) }
+  }
+}
+
+pub spec fn Attempt.can_follow(self, state: State, memory_size: Size) -> Bool {
+  state.core == @start
+    and state.memory_size == memory_size
+    and memory_size <= 8 * state.words.size
+    and every word: Size { reads_agree(@reads, word, state.words.get(word) else 0) }
+}
+
+pub spec fn Attempt.replays(self, program: [Instruction], state: State) -> Bool {
+  state.after(program, @work) is some(reached)
+    and reached == State { ..state, core: @core, words: reached.words }
+    and reached.words.size == state.words.size
+    and every word: Size {
+      if word < state.words.size {
+        reached.words[word] == patch_in(@writes, word).over(state.words[word])
+      }
+    }
+}
+
+// Whether the core's next instruction is this one, and touches these bytes without a fault.
+pub spec fn is_next_access(
+  program: [Instruction],
+  memory_size: Size,
+  core: Core,
+  instruction: Instruction,
+  access: Access,
+) -> Bool {
+  program.get(core.pc) == instruction
+    and width_of(instruction.opcode) is some(width)
+    and access_fault(memory_size, address(core, instruction), width) is none
+    and access == access_at(address(core, instruction), width)
+}
+
+pub proof fn private_run_is_faithful(
+  program: [Instruction],
+  memory_size: Size,
+  before: Attempt,
+  after: Attempt,
+) {
+  require before.is_faithful(program, memory_size), after.work >= before.work
+  require runs_privately(program, before.core, after.core, after.work - before.work)
+  require after == Attempt { ..before, core: after.core, work: after.work }
+  claim after.is_faithful(program, memory_size)
+
+  prove every state: State {
+    if after.can_follow(state, memory_size) { after.replays(program, state) }
+  } by {
+    prove before.can_follow(state, memory_size)
+    runs_join(program, state, before.work, after.work - before.work)
+  }
+}
+
+pub proof fn load_is_faithful(
+  program: [Instruction],
+  memory_size: Size,
+  before: Attempt,
+  after: Attempt,
+  instruction: Instruction,
+  access: Access,
+  value: Int,
+) {
+  require before.is_faithful(program, memory_size),
+    instruction.opcode is :ld8 | :ld16 | :ld32 | :ld64
+  require is_next_access(program, memory_size, before.core, instruction, access)
+  require after == Attempt {
+    ..before,
+    core: with_register(past_instruction(before.core), instruction.d, value),
+    work: before.work + instruction.opcode.cycles,
+    reads: after.reads,
+  }
+
+  require keeps_reads(before.reads, after.reads)
+  require every inherited: u64 {
+    if reads_agree(after.reads, access.word, inherited) {
+      value == access.value_in(patch_in(after.writes, access.word).over(inherited))
+    }
+  }
+
+  claim after.is_faithful(program, memory_size)
+
+  prove every state: State {
+    if after.can_follow(state, memory_size) { after.replays(program, state) }
+  } by {
+    prove before.can_follow(state, memory_size)
+    runs_join(program, state, before.work, instruction.opcode.cycles)
+  }
+}
+
+pub proof fn store_is_faithful(
+  program: [Instruction],
+  memory_size: Size,
+  before: Attempt,
+  after: Attempt,
+  instruction: Instruction,
+  access: Access,
+) {
+  require before.is_faithful(program, memory_size),
+    instruction.opcode is :st8 | :st16 | :st32 | :st64
+  require is_next_access(program, memory_size, before.core, instruction, access)
+  require after == Attempt {
+    ..before,
+    core: past_instruction(before.core),
+    work: before.work + instruction.opcode.cycles,
+    writes: after.writes,
+  }
+
+  require every word: Size {
+    patch = access.patch_for(before.core.registers[instruction.d])
+    had = patch_in(before.writes, word)
+    patch_in(after.writes, word) == if word == access.word { had.followed_by(patch) } else { had }
+  }
+
+  claim after.is_faithful(program, memory_size)
+
+  prove every state: State {
+    if after.can_follow(state, memory_size) { after.replays(program, state) }
+  } by {
+    prove before.can_follow(state, memory_size)
+    runs_join(program, state, before.work, instruction.opcode.cycles)
+  }
+}
