@@ -9,25 +9,35 @@ import ./sequential {
 }
 
 // What an iteration has done since it last started.
-pub spec data Attempt { start: Core, core: Core, work: Int, reads: List<Read>, writes: List<Write> }
+pub spec data Attempt {
+  program: List<Instruction>,
+  memory_size: Size,
+  start: Core,
+  core: Core,
+  work: Int,
+  reads: List<Read>,
+  writes: List<Write>,
+}
 
 // Whether running in order would have done the same, from any memory that agrees with the reads.
 // So it doesn't matter what the earlier iterations go on to store, unless they correct a read.
-pub spec fn Attempt.is_faithful(self, program: [Instruction], memory_size: Size) -> Bool {
+pub spec fn Attempt.is_faithful(self) -> Bool {
+  opaque
+
   @work >= 0 and every state: State {
-    if @can_follow(state, memory_size) { @replays(program, state) }
+    if @can_follow(state) { @replays(state) }
   }
 }
 
-pub spec fn Attempt.can_follow(self, state: State, memory_size: Size) -> Bool {
+pub spec fn Attempt.can_follow(self, state: State) -> Bool {
   state.core == @start
-    and state.memory_size == memory_size
-    and memory_size <= 8 * state.words.size
+    and state.memory_size == @memory_size
+    and @memory_size <= 8 * state.words.size
     and every word: Size { reads_agree(@reads, word, state.words.get(word) else 0) }
 }
 
-pub spec fn Attempt.replays(self, program: [Instruction], state: State) -> Bool {
-  state.after(program, @work) is some(reached)
+pub spec fn Attempt.replays(self, state: State) -> Bool {
+  state.after(@program, @work) is some(reached)
     and reached == State { ..state, core: @core, words: reached.words }
     and reached.words.size == state.words.size
     and every word: Size {
@@ -37,55 +47,53 @@ pub spec fn Attempt.replays(self, program: [Instruction], state: State) -> Bool 
     }
 }
 
-// Whether the core's next instruction is this one, and touches these bytes without a fault.
-pub spec fn is_next_access(
-  program: [Instruction],
-  memory_size: Size,
-  core: Core,
-  instruction: Instruction,
-  access: Access,
-) -> Bool {
-  program.get(core.pc) == instruction
-    and width_of(instruction.opcode) is some(width)
-    and access_fault(memory_size, address(core, instruction), width) is none
-    and access == access_at(address(core, instruction), width)
+pub spec fn Attempt.is_fresh(self) -> Bool {
+  @core == @start and @work == 0 and @reads.size == 0 and @writes.size == 0
 }
 
-pub proof fn private_run_is_faithful(
-  program: [Instruction],
-  memory_size: Size,
-  before: Attempt,
-  after: Attempt,
-) {
-  require before.is_faithful(program, memory_size), after.work >= before.work
-  require runs_privately(program, before.core, after.core, after.work - before.work)
+pub spec fn Attempt.past(self, instruction: Instruction) -> Attempt {
+  Attempt { ..self, core: past_instruction(@core), work: @work + instruction.opcode.cycles }
+}
+
+// Whether the next instruction is this one, and touches these bytes without a fault.
+pub spec fn Attempt.is_about_to_access(self, instruction: Instruction, access: Access) -> Bool {
+  @program.get(@core.pc) == instruction
+    and width_of(instruction.opcode) is some(width)
+    and access_fault(@memory_size, address(@core, instruction), width) is none
+    and access == access_at(address(@core, instruction), width)
+}
+
+pub proof fn fresh_start_is_faithful(attempt: Attempt) {
+  about attempt.is_faithful()
+  claim if attempt.is_fresh() { attempt.is_faithful() }
+}
+
+pub proof fn private_run_is_faithful(before: Attempt, after: Attempt) {
+  require before.is_faithful(), after.work >= before.work
+  require runs_privately(before.program, before.core, after.core, after.work - before.work)
   require after == Attempt { ..before, core: after.core, work: after.work }
-  claim after.is_faithful(program, memory_size)
+  claim after.is_faithful()
 
   prove every state: State {
-    if after.can_follow(state, memory_size) { after.replays(program, state) }
+    if after.can_follow(state) { after.replays(state) }
   } by {
-    prove before.can_follow(state, memory_size)
-    runs_join(program, state, before.work, after.work - before.work)
+    prove before.can_follow(state)
+    runs_join(before.program, state, before.work, after.work - before.work)
   }
 }
 
 pub proof fn load_is_faithful(
-  program: [Instruction],
-  memory_size: Size,
   before: Attempt,
   after: Attempt,
   instruction: Instruction,
   access: Access,
   value: Int,
 ) {
-  require before.is_faithful(program, memory_size),
-    instruction.opcode is :ld8 | :ld16 | :ld32 | :ld64
-  require is_next_access(program, memory_size, before.core, instruction, access)
+  require before.is_faithful(), before.is_about_to_access(instruction, access)
+  require instruction.opcode is :ld8 | :ld16 | :ld32 | :ld64
   require after == Attempt {
-    ..before,
+    ..before.past(instruction),
     core: with_register(past_instruction(before.core), instruction.d, value),
-    work: before.work + instruction.opcode.cycles,
     reads: after.reads,
   }
 
@@ -96,46 +104,37 @@ pub proof fn load_is_faithful(
     }
   }
 
-  claim after.is_faithful(program, memory_size)
+  claim after.is_faithful()
 
   prove every state: State {
-    if after.can_follow(state, memory_size) { after.replays(program, state) }
+    if after.can_follow(state) { after.replays(state) }
   } by {
-    prove before.can_follow(state, memory_size)
-    runs_join(program, state, before.work, instruction.opcode.cycles)
+    prove before.can_follow(state)
+    runs_join(before.program, state, before.work, instruction.opcode.cycles)
   }
 }
 
 pub proof fn store_is_faithful(
-  program: [Instruction],
-  memory_size: Size,
   before: Attempt,
   after: Attempt,
   instruction: Instruction,
   access: Access,
 ) {
-  require before.is_faithful(program, memory_size),
-    instruction.opcode is :st8 | :st16 | :st32 | :st64
-  require is_next_access(program, memory_size, before.core, instruction, access)
-  require after == Attempt {
-    ..before,
-    core: past_instruction(before.core),
-    work: before.work + instruction.opcode.cycles,
-    writes: after.writes,
-  }
-
+  require before.is_faithful(), before.is_about_to_access(instruction, access)
+  require instruction.opcode is :st8 | :st16 | :st32 | :st64
+  require after == Attempt { ..before.past(instruction), writes: after.writes }
   require every word: Size {
     patch = access.patch_for(before.core.registers[instruction.d])
     had = patch_in(before.writes, word)
     patch_in(after.writes, word) == if word == access.word { had.followed_by(patch) } else { had }
   }
 
-  claim after.is_faithful(program, memory_size)
+  claim after.is_faithful()
 
   prove every state: State {
-    if after.can_follow(state, memory_size) { after.replays(program, state) }
+    if after.can_follow(state) { after.replays(state) }
   } by {
-    prove before.can_follow(state, memory_size)
-    runs_join(program, state, before.work, instruction.opcode.cycles)
+    prove before.can_follow(state)
+    runs_join(before.program, state, before.work, instruction.opcode.cycles)
   }
 }

@@ -1,6 +1,6 @@
 // One core's registers, and the instructions that touch nothing else.
 import ./isa { Instruction, Register, register_count }
-import ./sequential { private_runs_join, runs_privately }
+import ./sequential { can_compute, private_runs_join, runs_privately }
 
 pub data Core { registers: [Int; register_count] = [0; register_count], pc: Int = 0 }
 
@@ -22,9 +22,11 @@ pub fn Core.address(self, instruction: Instruction) -> Int {
 // faults, or that another core could notice. Arithmetic wraps, as it does in hardware.
 pub fn Core.run_private(edit self, program: [Instruction], limit: u16) -> Int {
   claim result >= 0 and runs_privately(program, old self, self, result)
+  claim if limit > 0 and can_compute(program, old self) { result > 0 }
 
   var pc = @pc, cycles = 0
-  for _ in 0..limit {
+  for done in 0..limit {
+    invariant if done == 0 { Core { ..self, pc } == old self } else { cycles > 0 }
     invariant cycles >= 0 and runs_privately(program, old self, Core { ..self, pc }, cycles)
 
     spec before = Core { ..self, pc }

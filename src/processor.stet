@@ -3,12 +3,16 @@
 // In each cycle the iterations in flight take turns, oldest first. After its turn, a core runs
 // ahead through the instructions that no other core could notice, and then sleeps for the cycles
 // that they take. That gives the same timing as one instruction a turn, with far fewer turns.
+part processor_lemmas
+
+import ./attempt { Attempt }
 import ./buffers { Write }
 import ./core { Core }
 import ./fault { Fault }
 import ./isa { Instruction, Register }
 import ./memory { Memory, Width }
 import ./predictor { Predictor, StoreHistory, Wait }
+import ./sequential { State, first_core, past_instruction, runs_join, with_register }
 import ./speculation { EarlyRead, Sizes, SpeculativeMemory }
 import ./statistics { Pair, Statistics }
 
@@ -66,6 +70,8 @@ pub type Processor {
   current_loop: Loop? = none,
   oldest: Size = 0,  // the number of the oldest iteration in flight
   ring: [Iteration; max_cores] = [Iteration {}; max_cores],
+  initial: ProofOnly<State>,                      // where a run in order begins
+  answer: ProofOnly<List<Int>> = proof_only([]),  // what has been printed
 }
   // Every core has buffers of the sizes that were asked for.
   claim @memory.sizes
@@ -76,35 +82,49 @@ pub type Processor {
 
 // The program starts at instruction 0, with the data's address in r1 and its size in r2.
 pub fn Processor.new(program: [Instruction], data: [u8], config: Config) -> Processor {
-  claim result.config == config
+  claim result.config == config and result.program == program
+  claim result.is_in_step() and result.kept_cycles() == 0
 
+  committed = Memory(config.data_address, data)
+  var core = Core {}
+  core.set(1, config.data_address)
+  core.set(2, data.size)
   var processor = Processor {
+    initial: proof_only(State { core, words: committed.words, memory_size: committed.size }),
     program,
     config,
     predictor: Predictor(program.size),
-    memory: SpeculativeMemory(Memory(config.data_address, data), Sizes {
+    memory: SpeculativeMemory(committed, Sizes {
       cores: config.cores,
       reads: config.read_buffer,
       writes: config.write_buffer,
     }),
   }
 
-  processor.ring[0].core.set(1, config.data_address)
-  processor.ring[0].core.set(2, data.size)
+  processor.ring[0].core = core
   processor
 }
 
 // Runs the program to its end, and passes `print` each number of the answer.
 pub fn Processor.run(edit self, print: fn(Int)) -> Ending {
+  proved require @is_in_step()
+  claim @has_ended_in_order(result)
+  claim @initial == old @initial and @program == old @program and @config == old @config
+  claim if result == :out_of_cycles { @config.max_cycles is some(limit) and @now >= limit }
+
   loop {
+    invariant @is_in_step()
+
     if @config.max_cycles is some(limit) and @now >= limit { return :out_of_cycles }
 
     // A turn only wakes or restarts later iterations, so one pass also finds the next busy cycle.
     var next_cycle = never_ready, rank: Size = 0
     while rank < @in_flight() {
+      invariant @is_in_step()
+
       // If the oldest retires, another takes its rank, and may be ready too.
       while @at(rank).ready_at <= @now {
-        invariant rank < @in_flight()
+        invariant rank < @in_flight() and @is_in_step()
 
         match @take_turn(rank) {
           some(:prints(number)) => print(number)
@@ -122,6 +142,20 @@ pub fn Processor.run(edit self, print: fn(Int)) -> Ending {
   }
 }
 
+// Whether a run in order reaches the same memory and answer, and then halts or faults in the same
+// way. If it halts, it has taken the cycles that the speedup is measured against.
+spec fn Processor.has_ended_in_order(self, ending: Ending) -> Bool {
+  cycles = if ending == :halted { @statistics.in_order_cycles - 1 } else { @kept_cycles() }
+  @state_in_order(cycles) is some(state)
+    and state.words == @memory.committed.words
+    and state.answer == @answer
+    and (ending == :out_of_cycles or state.ending(@program) == ending)
+}
+
+spec fn Processor.state_in_order(self, cycles: Int) -> State? { @initial.after(@program, cycles) }
+
+spec fn Processor.kept_cycles(self) -> Int { @statistics.in_order_cycles + @at(0).work }
+
 fn Processor.in_flight(self) -> CoreCount {
   if @current_loop is none { 1 } else { @config.cores }
 }
@@ -129,7 +163,8 @@ fn Processor.in_flight(self) -> CoreCount {
 fn Processor.at(self, rank: Size) -> edit Iteration { @ring[(@oldest + rank) % max_cores] }
 
 fn Processor.take_turn(edit self, rank: Size) -> Event? {
-  proved require rank < @in_flight()
+  proved require rank < @in_flight() and @is_in_step()
+  claim @has_taken_turn(old self, rank, result)
 
   // An iteration that may yet be thrown away can't change memory, print, halt, fault or exit.
   claim if rank > 0 {
@@ -149,7 +184,9 @@ fn Processor.take_turn(edit self, rank: Size) -> Event? {
 }
 
 fn Processor.execute(edit self, rank: Size) -> Event? {
-  proved require rank < @in_flight()
+  proved require rank < @in_flight() and @is_in_step()
+  claim if succeeds { @has_taken_turn(old self, rank, result) }
+  claim if fails fault { @is_stopped_by(fault, old self, rank) }
 
   instruction = @program.get(@at(rank).core.pc) else fail Fault.no_instruction
   match instruction.opcode {
@@ -170,14 +207,18 @@ fn Processor.execute(edit self, rank: Size) -> Event? {
     }
     :out if rank > 0 => @hold(rank, :cannot_undo)
     :out => {
+      proof runs_join(@program, @initial, @kept_cycles(), 1)
       number = @at(0).core.value(instruction)
+      @answer = proof_only(@answer + [number])
       @complete(0, instruction)
       return :prints(number)
     }
+    :begin_loop if @current_loop is not none => fail Fault.nested_loop
     :begin_loop => @begin_loop(instruction)
+    :next | :exit if @current_loop is none => fail Fault.no_loop
     :next => @retire_oldest(instruction)
     :exit => {
-      if @current_loop is none { fail Fault.no_loop }
+      proof runs_join(@program, @initial, @kept_cycles(), 1)
       @end_loop()
       @complete(0, instruction)
     }
@@ -187,14 +228,18 @@ fn Processor.execute(edit self, rank: Size) -> Event? {
       return :ends(:halted)
     }
     :div | :rem if @at(rank).core.value(instruction) == 0 => fail Fault.division_by_zero
-    else => @run_ahead(rank, 0)
+    else => @run_ahead(rank, @now)
   }
 
   none
 }
 
 fn Processor.load(edit self, rank: Size, instruction: Instruction, width: Width) {
-  proved require rank < @in_flight()
+  proved require @is_about_to_run(rank, instruction)
+  proved require instruction.opcode is :ld8 | :ld16 | :ld32 | :ld64
+    and sequential.width_of(instruction.opcode) == width
+  claim if succeeds { @follows(old self, rank) }
+  claim if fails fault { @is_stopped_by(fault, old self, rank) }
 
   access = @memory.committed.locate(@at(rank).core.address(instruction), width)
   pc = @at(rank).core.pc
@@ -210,11 +255,26 @@ fn Processor.load(edit self, rank: Size, instruction: Instruction, width: Width)
   }
 
   @at(rank).core.set(instruction.d, value)
+  proof runs_join(@program, @initial, @kept_cycles(), instruction.opcode.cycles)
+  proof if rank > 0 {
+    attempt.load_is_faithful(
+      (old self).attempt(rank),
+      @attempt(rank).past(instruction),
+      instruction,
+      access,
+      value,
+    )
+  }
+
   @complete(rank, instruction)
 }
 
 fn Processor.store(edit self, rank: Size, instruction: Instruction, width: Width) {
-  proved require rank < @in_flight()
+  proved require @is_about_to_run(rank, instruction)
+  proved require instruction.opcode is :st8 | :st16 | :st32 | :st64
+    and sequential.width_of(instruction.opcode) == width
+  claim if succeeds { @follows(old self, rank) }
+  claim if fails fault { @is_stopped_by(fault, old self, rank) }
 
   access = @memory.committed.locate(@at(rank).core.address(instruction), width)
   patch = access.patch_for(@at(rank).core.registers[instruction.d])
@@ -228,6 +288,23 @@ fn Processor.store(edit self, rank: Size, instruction: Instruction, width: Width
     :full => return @hold(rank, :buffer_full)
   }
 
+  proof runs_join(@program, @initial, @kept_cycles(), instruction.opcode.cycles)
+  proof if rank > 0 {
+    attempt.store_is_faithful(
+      (old self).attempt(rank),
+      @attempt(rank).past(instruction),
+      instruction,
+      access,
+    )
+  }
+
+  prove every other in 1..@in_flight() { other == rank or @attempt(other).is_faithful() } by {
+    prove other == rank
+      or @attempt(other) == (old self).attempt(other)
+      or @attempt(other).is_fresh()
+  }
+
+  prove @is_in_step_once_past(rank, instruction)
   @at(rank).stores.add(pc)
   @release_loads_after(rank)
   @complete(rank, instruction)
@@ -243,6 +320,11 @@ fn Processor.is_wait_over(self, rank: Size, wait: Wait) -> Bool {
 }
 
 fn Processor.release_loads_after(edit self, rank: Size) {
+  claim identical(self, Processor { ..old self, ring: @ring }) and @at(0) == (old self).at(0)
+  claim every slot in 0..max_cores {
+    @ring[slot].core == (old @ring)[slot].core and @ring[slot].work == (old @ring)[slot].work
+  }
+
   for later in rank + 1..@in_flight() {
     if @at(later).hold is some(:load(wait)) and @is_wait_over(later, wait) {
       @at(later).release(@now + 1)
@@ -252,23 +334,33 @@ fn Processor.release_loads_after(edit self, rank: Size) {
 
 fn Processor.restart(edit self, early: EarlyRead, store_pc: Size) {
   @statistics.count_restart(Pair { load_pc: early.load_pc, store_pc }, @config.cores - early.rank)
-  for rank in early.rank..@config.cores { @start(rank, @now + 1 + start_delay) }
+  @start_from(early.rank, @now + 1 + start_delay)
 }
 
 fn Processor.begin_loop(edit self, instruction: Instruction) {
-  if @current_loop is not none { fail Fault.nested_loop }
+  proved require @is_about_to_run(0, instruction) and instruction.opcode == :begin_loop
+  proved require @current_loop is none
+  claim @follows(old self, 0)
 
+  proof runs_join(@program, @initial, @kept_cycles(), 1)
   done_at = @keep_oldest_work(instruction)
   entry = Core { ..@at(0).core, pc: @at(0).core.pc + 1 }
   @current_loop = Loop { entry, counter: instruction.d }
   @oldest = 0
   @start(0, done_at)
-  for rank in 1..@config.cores { @start(rank, done_at + start_delay) }
+  @start_from(1, done_at + start_delay)
+  prove every rank in 1..@config.cores { @attempt(rank).is_faithful() } by {
+    prove @at(rank).work == 0 and @at(rank).core == @first_core_of(rank)
+    prove @memory.reads_of(rank).size == 0 and @memory.writes_of(rank).size == 0
+  }
 }
 
 fn Processor.retire_oldest(edit self, instruction: Instruction) {
-  if @current_loop is none { fail Fault.no_loop }
+  proved require @is_about_to_run(0, instruction) and instruction.opcode == :next
+  proved require @current_loop is not none
+  claim @follows(old self, 0)
 
+  proof runs_join(@program, @initial, @kept_cycles(), 1)
   done_at = @keep_oldest_work(instruction)
   @statistics.kept_iterations += 1
   @oldest += 1
@@ -276,6 +368,16 @@ fn Processor.retire_oldest(edit self, instruction: Instruction) {
 
   // The successor spends a cycle on each word that it moves from its buffer to memory.
   words = @memory.retire_oldest()
+  proof if @config.cores > 1 {
+    successor_takes_over(old self, instruction, @memory.committed.words)
+  }
+
+  prove @state_in_order(@kept_cycles()) == @oldest_state()
+  prove every rank in 1..@config.cores - 1 { @attempt(rank) == (old self).attempt(rank + 1) }
+  prove every rank in 1..@config.cores { @attempt(rank).is_faithful() } by {
+    cases rank < @config.cores - 1
+  }
+
   @at(0).release(done_at)
   @at(0).ready_at += words
   @release_loads_after(0)
@@ -301,6 +403,20 @@ fn Processor.keep_oldest_work(edit self, last: Instruction) -> Int {
   @now + last.opcode.cycles
 }
 
+// Starts the iteration of this rank afresh, and all its successors.
+fn Processor.start_from(edit self, first_rank: Size, ready_at: Int) {
+  claim identical(self, Processor { ..old self, ring: @ring })
+  claim every rank in 0..first_rank {
+    if rank < @config.cores { @at(rank) == (old self).at(rank) }
+  }
+
+  claim every rank in first_rank..@config.cores {
+    @at(rank) == Iteration { core: @first_core_of(rank), ready_at }
+  }
+
+  for rank in first_rank..@config.cores { @start(rank, ready_at) }
+}
+
 fn Processor.start(edit self, rank: Size, ready_at: Int) {
   Loop { entry, counter } = @current_loop else panic("iterations only start in a loop")
   number = @oldest + rank
@@ -310,16 +426,33 @@ fn Processor.start(edit self, rank: Size, ready_at: Int) {
 }
 
 fn Processor.complete(edit self, rank: Size, instruction: Instruction) {
+  proved require @is_in_step_once_past(rank, instruction)
+  claim @is_in_step() and @at(rank).work > (old self).at(rank).work
+  claim identical(self, Processor { ..old self, ring: @ring })
+
   @at(rank).core.pc += 1
-  @run_ahead(rank, instruction.opcode.cycles)
+  @at(rank).work += instruction.opcode.cycles
+  @run_ahead(rank, @now + instruction.opcode.cycles)
 }
 
-fn Processor.run_ahead(edit self, rank: Size, spent: u8) {
-  (program, limit, now) = (@program, @config.run_ahead, @now)
+fn Processor.run_ahead(edit self, rank: Size, from_cycle: Int) {
+  proved require rank < @in_flight() and @is_in_step()
+  claim @is_in_step() and @at(rank).work >= (old self).at(rank).work
+  claim if sequential.can_compute(@program, (old self).at(rank).core) {
+    @at(rank).work > (old self).at(rank).work
+  }
+
+  claim identical(self, Processor { ..old self, ring: @ring })
+
+  (program, limit) = (@program, @config.run_ahead)
   edit iteration = @at(rank)
-  cycles = spent + iteration.core.run_private(program, limit)
+  cycles = iteration.core.run_private(program, limit)
   iteration.work += cycles
-  iteration.ready_at = now + cycles
+  iteration.ready_at = from_cycle + cycles
+  proof runs_join(@program, @initial, (old self).kept_cycles(), cycles)
+  proof if rank > 0 {
+    attempt.private_run_is_faithful((old self).attempt(rank), @attempt(rank))
+  }
 }
 
 fn Processor.hold(edit self, rank: Size, reason: Hold) {

@@ -132,6 +132,16 @@ pub spec fn width_of(opcode: Opcode) -> Width? {
   }
 }
 
+// Whether the next instruction is arithmetic or a branch, and doesn't fault.
+pub spec fn can_compute(program: [Instruction], core: Core) -> Bool {
+  instruction = program.get(core.pc) else return false
+  match instruction.opcode {
+    :halt | :out | :begin_loop | :next | :exit => false
+    :div | :rem => value(core, instruction) != 0
+    else => width_of(instruction.opcode) is none
+  }
+}
+
 // Whether these cycles take a core from `from` to `to`, whatever else is in the state, and change
 // nothing else.
 pub spec fn runs_privately(program: [Instruction], from: Core, to: Core, cycles: Int) -> Bool {

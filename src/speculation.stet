@@ -45,6 +45,14 @@ spec fn SpeculativeMemory.view(self, rank: Int, word: Size) -> u64 {
   in_order(@committed.words, @by_rank, rank, word)
 }
 
+pub spec fn SpeculativeMemory.reads_of(self, rank: Size) -> [Read] {
+  if rank < @by_rank.size { @by_rank[rank].reads.entries } else { [] }
+}
+
+pub spec fn SpeculativeMemory.writes_of(self, rank: Size) -> [Write] {
+  if rank < @by_rank.size { @by_rank[rank].writes.entries } else { [] }
+}
+
 // Whether the iterations from this rank on have no recorded reads and no buffered writes.
 pub spec fn SpeculativeMemory.is_empty_from(self, first_rank: Int) -> Bool {
   every rank, buffers in @by_rank { rank < first_rank or buffers.is_empty() }
@@ -199,6 +207,12 @@ pub fn SpeculativeMemory.store(edit self, rank: Size, write: Write) -> StoreResu
 pub fn SpeculativeMemory.retire_oldest(edit self) -> Size {
   claim every rank in 0..@by_rank.size - 1 {
     every word: Size { @view(rank, word) == (old self).view(rank + 1, word) }
+  }
+
+  claim if @sizes.cores == 1 { @committed == old @committed }
+  claim @committed.size == old @committed.size and every word: Size {
+    (@committed.words.get(word) else 0)
+      == patch_in((old self).writes_of(1), word).over((old @committed).words.get(word) else 0)
   }
 
   // Those that are still speculative keep their reads and writes, and the new one has none.
