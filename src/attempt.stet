@@ -77,7 +77,6 @@ pub proof fn private_run_is_faithful(before: Attempt, after: Attempt) {
   prove every state: State {
     if after.can_follow(state) { after.replays(state) }
   } by {
-    prove before.can_follow(state)
     runs_join(before.program, state, before.work, after.work - before.work)
   }
 }

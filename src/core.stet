@@ -26,8 +26,9 @@ pub fn Core.run_private(edit self, program: [Instruction], limit: u16) -> Int {
 
   var pc = @pc, cycles = 0
   for done in 0..limit {
-    invariant if done == 0 { Core { ..self, pc } == old self } else { cycles > 0 }
+    // The instructions so far are those that a run in order would have run.
     invariant cycles >= 0 and runs_privately(program, old self, Core { ..self, pc }, cycles)
+    invariant if done == 0 { Core { ..self, pc } == old self } else { cycles > 0 }
 
     spec before = Core { ..self, pc }
     instruction = program.get(pc) else break

@@ -113,17 +113,14 @@ pub fn Processor.run(edit self, print: fn(Int)) -> Ending {
   claim if result == :out_of_cycles { @config.max_cycles is some(limit) and @now >= limit }
 
   loop {
-    invariant @is_in_step()
-
     if @config.max_cycles is some(limit) and @now >= limit { return :out_of_cycles }
 
     // A turn only wakes or restarts later iterations, so one pass also finds the next busy cycle.
     var next_cycle = never_ready, rank: Size = 0
     while rank < @in_flight() {
-      invariant @is_in_step()
-
       // If the oldest retires, another takes its rank, and may be ready too.
       while @at(rank).ready_at <= @now {
+        // Any turn keeps this, so the result doesn't depend on the timing.
         invariant rank < @in_flight() and @is_in_step()
 
         match @take_turn(rank) {
@@ -349,10 +346,6 @@ fn Processor.begin_loop(edit self, instruction: Instruction) {
   @oldest = 0
   @start(0, done_at)
   @start_from(1, done_at + start_delay)
-  prove every rank in 1..@config.cores { @attempt(rank).is_faithful() } by {
-    prove @at(rank).work == 0 and @at(rank).core == @first_core_of(rank)
-    prove @memory.reads_of(rank).size == 0 and @memory.writes_of(rank).size == 0
-  }
 }
 
 fn Processor.retire_oldest(edit self, instruction: Instruction) {
@@ -374,9 +367,7 @@ fn Processor.retire_oldest(edit self, instruction: Instruction) {
 
   prove @state_in_order(@kept_cycles()) == @oldest_state()
   prove every rank in 1..@config.cores - 1 { @attempt(rank) == (old self).attempt(rank + 1) }
-  prove every rank in 1..@config.cores { @attempt(rank).is_faithful() } by {
-    cases rank < @config.cores - 1
-  }
+  prove every rank in 1..@config.cores { @attempt(rank).is_faithful() }
 
   @at(0).release(done_at)
   @at(0).ready_at += words
