@@ -28,6 +28,9 @@
 - Every pair is listed, with the most restarts first, and in the program's order if they tie.
 - If a store corrects several loads, the blame goes to the earliest reader, and to the first such
   entry in its read buffer.
+- A load waits for the store that corrected it last, but one that has learned to wait for the finish
+  keeps to that until it unlearns it. If it learns a new wait while it's held, it may wait, and be
+  counted, a second time.
 - A waiting load can't tell apart two stores that are a multiple of 64 instructions apart. That can
   cost time, but never changes a result.
 - After a fault or `--max-cycles`, the answers so far are printed and `--dump` is written, but

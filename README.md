@@ -75,28 +75,52 @@ running outside the program, `loop` inside a loop, and `next` or `exit` outside 
 - An iteration that finishes, prints, faults or overflows a buffer waits until it's the oldest.
 - After its second restart, a load waits until every earlier iteration has run the store that
   corrected it, or has finished. If that store is in an inner loop, it waits for them to finish.
-  It unlearns this after eight waits in a row that made no difference.
+  An iteration has finished once it reaches `next`, `exit` or `halt`, even if its writes are still
+  buffered. The load goes on in the cycle after its wait ends. It unlearns this after eight waits
+  in a row that made no difference.
 - Starting the other cores at `loop`, or after a restart, takes 4 cycles. An iteration that becomes
   the oldest spends a cycle on each word in its write buffer. There are no caches, and cores don't
   compete for memory, so real hardware would usually gain less.
 
 ## What's proved, and what's tested
-Proved, for any order of loads and stores:
+Proved of a whole run, for any program, number of cores and size of buffers:
+- If it halts or faults, then running in order from the same start halts or faults in the same way,
+  with the same answer and memory. So an iteration beyond an exit leaves no trace in any of those.
+- If `--max-cycles` stops it, its answer and memory are ones that running in order passes through.
+- The cycles "in order", which the speedup is measured against, are exactly what the instructions
+  of that run cost.
+
+src/sequential.stet defines running in order, and the claim is on `Processor.run`.
+src/processor_lemmas.stet says why it holds.
+
+Proved of each step:
 - A load gets what memory would hold if the stores so far, by earlier iterations and its own, had
-  been made in order.
+  been made in order. A load or a store touches just the bytes at its address, or faults.
 - Each early read is recorded, and a read buffer never holds a value that's out of date.
 - A correction empties the buffers of a reader and its successors, and no others, and names a load
   that saw something other than what was stored.
-- Retiring an iteration doesn't change what the others see.
-- Only the oldest iteration can change memory, halt or raise a fault.
-- A buffer never holds more entries than its size.
+- Apart from that, no load, store or retirement loses the reads or writes of an iteration that's
+  still speculative. Retiring an iteration doesn't change what the others see.
+- Only the oldest iteration can change memory, print, halt, raise a fault or end a loop.
+- Whenever no loop is running, every buffer is empty.
+- Each buffer has the size that its own option asks for, and never holds more entries than that.
+- No full buffer or waiting load ever holds up the oldest iteration. Each of its turns runs an
+  instruction or ends the program.
 - No bytes can crash the decoder, and each valid instruction decodes as it was encoded.
 
-Only tested:
-- That a whole run ends, with the answer, memory and fault of running in order. This covers
-  restarting the cores, dropping the iterations beyond an exit and finding an address's bytes in a
-  word. Random programs are compared with a separate, plain interpreter, which also checks the
-  cycles that the speedup is measured against.
-- The arithmetic, the timing, learning to wait, the assembler and the report.
+The proofs stop there, and these are only tested:
+- That a run ends if it would in order. That needs the oldest iteration to keep getting turns.
+- Putting the data in memory and setting r1 and r2 at the start, and writing out the answer, the
+  fault and `--dump`.
+- The cycles that a run takes on its cores, which are the other half of the speedup. That includes
+  when a load waits and goes on, and that one core takes just the cycles "in order".
+- That nobody restarts needlessly, and which pairs the report blames and how often.
+- The assembler, the rest of the report, and that instructions cost what the table above says.
+
+The tests compare random programs with a separate, plain interpreter. Those programs have inner
+loops, calls, exits that depend on a load, and loops of up to 1,100 iterations. The timing, waits
+and blame in their first 2,000 cycles are compared with a separate model that visits every cycle.
 
 Outside the decoder, indexes and sums that the compiler can't prove safe are checked at run time.
+So are two assumptions: that some iteration can always go on, and that iterations only start in a
+loop. The proofs say nothing of a run that fails such a check.
