@@ -156,6 +156,14 @@ test "after two restarts a load waits for its store, and the rest still overlaps
   expect run.statistics.cycles < 126 * 46
 }
 
+test "a load isn't held up by an unrelated store, however far that is from its own" {
+  distance = each(63, 64, 65, 128)
+  gap = "add r6, r6, 1\n".repeat(distance - 3)
+  rest = "div r5, r5, 1\n".repeat(30)
+  run = run_source(counted(200, "st8 r3, [8]\n{gap}{add_to_total}\n{rest}"))
+  expect run.answer == [20_100] and run.speedup() > 3.7
+}
+
 test "a load waits for the finish if its store is in an inner loop" {
   run = run_source(
     counted(100, "mov r6, 5\ninner: {add_to_total}\nsub r6, r6, 1\nbne r6, r0, inner")
