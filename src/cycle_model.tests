@@ -189,7 +189,7 @@ fn Model.store(edit self, rank: Int, pc: Int, first: Int, bytes: [u8]) {
   for reader in rank + 1..@iterations.size {
     load_pc = @stale_load(reader) else continue
     @counts.restarts.push(Restart { load_pc, store_pc: pc, redone: @iterations.size - reader })
-    @learn(load_pc, if @iterations[rank].has_run(pc) { :for_finish } else { :for_store(pc) })
+    @learn(load_pc, if @iterations[rank].store_pcs.has(pc) { :for_finish } else { :for_store(pc) })
     for edit later in @iterations[reader..] {
       later = Iteration { machine: later.machine.iteration_after(0), ready_at: @now + 1 + 4 }
     }
@@ -223,12 +223,8 @@ fn Model.wait_for_room(edit self, rank: Int) {
 
 fn Model.is_over(self, rank: Int, wait: Wait) -> Bool {
   @iterations[..rank].all(
-    earlier => earlier.has_finished or (wait is :for_store(pc) and earlier.has_run(pc))
+    earlier => earlier.has_finished or (wait is :for_store(pc) and earlier.store_pcs.has(pc))
   )
-}
-
-fn Iteration.has_run(self, store_pc: Int) -> Bool {
-  @store_pcs.any(pc => (pc - store_pc) % 64 == 0)
 }
 
 fn entry_of(seen: ByteRead) -> (Int, Int) { (seen.address / 8, seen.pc) }

@@ -40,9 +40,18 @@ pub fn Predictor.note_wait(edit self, load_pc: Size, was_needed: Bool) {
 // instructions apart, which can only make a prediction wrong.
 pub type StoreHistory { bits: u64 }
 
-pub fn StoreHistory.new() -> StoreHistory { StoreHistory { bits: 0 } }
+pub fn StoreHistory.new() -> StoreHistory {
+  claim every store_pc: Size { not result.has(store_pc) }
 
-pub fn StoreHistory.add(edit self, store_pc: Size) { @bits |= u64(1) << (store_pc % 64) }
+  StoreHistory { bits: 0 }
+}
+
+pub fn StoreHistory.add(edit self, store_pc: Size) {
+  // One store is never taken for another.
+  claim every other: Size { @has(other) == (other == store_pc or (old self).has(other)) }
+
+  @bits |= u64(1) << (store_pc % 64)
+}
 
 pub fn StoreHistory.has(self, store_pc: Size) -> Bool { ((@bits >> (store_pc % 64)) & 1) == 1 }
 
