@@ -31,8 +31,6 @@
 - A load waits for the store that corrected it last, but one that has learned to wait for the finish
   keeps to that until it unlearns it. If it learns a new wait while it's held, it may wait, and be
   counted, a second time.
-- A waiting load can't tell apart two stores that are a multiple of 64 instructions apart. That can
-  cost time, but never changes a result.
 - After a fault or `--max-cycles`, the answers so far are printed and `--dump` is written, but
   there's no speedup or list of pairs.
 - `-o` and `--dump` refuse a file that the command line also names as an input.

@@ -1,5 +1,6 @@
 // Learns which loads should wait. It only affects speed: if it lets a load go too early, the read
 // buffer still catches that.
+import bitset { BitSet }
 
 // A load is trusted again after this many waits in a row that made no difference to its value.
 const needless_wait_limit = 8
@@ -36,24 +37,23 @@ pub fn Predictor.note_wait(edit self, load_pc: Size, was_needed: Bool) {
   @by_pc[load_pc] = if needless < needless_wait_limit { :waits(wait, needless) } else { :trusted }
 }
 
-// The store instructions that an iteration has run. It confuses two that are a multiple of 64
-// instructions apart, which can only make a prediction wrong.
-pub type StoreHistory { bits: u64 }
+// The store instructions that an iteration has run.
+pub type StoreHistory { pcs: BitSet }
 
 pub fn StoreHistory.new() -> StoreHistory {
   claim every store_pc: Size { not result.has(store_pc) }
 
-  StoreHistory { bits: 0 }
+  StoreHistory { pcs: BitSet() }
 }
 
 pub fn StoreHistory.add(edit self, store_pc: Size) {
   // One store is never taken for another.
   claim every other: Size { @has(other) == (other == store_pc or (old self).has(other)) }
 
-  @bits |= u64(1) << (store_pc % 64)
+  @pcs.add(store_pc)
 }
 
-pub fn StoreHistory.has(self, store_pc: Size) -> Bool { ((@bits >> (store_pc % 64)) & 1) == 1 }
+pub fn StoreHistory.has(self, store_pc: Size) -> Bool { @pcs.has(store_pc) }
 
 // Returns the wait that would have kept a load behind the store that's about to be added. If the
 // iteration has run that store before, as in an inner loop, waiting for it isn't enough.
