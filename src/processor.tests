@@ -171,6 +171,24 @@ test "a load waits for the finish if its store is in an inner loop" {
   expect run.answer == [5 * 5050] and run.statistics.restarts() == 2
 }
 
+test "a load waits for the finish if its two stores come in either order" {
+  body = """
+    ld64 r4, [0]
+    and r6, r3, 1
+    shl r6, r6, 2
+    call r10, r6+routines
+    xor r6, r6, 4
+    call r10, r6+routines
+    """
+  run = run_source("{counted(100, body)}\n{counting_routines(2)}")
+  expect run.answer == [200] and run.statistics.restarts() <= 4
+}
+
+// Subroutines of four instructions each, which add 1 to r4, store it and return through r10.
+fn counting_routines(count: Int) -> Text {
+  "routines:\n" + "div r5, r5, 1\nadd r4, r4, 1\nst64 r4, [0]\njmp r10\n".repeat(count)
+}
+
 test "a load doesn't wait forever for a store that's skipped" {
   body =
     "ld64 r4, [0]\n{slow_work}\nand r6, r3, 1\nbne r6, r0, skip\nadd r4, r4, 1\nst64 r4, [0]\nskip:"
