@@ -184,6 +184,25 @@ test "a load waits for the finish if its two stores come in either order" {
   expect run.answer == [200] and run.statistics.restarts() <= 4
 }
 
+test "a load whose value always changes stops restarting, whatever its stores' order" (seed: u64) {
+  var rng = random.new(seed)
+  stores = 1 + rng.below(6)
+
+  // Each iteration calls some of the routines, in an order that it finds in the data.
+  calls = 1 + rng.below(stores)
+  routines = List.filled_by(stores, number => u8(4 * number))
+  orders = List.filled_by(100, _ => rng.sample(routines, calls))
+  body = List.filled_by(calls, call => "ld8 r7, [r1+r6+{call}]\ncall r10, r7+routines\n").join("")
+  run = run_source(
+    "{counted(100, "mul r6, r3, {calls}\nld64 r4, [0]\n{body}")}\n{counting_routines(stores)}",
+    orders.join([]),
+    Config { ..small, cores: 2 + rng.below(63) },
+  )
+
+  // It takes two restarts to begin waiting, and then at most one to learn of each store.
+  expect run.answer == [100 * calls] and run.statistics.restarts() <= 2 + stores
+}
+
 // Subroutines of four instructions each, which add 1 to r4, store it and return through r10.
 fn counting_routines(count: Int) -> Text {
   "routines:\n" + "div r5, r5, 1\nadd r4, r4, 1\nst64 r4, [0]\njmp r10\n".repeat(count)
