@@ -29,8 +29,9 @@
 - If a store corrects several loads, the blame goes to the earliest reader, and to the first such
   entry in its read buffer.
 - A load waits for the store that corrected it last, but one that has learned to wait for the finish
-  keeps to that until it unlearns it. If it learns a new wait while it's held, it may wait, and be
-  counted, a second time.
+  keeps to that until it unlearns it. A wait for a store has proved too short if an iteration runs
+  that store and then corrects the load.
+- If a load learns a new wait while it's held, it may wait, and be counted, a second time.
 - After a fault or `--max-cycles`, the answers so far are printed and `--dump` is written, but
   there's no speedup or list of pairs.
 - `-o` and `--dump` refuse a file that the command line also names as an input.

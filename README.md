@@ -74,10 +74,11 @@ running outside the program, `loop` inside a loop, and `next` or `exit` outside 
   later. A store that changes what a later one read restarts that reader and its successors.
 - An iteration that finishes, prints, faults or overflows a buffer waits until it's the oldest.
 - After its second restart, a load waits until every earlier iteration has run the store that
-  corrected it, or has finished. If that store is in an inner loop, it waits for them to finish.
-  An iteration has finished once it reaches `next`, `exit` or `halt`, even if its writes are still
-  buffered. The load goes on in the cycle after its wait ends. It unlearns this after eight waits
-  in a row that made no difference.
+  corrected it, or has finished. It waits for them to finish if that store is repeating, as in an
+  inner loop, or if waiting for that store has already proved too short. An iteration has finished
+  once it reaches `next`, `exit` or `halt`, even if its writes are still buffered.
+- The load goes on in the cycle after its wait ends. It unlearns this after eight waits in a row
+  that made no difference to the value that it was held for.
 - Starting the other cores at `loop`, or after a restart, takes 4 cycles. An iteration that becomes
   the oldest spends a cycle on each word in its write buffer. There are no caches, and cores don't
   compete for memory, so real hardware would usually gain less.

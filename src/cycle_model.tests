@@ -21,7 +21,13 @@ pub data Hardware { cores: Int, read_buffer: Int, write_buffer: Int }
 type Wait = for_store(Int) | for_finish
 type Hold = until_oldest | faulted | load(Wait)
 
-data Habit { restarts: Int = 0, wait: Wait? = none, needless_waits: Int = 0 }
+data Habit {
+  restarts: Int = 0,
+  wait: Wait? = none,
+  needless_waits: Int = 0,
+  failed_waits: List<Wait> = [],
+}
+
 data ByteRead { address: Int, value: u8, pc: Int }
 
 data Iteration {
@@ -189,7 +195,7 @@ fn Model.store(edit self, rank: Int, pc: Int, first: Int, bytes: [u8]) {
   for reader in rank + 1..@iterations.size {
     load_pc = @stale_load(reader) else continue
     @counts.restarts.push(Restart { load_pc, store_pc: pc, redone: @iterations.size - reader })
-    @learn(load_pc, if @iterations[rank].store_pcs.has(pc) { :for_finish } else { :for_store(pc) })
+    @learn(load_pc, pc, @iterations[rank].store_pcs)
     for edit later in @iterations[reader..] {
       later = Iteration { machine: later.machine.iteration_after(0), ready_at: @now + 1 + 4 }
     }
@@ -209,11 +215,17 @@ fn Model.stale_load(self, rank: Int) -> Int? {
   reads.first_where(seen => stale.any(other => entry_of(other) == entry_of(seen)))?.pc
 }
 
-fn Model.learn(edit self, load_pc: Int, wait: Wait) {
+fn Model.learn(edit self, load_pc: Int, store_pc: Int, earlier_stores: [Int]) {
   edit habit = @habits.get_or_insert(load_pc, Habit {})
   habit.restarts += 1
   habit.needless_waits = 0
-  if habit.restarts >= 2 and habit.wait != :for_finish { habit.wait = wait }
+  if habit.restarts < 2 or habit.wait == :for_finish { return }
+  if habit.wait is some(:for_store(pc)) and earlier_stores.has(pc) {
+    habit.failed_waits.push(:for_store(pc))
+  }
+
+  is_enough = not earlier_stores.has(store_pc) and not habit.failed_waits.has(:for_store(store_pc))
+  habit.wait = if is_enough { :for_store(store_pc) } else { :for_finish }
 }
 
 fn Model.wait_for_room(edit self, rank: Int) {

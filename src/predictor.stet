@@ -8,7 +8,13 @@ const needless_wait_limit = 8
 // What every earlier iteration has to do, unless it has finished, before a load goes ahead.
 pub type Wait = for_store(Size) | for_finish
 
-type Habit = trusted | suspected | waits(Wait, needless: Int)
+type Habit = trusted | suspected | waits(Lesson)
+
+data Lesson {
+  wait: Wait,
+  needless: Int = 0,           // the latest waits in a row that made no difference
+  too_short: List<Size> = [],  // stores that were waited for, and then followed by a correction
+}
 
 pub type Predictor { by_pc: List<Habit> }
 
@@ -17,24 +23,34 @@ pub fn Predictor.new(program_size: Size) -> Predictor {
 }
 
 pub fn Predictor.wait_for(self, load_pc: Size) -> Wait? {
-  if @by_pc[load_pc] is :waits(wait, _) { wait } else { none }
+  if @by_pc[load_pc] is :waits(lesson) { lesson.wait } else { none }
 }
 
-// Records a restart that this wait would have avoided. The second one teaches the load to wait.
-pub fn Predictor.note_restart(edit self, load_pc: Size, remedy: Wait) {
+// Records that a store corrected a load, after its iteration had run the `earlier` stores. The
+// second restart teaches the load to wait.
+pub fn Predictor.note_restart(edit self, load_pc: Size, store_pc: Size, earlier: StoreHistory) {
   edit habit = @by_pc[load_pc]
-  habit = match habit {
-    :trusted => :suspected
-    // A wait for a store has already proved too short.
-    :waits(:for_finish, _) => :waits(:for_finish, 0)
-    :suspected | :waits(:for_store(_), _) => :waits(remedy, 0)
+  match edit habit {
+    :trusted => habit = :suspected
+    :suspected => habit = :waits(Lesson { wait: earlier.remedy_for(store_pc) })
+    :waits(lesson) => lesson.revise(store_pc, earlier)
   }
 }
 
+// A load never goes back to a wait that has proved too short, so its restarts come to an end.
+fn Lesson.revise(edit self, store_pc: Size, earlier: StoreHistory) {
+  @needless = 0
+  :for_store(awaited) = @wait else return
+  if earlier.has(awaited) { @too_short.push(awaited) }
+  @wait = if @too_short.has(store_pc) { :for_finish } else { earlier.remedy_for(store_pc) }
+}
+
 pub fn Predictor.note_wait(edit self, load_pc: Size, was_needed: Bool) {
-  :waits(wait, earlier) = @by_pc[load_pc] else return
-  needless = if was_needed { 0 } else { earlier + 1 }
-  @by_pc[load_pc] = if needless < needless_wait_limit { :waits(wait, needless) } else { :trusted }
+  edit habit = @by_pc[load_pc]
+  if edit habit is :waits(lesson) {
+    lesson.needless = if was_needed { 0 } else { lesson.needless + 1 }
+    if lesson.needless >= needless_wait_limit { habit = :trusted }
+  }
 }
 
 // The store instructions that an iteration has run.
@@ -57,6 +73,6 @@ pub fn StoreHistory.has(self, store_pc: Size) -> Bool { @pcs.has(store_pc) }
 
 // Returns the wait that would have kept a load behind the store that's about to be added. If the
 // iteration has run that store before, as in an inner loop, waiting for it isn't enough.
-pub fn StoreHistory.remedy_for(self, store_pc: Size) -> Wait {
+fn StoreHistory.remedy_for(self, store_pc: Size) -> Wait {
   if @has(store_pc) { :for_finish } else { :for_store(store_pc) }
 }

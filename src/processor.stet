@@ -279,7 +279,7 @@ fn Processor.store(edit self, rank: Size, instruction: Instruction, width: Width
   match @memory.store(rank, Write { word: access.word, patch }) {
     :stored => {}
     :corrected(early) => {
-      @predictor.note_restart(early.load_pc, @at(rank).stores.remedy_for(pc))
+      @predictor.note_restart(early.load_pc, pc, @at(rank).stores)
       @restart(early, pc)
     }
     :full => return @hold(rank, :buffer_full)

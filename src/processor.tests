@@ -222,6 +222,14 @@ test "a load stops waiting once its value stops changing" {
   expect 8 <= run.statistics.load_waits < 20 and run.speedup() > 3.7
 }
 
+fn teach(edit predictor: Predictor, load_pc: Size, wait: Wait) {
+  var earlier = StoreHistory()
+  if wait == :for_finish { earlier.add(0) }
+  store_pc = if wait is :for_store(pc) { pc } else { 0 }
+  for _ in 0..2 { predictor.note_restart(load_pc, store_pc, earlier) }
+  expect predictor.wait_for(load_pc) == wait
+}
+
 // Returns the cycle in which a load that has learned this wait goes on, after waiting at most once.
 // The iterations before it run the body, which begins at instruction 2. The first begins it in
 // cycle 2 and the others in cycle 6, which is when the load is reached.
@@ -230,7 +238,7 @@ fn cycle_of_load(wait: Wait, earlier: u8, body: Str) -> Int {
     assemble("loop r3\nbeq r3, r2, last\n{body}\nnext\nlast: ld64 r4, [0]\n{slow_work}\nhalt")
   config = Config { ..small, cores: earlier + 1 }
   var processor = Processor(program, List.filled(earlier, u8(0)), config)
-  for _ in 0..2 { processor.predictor.note_restart(program.size - 5, wait) }
+  teach(edit processor.predictor, program.size - 5, wait)
   expect processor.run(_ => {}) == :halted and processor.statistics.load_waits <= 1
 
   // The load, three divisions and the halt come last.
