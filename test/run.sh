@@ -28,3 +28,7 @@ expect_text err 'no such file or folder'
 
 expect_exit 0 "$PROGRAM" --help
 expect_text out usage
+
+printf 'my only copy' > data
+expect_exit 2 "$PROGRAM" run seven.slp - --dump data < data
+expect_text err 'data is an input'
