@@ -29,6 +29,37 @@ expect_text err 'no such file or folder'
 expect_exit 0 "$PROGRAM" --help
 expect_text out usage
 
+# Makes the file `input` afresh from another, with two more names for it.
+make_input() {
+  rm -f input symbolic hard
+  cp "$1" input
+  ln -s input symbolic
+  ln input hard
+}
+
+# Runs the program with `input` as its standard input, and checks that it refuses to change that.
+expect_kept() {
+  make_input "$1"
+  original=$1
+  shift
+  expect_exit 2 "$PROGRAM" "$@" < input
+  expect_text err 'is an input'
+  cmp input "$original"
+}
+
+# No output replaces an input, however each of them is named.
 printf 'my only copy' > data
-expect_exit 2 "$PROGRAM" run seven.slp - --dump data < data
-expect_text err 'data is an input'
+for output in input ./input symbolic hard; do
+  for name in input symbolic hard /dev/stdin; do
+    expect_kept seven.s asm $name -o $output
+    expect_kept seven.slp run $name --dump $output
+    expect_kept data run seven.slp $name --dump $output
+  done
+
+  expect_kept data run seven.slp - --dump $output
+done
+
+# Any other file may be replaced, and so may one that's redirected but never read.
+expect_exit 0 "$PROGRAM" run seven.slp - --scratch 0 --dump input < data
+cmp input data
+expect_exit 0 "$PROGRAM" run seven.slp --dump input < input
