@@ -34,4 +34,5 @@
 - If a load learns a new wait while it's held, it may wait, and be counted, a second time.
 - After a fault or `--max-cycles`, the answers so far are printed and `--dump` is written, but
   there's no speedup or list of pairs.
-- `-o` and `--dump` refuse a file that the command line also names as an input.
+- `-o` and `--dump` refuse a file that's also an input, even through a link or as in `- < FILE`.
+  They can't tell where a pipe's bytes came from.

@@ -43,11 +43,19 @@ data Failure { exit: Exit, message: Text }
 
 fn bad_input(take message: Text) -> Failure { Failure { exit: :bad_input, message } }
 
-fn refuse_to_overwrite(output: cli.File, input: cli.File) {
-  is_same = io.is_same_file(output.path(), input.path()) catch e { fail bad_input("{e}") }
+// The input is standard input if it has no path, and that may have been redirected from a file.
+fn refuse_to_overwrite(output: cli.File, input: Path?) {
+  is_same = is_same_file(output.path(), input) catch e { fail bad_input("{e}") }
   if is_same {
     fail bad_input("{output.text()} is an input, so it can't be written to")
   }
+}
+
+fn is_same_file(output: Path, input: Path?) -> Bool {
+  if input is some(path) { return io.is_same_file(output, path) }
+  Stdin.stat_file() is :ok(redirected)
+    and io.stat(output) is some(existing)
+    and existing.is_same_file(redirected)
 }
 
 fn save(file: cli.File, bytes: [u8]) {
@@ -57,7 +65,7 @@ fn save(file: cli.File, bytes: [u8]) {
 }
 
 fn assemble_file(source: cli.File, output: cli.File) {
-  refuse_to_overwrite(output, source)
+  refuse_to_overwrite(output, source.path())
   text = io.read_text(source.path()) catch e { fail bad_input("{e}") }
   program = assembly.assemble(text) catch e { fail bad_input("{source.text()}: {e}") }
   save(output, isa.encode(program))
@@ -82,8 +90,8 @@ fn RunOptions.config(self) -> Config {
 
 fn run_program(options: RunOptions) {
   if options.dump is some(dump) {
-    refuse_to_overwrite(dump, options.program)
-    if options.data?.file() is some(data) { refuse_to_overwrite(dump, data) }
+    refuse_to_overwrite(dump, options.program.path())
+    if options.data is some(data) { refuse_to_overwrite(dump, data.path()) }
   }
 
   bytes = io.read(options.program.path()) catch e { fail bad_input("{e}") }
