@@ -113,6 +113,13 @@ test "a program that doesn't halt exits with 1, after what it had printed" with 
   })
 }
 
+test "a dump that can't be written doesn't hide a fault" with scenarios {
+  with_program("out 7\ndiv r1, r1, 0", () => {
+    result = run_command("run p --dump nowhere/memory")
+    expect result.exit_code == 3 and result.stderr.contains("division by zero")
+  })
+}
+
 test "run refuses bad files and options" with scenarios {
   with_program("halt", () => {
     write_file("text", "halt")
