@@ -113,10 +113,14 @@ test "a program that doesn't halt exits with 1, after what it had printed" with 
   })
 }
 
-test "a dump that can't be written doesn't hide a fault" with scenarios {
-  with_program("out 7\ndiv r1, r1, 0", () => {
-    result = run_command("run p --dump nowhere/memory")
-    expect result.exit_code == 3 and result.stderr.contains("division by zero")
+test "a dump that can't be written adds an error, and hides nothing of the run" with scenarios {
+  ending = each("div r1, r1, 0", "halt", "spin: jmp spin")
+  dump = each("nowhere/memory", "p/memory", ".")
+  with_program(sum_of_bytes.replace("halt", ending), () => {
+    plain = run_command("run p - --max-cycles 100", input: "abc")
+    result = run_command("run p - --max-cycles 100 --dump {dump}", input: "abc")
+    expect result.exit_code == 3 and result.stdout == plain.stdout
+    expect result.stderr.starts_with("{plain.stderr}slp: \"{dump}\": ")
   })
 }
 
