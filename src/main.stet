@@ -4,7 +4,7 @@ import io
 import system
 import ./assembly
 import ./isa
-import ./processor { BufferSize, Config, CoreCount, DataAddress, Processor }
+import ./processor { BufferSize, Config, CoreCount, DataAddress, Ending, Processor }
 import ./report
 
 const defaults = Config {}
@@ -34,12 +34,15 @@ RunOptions is cli.Cli { program as "PROGRAM", data as "DATA" }
 AsmOptions is cli.Cli { output as "-o PROGRAM" }
 
 table Exit     | code: u8 {
+  done         | 0
   did_not_halt | 1
   bad_input    | 2
   lost_output  | 3
 }
 
 data Failure { exit: Exit, message: Text }
+
+fn complain(message: Str) { Log.line("slp: {system.unquoted_line(message)}") }
 
 fn bad_input(take message: Text) -> Failure { Failure { exit: :bad_input, message } }
 
@@ -88,7 +91,7 @@ fn RunOptions.config(self) -> Config {
   }
 }
 
-fn run_program(options: RunOptions) {
+fn run_program(options: RunOptions) -> Exit {
   if options.dump is some(dump) {
     refuse_to_overwrite(dump, options.program.path())
     if options.data is some(data) { refuse_to_overwrite(dump, data.path()) }
@@ -98,29 +101,36 @@ fn run_program(options: RunOptions) {
   program = isa.decode(bytes) catch e { fail bad_input("{options.program.text()}: {e}") }
   var machine = Processor(program, read_data(options), options.config())
   ending = machine.run(number => Console.print("answer      {number}"))
+
+  // The dump comes last, so that if it fails, the rest has already been said.
+  show_ending(ending, machine, program, options.cores)
   if options.dump is some(dump) { save(dump, machine.memory.committed.bytes()) }
-
-  message = match ending {
-    :halted => return Console.print(report.summary(machine.statistics, program, options.cores))
-    :faulted(pc, fault) => "fault at instruction {report.describe(program, pc)}: {fault}"
-    :out_of_cycles => "the program didn't halt within --max-cycles"
-  }
-
-  fail Failure { exit: :did_not_halt, message }
+  if ending == :halted { :done } else { :did_not_halt }
 }
 
-fn perform(command: Command) {
+fn show_ending(ending: Ending, machine: Processor, program: [isa.Instruction], cores: CoreCount) {
+  match ending {
+    :halted => Console.print(report.summary(machine.statistics, program, cores))
+    :faulted(pc, fault) => complain("fault at instruction {report.describe(program, pc)}: {fault}")
+    :out_of_cycles => complain("the program didn't halt within --max-cycles")
+  }
+}
+
+fn perform(command: Command) -> Exit {
   match command {
-    :run(options) => run_program(options)
+    :run(options) => return run_program(options)
     :asm(source, options) => assemble_file(source, options.output)
   }
+
+  :done
 }
 
 fn main() -> u8 {
   command = cli.read<Command>("slp") catch e { return cli.report(e) }
-  perform(command) catch failure {
-    return io.report(failure.exit.code, "slp: {system.unquoted_line(failure.message)}")
+  exit = perform(command) catch failure {
+    complain(failure.message)
+    failure.exit
   }
 
-  0
+  exit.code
 }
