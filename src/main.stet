@@ -67,6 +67,13 @@ fn save(file: cli.File, bytes: [u8]) {
   }
 }
 
+// Printing can't fail, so this is where any of it that was lost comes to light.
+fn finish_printing() {
+  if Stdout.flush() is :failed(_) {
+    fail Failure { exit: :lost_output, message: "standard output couldn't be written" }
+  }
+}
+
 fn assemble_file(source: cli.File, output: cli.File) {
   refuse_to_overwrite(output, source.path())
   text = io.read_text(source.path()) catch e { fail bad_input("{e}") }
@@ -105,6 +112,7 @@ fn run_program(options: RunOptions) -> Exit {
   // The dump comes last, so that if it fails, the rest has already been said.
   show_ending(ending, machine, program, options.cores)
   if options.dump is some(dump) { save(dump, machine.memory.committed.bytes()) }
+  finish_printing()
   if ending == :halted { :done } else { :did_not_halt }
 }
 
