@@ -11,6 +11,10 @@ test "each form of operands" {
   expect assemble(" ; a = b: c") == []
 }
 
+test "a negative constant can be added to a register" {
+  expect assemble("ld8 r1, [r2+-8]") == [Instruction { opcode: :ld8, d: 1, a: 2, constant: -8 }]
+}
+
 test "names stand for numbers, and labels for positions" {
   source = """
     count = 8
