@@ -15,6 +15,19 @@ test "a negative constant can be added to a register" {
   expect assemble("ld8 r1, [r2+-8]") == [Instruction { opcode: :ld8, d: 1, a: 2, constant: -8 }]
 }
 
+type Operator = plus | minus
+
+test "a sum has the value that arithmetic gives it" (first: i8, others: List<(Operator, i8)>) {
+  space = each("", " ")
+  var text = "{first}{space}+{space}r3", total = Int(first)
+  for (operator, number) in others {
+    text.add("{space}{if operator == :plus { "+" } else { "-" }}{space}{number}")
+    total += if operator == :plus { Int(number) } else { -Int(number) }
+  }
+
+  expect assemble("out {text}") == [Instruction { opcode: :out, b: 3, constant: i32(total) }]
+}
+
 test "names stand for numbers, and labels for positions" {
   source = """
     count = 8
