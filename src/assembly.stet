@@ -134,20 +134,28 @@ fn parse_value(text: Str, names: Names) -> (Register, i32)? {
 fn Sum.register(self, index: Int) -> Register { @registers.get(index) else 0 }
 
 fn parse_sum(text: Str, names: Names) -> Sum {
-  terms = text.trim().replace("-", "+-")
-  var registers = List<Register>(), total = 0
-  for term in terms.trim_prefix("+").split('+') {
-    is_subtracted = term.starts_with("-")
-    word = term.trim_prefix("-").trim()
+  var rest = text.trim(), registers = List<Register>(), total = 0
+  loop {
+    // A term may have a sign of its own after the operator, as in r3+-8.
+    is_subtracted = rest.starts_with("-")
+    if is_subtracted or rest.starts_with("+") { rest = rest[1..].trim() }
+    is_negative = rest.starts_with("-")
+    rest = rest.trim_prefix("-")
+
+    end = rest.bytes.find_where(byte => byte is '+' | '-') else rest.size
+    word = rest[..end].trim()
     if word.is_empty() { fail Problem.missing_term }
     if parse_register(word) is some(register) {
-      if is_subtracted { fail Problem.misplaced_register }
+      if is_subtracted or is_negative { fail Problem.misplaced_register }
       registers.push(register)
     } else {
       number = parse_number(word) else names.get(word) else fail Problem.unknown_term(word)
-      total = total.checked_add(if is_subtracted { -number } else { number })
+      total = total.checked_add(if is_subtracted == is_negative { number } else { -number })
         else fail Problem.out_of_range
     }
+
+    rest = rest[end..]
+    if rest.is_empty() { break }
   }
 
   Sum { registers, constant: i32.of(total) else fail Problem.out_of_range }

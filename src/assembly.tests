@@ -70,6 +70,9 @@ test mistake_in {
   "a:\na = 1"          => "line 2: a is already defined"
   "out 1 +"            => "line 1: a register, a number or a name is missing"
   "out 1 - r2"         => "line 1: a register can't be subtracted or given a name"
+  "out 1 + -r2"        => "line 1: a register can't be subtracted or given a name"
+  "out --r2"           => "line 1: a register can't be subtracted or given a name"
+  "out ++r2"           => "line 1: a register, a number or a name is missing"
   "a = r2"             => "line 1: a register can't be subtracted or given a name"
   "out 2147483648"     => "line 1: a constant has to fit in 32 bits, with its sign"
 }
