@@ -3,11 +3,18 @@
 ## Open questions
 - **Do registers carry from one iteration to the next?** The spec speaks only of memory. Here they
   don't: each iteration starts with the registers that the loop began with, so a running total has
-  to be kept in memory.
+  to be kept in memory. One that's kept in a register is lost with no warning: adding up 0 to 9 with
+  `add r5, r5, r3` prints 0. The alternatives are to warn, or to forward registers as memory is.
 - **Is a store of the value that was already read a "correction"?** Here it isn't, and it restarts
   nobody.
 - **What is "the answer"?** Here it's the numbers that the program gives to `out`, in order.
 - **May marked loops nest?** Here a `loop` inside a loop is a fault. Inner loops use plain branches.
+- **Should a load in an inner loop unlearn a wait that only helped its later reads?** Here it does,
+  since a wait is judged by the one value that the load was held for. A scan of four words, of which
+  each iteration changes the last, keeps relearning, and restarts in 2 of every 9 iterations. The
+  alternative is to track every word that changes during a wait, which needs unbounded room.
+- **Should the report leave out restarts beyond the exit?** Here it doesn't, so it can blame a pair
+  that a run in order never reaches. They could be listed apart.
 
 ## Rules that must always hold
 1. My program's answer, its final memory and its fault, if it has one, are those of running the

@@ -35,7 +35,7 @@ Any file can be a program's data, and `-` is standard input:
 | `--dump FILE` | write the final memory to a file | |
 
 It exits with 1 if the program faults or runs out of cycles, 2 for a bad option or input, and 3 if a
-file can't be written.
+file or standard output can't be written, even after a fault.
 
 ## Writing a program
 There are 16 registers of 64 bits, and r0 is always zero. Memory is the scratch bytes and then the
@@ -107,16 +107,20 @@ Proved of each step:
 - Each buffer has the size that its own option asks for, and never holds more entries than that.
 - No full buffer or waiting load ever holds up the oldest iteration. Each of its turns runs an
   instruction or ends the program.
+- An iteration's record of the stores that it has run never takes one store for another.
 - No bytes can crash the decoder, and each valid instruction decodes as it was encoded.
 
 The proofs stop there, and these are only tested:
 - That a run ends if it would in order. That needs the oldest iteration to keep getting turns.
-- Putting the data in memory and setting r1 and r2 at the start, and writing out the answer, the
-  fault and `--dump`.
+- Passing on the options other than the buffers' sizes, splitting the program's bytes into
+  instructions, putting the data in memory and setting r1 and r2 at the start.
+- Writing out the answer, the fault and `--dump`.
 - The cycles that a run takes on its cores, which are the other half of the speedup. That includes
   when a load waits and goes on, and that one core takes just the cycles "in order".
-- That nobody restarts needlessly, and which pairs the report blames and how often.
-- The assembler, the rest of the report, and that instructions cost what the table above says.
+- That nobody restarts needlessly, that loads learn to wait, and which pairs the report blames and
+  how often.
+- The assembler, the rest of the report, and that instructions have the costs and widths that the
+  table above gives.
 
 The tests compare random programs with a separate, plain interpreter. Those programs have inner
 loops, calls, exits that depend on a load, and loops of up to 1,100 iterations. The timing, waits
