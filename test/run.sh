@@ -66,13 +66,14 @@ expect_exit 0 "$PROGRAM" run seven.slp --dump input < input
 
 # Output that can't be written is reported as that, whether it's lost at the end or partway through,
 # and whether or not the program faults. Not every system has a device that's always full.
-[ -c /dev/full ] || exit 0
 to_full_disk() { "$@" > /dev/full; }
-for count in 1 100000; do
-  for ending in halt 'div r1, r1, 0'; do
-    printf 'top: out r3\nadd r3, r3, 1\nsub r4, r3, %s\nbne r4, r0, top\n%s\n' $count "$ending" > p.s
-    expect_exit 0 "$PROGRAM" asm p.s -o p.slp
-    expect_exit 3 to_full_disk "$PROGRAM" run p.slp
-    expect_text err 'standard output'
+if [ -c /dev/full ]; then
+  for count in 1 100000; do
+    for ending in halt 'div r1, r1, 0'; do
+      printf '%s\n' 'out r3' 'add r3, r3, 1' "sub r4, r3, $count" 'bne r4, r0, 0' "$ending" > p.s
+      expect_exit 0 "$PROGRAM" asm p.s -o p.slp
+      expect_exit 3 to_full_disk "$PROGRAM" run p.slp
+      expect_text err 'standard output'
+    done
   done
-done
+fi
