@@ -64,6 +64,9 @@ expect_exit 0 "$PROGRAM" run seven.slp - --scratch 0 --dump input < data
 cmp input data
 expect_exit 0 "$PROGRAM" run seven.slp --dump input < input
 
+# The dump doesn't replace the file that the answer is going to.
+expect_exit 2 "$PROGRAM" run seven.slp --dump out
+
 # Output that can't be written is reported as that, whether it's lost at the end or partway through,
 # and whether or not the program faults. Not every system has a device that's always full.
 to_full_disk() { "$@" > /dev/full; }
