@@ -64,8 +64,38 @@ expect_exit 0 "$PROGRAM" run seven.slp - --scratch 0 --dump input < data
 cmp input data
 expect_exit 0 "$PROGRAM" run seven.slp --dump input < input
 
-# The dump doesn't replace the file that the answer is going to.
-expect_exit 2 "$PROGRAM" run seven.slp --dump out
+# No dump replaces a file that's being printed to, however it's named and however the run would end.
+for stream in out err; do
+  ln -s $stream $stream.symbolic
+  ln -s "$PWD/$stream.symbolic" $stream.indirect
+  ln $stream $stream.hard
+  for ending in halt 'div r1, r1, 0' 'jmp 1'; do
+    printf '%s\n' 'out 7' "$ending" > p.s
+    expect_exit 0 "$PROGRAM" asm p.s -o p.slp
+    for name in $stream ./$stream "$PWD/$stream" $stream.symbolic $stream.indirect $stream.hard; do
+      expect_exit 2 "$PROGRAM" run p.slp --max-cycles 100 --dump "$name"
+      expect_text err "so it can't be written to"
+      test ! -s out
+    done
+  done
+done
+
+# A stream's own name adds the memory to what's printed, whether that goes to a file or a pipe.
+"$PROGRAM" run seven.slp | cat - data > expected
+dump_to() { "$PROGRAM" run seven.slp data --scratch 0 --dump "$1"; }
+for name in /dev/stdout /dev/fd/1; do
+  expect_exit 0 dump_to $name
+  cmp out expected
+  dump_to $name > out 2>&1
+  cmp out expected
+  dump_to $name | cmp - expected
+done
+
+expect_exit 0 dump_to /dev/stderr
+cmp err data
+
+# A device has nothing to replace.
+dump_to /dev/null > /dev/null 2>&1
 
 # Output that can't be written is reported as that, whether it's lost at the end or partway through,
 # and whether or not the program faults. Not every system has a device that's always full.
