@@ -43,3 +43,6 @@
   there's no speedup or list of pairs.
 - `-o` and `--dump` refuse a file that's also an input, even through a link or as in `- < FILE`.
   They can't tell where a pipe's bytes came from.
+- `--dump` refuses an ordinary file that standard output or standard error goes to, even through a
+  link, before it runs anything. The streams' own names, such as `/dev/stdout` and `/dev/fd/2`, are
+  allowed, and add the memory to what's printed.

@@ -9,6 +9,11 @@ import ./report
 
 const defaults = Config {}
 
+// A dump to one of these is added to the stream, and replaces nothing.
+const stream_names: List<Text> = [
+  "/dev/stdout", "/dev/fd/1", "/proc/self/fd/1", "/dev/stderr", "/dev/fd/2", "/proc/self/fd/2",
+]
+
 // Emulates a processor that runs a loop's iterations on several cores at once.
 type Command =
   | run(RunOptions)  // run a program, and print its answer, its speedup and what restarted
@@ -61,6 +66,24 @@ fn is_same_file(output: Path, input: Path?) -> Bool {
     and existing.is_same_file(redirected)
 }
 
+fn refuse_to_overwrite_printing(dump: cli.File) {
+  if stream_names.has(dump.text()) { return }
+  if is_redirected_to("/dev/stdout", dump) {
+    fail bad_input("standard output goes to {dump.text()}, so it can't be written to")
+  }
+
+  if is_redirected_to("/dev/stderr", dump) {
+    fail bad_input("standard error goes to {dump.text()}, so it can't be written to")
+  }
+}
+
+// Whether the stream goes to this file, and it's an ordinary one.
+fn is_redirected_to(stream: Path, file: cli.File) -> Bool {
+  (io.stat(stream)?.kind == :file and io.is_same_file(stream, file.path())) catch e {
+    fail bad_input("{e}")
+  }
+}
+
 fn save(file: cli.File, bytes: [u8]) {
   io.save_or_print(file.path(), add => add(bytes)) catch e {
     fail Failure { exit: :lost_output, message: "{e}" }
@@ -102,6 +125,7 @@ fn run_program(options: RunOptions) -> Exit {
   if options.dump is some(dump) {
     refuse_to_overwrite(dump, options.program.path())
     if options.data is some(data) { refuse_to_overwrite(dump, data.path()) }
+    refuse_to_overwrite_printing(dump)
   }
 
   bytes = io.read(options.program.path()) catch e { fail bad_input("{e}") }
