@@ -143,6 +143,110 @@ test "run refuses bad files and options" with scenarios {
   })
 }
 
+fn warning(register: Int, instruction: Str) -> Text {
+  "slp: warning: r{register} isn't carried past next, but is read at instruction {instruction}\n"
+}
+
+test "a total that's kept in a register gets a warning" with scenarios {
+  source = "mov r15, 10\nloop r3\nbge r3, r15, done\nadd r5, r5, r3\nnext\ndone: exit\nout r5\nhalt"
+  stdout = """
+    answer      0
+    speedup     2.00x on 4 cores
+    cycles      18, against 36 in order
+    iterations  11 kept, 3 beyond an exit (0 of them faulted)
+    waits       0 by loads that learned to, 0 for a full buffer
+    restarts    0
+
+    """
+  with_program(source, () => {
+    expect run_command("run p --cores 4")
+      == CommandResult { stdout, stderr: warning(5, "3: add r5, r5, r3") }
+  })
+}
+
+test "a flag that one iteration sets is still lost after the exit" with scenarios {
+  source = """
+      mov r15, 44
+      loop r3
+      bge r3, r2, done
+      ld8 r4, [r1+r3]
+      bne r4, r15, skip
+      mov r6, 1
+    skip: next
+    done: exit
+      out r6
+      halt
+    """
+  stdout = """
+    answer      0
+    speedup     2.21x on 8 cores
+    cycles      19, against 42 in order
+    iterations  8 kept, 7 beyond an exit (0 of them faulted)
+    waits       0 by loads that learned to, 0 for a full buffer
+    restarts    0
+
+    """
+  with_program(source, () => {
+    expect run_command("run p - --cores 8", input: "ab,cdef")
+      == CommandResult { stdout, stderr: warning(6, "8: out r6") }
+  })
+}
+
+test "a loop that steps a pointer gets a warning before it runs out of cycles" with scenarios {
+  source = """
+      mov r15, 10
+      loop r3
+      ld8 r4, [r1]
+      beq r4, r15, done
+      add r1, r1, 1
+      next
+    done: exit
+      out r3
+      halt
+    """
+  stderr = warning(1, "2: ld8 r4, [r1]") + "slp: the program didn't halt within --max-cycles\n"
+  with_program(source, () => {
+    expect run_command("run p - --cores 4 --max-cycles 1000", input: "abc\n")
+      == CommandResult { exit_code: 1, stderr }
+  })
+}
+
+test "counters, temporaries, unchanged values and work beyond the exit get none" with scenarios {
+  source = """
+      mov r15, 3
+      mov r7, 5
+      loop r3
+      blt r15, r3, beyond
+      beq r3, r15, done
+      add r3, r3, 1
+      mul r4, r3, r7
+      mov r7, 5
+      out r4
+      next
+    beyond: add r4, r4, 1
+      next
+    done: div r8, r7, 1
+      exit
+      out r8
+      halt
+    """
+  stdout = """
+    answer      5
+    answer      10
+    answer      15
+    answer      5
+    speedup     1.96x on 8 cores
+    cycles      24, against 47 in order
+    iterations  4 kept, 7 beyond an exit (0 of them faulted)
+    waits       0 by loads that learned to, 0 for a full buffer
+    restarts    0
+
+    """
+  with_program(source, () => {
+    expect run_command("run p --cores 8") == CommandResult { stdout }
+  })
+}
+
 const examples = embed "../examples/"
 
 // Assembles and runs one of the examples, and returns the numbers of its answer.
