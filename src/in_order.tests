@@ -6,7 +6,8 @@ pub data Outcome {
   memory: List<u8>,
   cycles: Int = 0,
   iterations: Int = 0,
-  fault: (Int, Text)? = none,  // the position of the instruction, and the message
+  fault: (Int, Text)? = none,       // the position of the instruction, and the message
+  warnings: List<(Int, Int)> = [],  // each lost register that was read, and where it first was
 }
 
 pub data Trap { message: Text }
@@ -18,6 +19,8 @@ pub data Machine {
   pc: Int = 0,
   marked: Loop? = none,
   last_access: (Int, Int) = (0, 0),  // where the latest load or store began and ended
+  lost: [Bool; 16] = [false; 16],
+  carries: Bool = false,  // registers keep their values at `next`, as in an ordinary loop
 }
 
 pub fn start(data: [u8], data_address: Size) -> Machine {
@@ -27,8 +30,8 @@ pub fn start(data: [u8], data_address: Size) -> Machine {
   }
 }
 
-pub fn run(program: [u8], data: [u8], data_address: Size) -> Outcome {
-  var machine = start(data, data_address)
+pub fn run(program: [u8], data: [u8], data_address: Size, carries: Bool = false) -> Outcome {
+  var machine = Machine { ..start(data, data_address), carries }
   loop {
     pc = machine.pc
     goes_on = machine.step(program[4..]) catch trap {
@@ -47,6 +50,15 @@ pub fn Machine.step(edit self, code: [u8]) -> Bool {
   (a, b) = (@registers[bytes[2]], @registers[bytes[3]])
   constant = Int(i32.wrap(bytes.load_le32(4)))
   value = b +% constant
+
+  // An operand that's left out is r0, which is never lost.
+  for register in [Int(bytes[2]), Int(bytes[3]), if opcode >= 27 { d } else { 0 }].sorted() {
+    if @lost[register] and @outcome.warnings.all(warning => warning.0 != register) {
+      @outcome.warnings.push((register, @pc))
+    }
+  }
+
+  if opcode is 2 | 5..=16 | 22..=26 { @lost[d] = false }
   @pc += 1
   @outcome.cycles += match opcode {
     8 => 3
@@ -69,7 +81,13 @@ pub fn Machine.step(edit self, code: [u8]) -> Bool {
       marked = @marked.take() else fail Trap { message: "no loop is running" }
       @outcome.iterations += 1
       if opcode == 3 {
-        @begin_iteration(Loop { ..marked, number: marked.number + 1 })
+        for register in 0..16 {
+          if @registers[register] != marked.registers[register] { @lost[register] = true }
+        }
+
+        @lost[marked.counter] = false
+        registers = if @carries { @registers } else { marked.registers }
+        @begin_iteration(Loop { ..marked, registers, number: marked.number + 1 })
       }
     }
     5..=16 => @registers[d] = arithmetic(opcode, a, value)

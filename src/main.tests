@@ -1,5 +1,8 @@
 // These tests run the real main on a simulated machine.
+import random
 import server/scenarios { CommandResult, read_file, read_file_bytes, run_command, write_file }
+import ./in_order
+import ./random_programs
 
 fn with_tool(scene: fn()) { scenarios.run(main, autostart: false, scene) }
 
@@ -247,6 +250,44 @@ test "counters, temporaries, unchanged values and work beyond the exit get none"
   })
 }
 
+// Runs the program with these options, and checks all that it says but the report.
+fn expect_warnings_in_order(drawn: random_programs.Program, options: Str) {
+  program = assembly.assemble(drawn.source)
+  (bytes, data) = (isa.encode(program), "a".repeat(drawn.memory_size - 32))
+  write_file("p", bytes)
+  result = run_command("run p - --scratch 32 --dump memory {options}", input: data)
+
+  // With no warning, the run has to be that of a processor which loses nothing.
+  expected = in_order.run(bytes, data, 32, carries: not result.stderr.contains("warning"))
+  expect numbers_in(result.stdout) == expected.answer.map(number => "{number}")
+  expect read_file_bytes("memory") == expected.memory
+
+  var lines =
+    expected.warnings.map(((register, pc)) => warning(register, report.describe(program, pc)))
+  if expected.fault is some((pc, message)) {
+    lines.push("slp: fault at instruction {report.describe(program, pc)}: {message}\n")
+  }
+
+  expect result.stderr == lines.join("")
+}
+
+test "no lost value changes a run unless it warns, whatever the processor" (seed: u64)
+    with scenarios {
+  with_tool(() => {
+    var rng = random.new(seed)
+    short = List.filled_by(10, _ => random_programs.short_program(u64(rng.below(1 << 56))))
+    for drawn in short + [random_programs.program(seed)] {
+      (cores, entries) = ([1, 2, 4, 64][rng.below(4)], [1, 16][rng.below(2)])
+      options = "--cores {cores} --read-buffer {entries} --write-buffer {entries}"
+      expect_warnings_in_order(drawn, options)
+    }
+  })
+}
+
+fn numbers_in(stdout: Str) -> List<Text> {
+  stdout.lines().filter_map(line => "{(try line.strip_prefix("answer")).trim()}")
+}
+
 const examples = embed "../examples/"
 
 // Assembles and runs one of the examples, and returns the numbers of its answer.
@@ -255,7 +296,7 @@ fn answer_of(example: Str, data: Str) -> List<Text> {
   expect run_command("asm {example} -o p") == CommandResult {}
   result = run_command("run p -", input: data)
   expect result.exit_code == 0
-  result.stdout.lines().filter_map(line => "{(try line.strip_prefix("answer")).trim()}")
+  numbers_in(result.stdout)
 }
 
 test "the examples give the right answers" with scenarios {

@@ -141,3 +141,43 @@ fn Writer.one_of(edit self, choices: Str) -> Text {
   all = choices.split(';').list()
   all[@rng.below(all.size)]
 }
+
+// A short program that uses r1 to r6 for everything, even as counters, and seldom reads them all.
+// So it may lose a register and then write it, read it once, or leave it alone.
+pub fn short_program(seed: u64) -> Program {
+  var writer = Writer { rng: random.new(seed), memory_size: 64 }
+  for _ in 0..1 + writer.rng.below(3) {
+    (counter, exit) = ("r{1 + writer.rng.below(6)}", "exit{writer.lines.size}")
+    count = writer.rng.below(5)
+    writer.add_short_statements()
+    writer.lines.extend(["mov r15, {count}", "loop {counter}", "bge {counter}, r15, {exit}"])
+    writer.add_short_statements()
+    writer.lines.extend(["next", "{exit}: exit"])
+  }
+
+  writer.add_short_statements()
+  writer.lines.push("halt")
+  Program { source: writer.lines.join("\n"), memory_size: writer.memory_size }
+}
+
+fn Writer.add_short_statements(edit self) {
+  for _ in 0..@rng.below(4) {
+    (d, a, b) = (@low_register(), @low_register(), @low_register())
+    skip = "skip{@lines.size}"
+    branch = "{@one_of("beq;bne;blt;bge")} {@low_register()}, {@low_register()}, {skip}"
+    if @rng.below(4) == 0 { @lines.push(branch) }
+    statement = match @rng.below(40) {
+      0 => "{@one_of("jmp;call {d},")} {a}+1000000"
+      1 | 2 => "call {d}, {skip}"
+      3 | 4 => "mov {d}, {a}"
+      5..=8 => "out {a}"
+      9..=16 => "{@one_of("ld;st")}{@one_of("8;8;8;16;32;64")} {d}, [{a}+{b}]"
+      17..=26 => "{@one_of("add;sub;mul;div;rem;and;or;xor;shl;shr;sar")} {d}, {a}, {b}"
+      else => "mov {d}, {@rng.below(3)}"
+    }
+
+    @lines.extend([statement, "{skip}:"])
+  }
+}
+
+fn Writer.low_register(edit self) -> Text { "r{@rng.below(7)}" }

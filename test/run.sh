@@ -97,6 +97,20 @@ cmp err data
 # A device has nothing to replace.
 dump_to /dev/null > /dev/null 2>&1
 
+# A run that never ends still warns, even if the iteration that reads the register never finishes.
+for ending in next 'spin: bne r3, r0, spin'; do
+  printf '%s\n' 'loop r3' 'add r1, r1, 1' 'div r4, r3, 1' "$ending" next > p.s
+  expect_exit 0 "$PROGRAM" asm p.s -o p.slp
+  "$PROGRAM" run p.slp 2> err &
+  for _ in $(seq 200); do
+    if [ -s err ]; then break; fi
+    sleep 0.1
+  done
+
+  kill -9 $!
+  expect_text err "r1 isn't carried past next"
+done
+
 # Output that can't be written is reported as that, whether it's lost at the end or partway through,
 # and whether or not the program faults. Not every system has a device that's always full.
 to_full_disk() { "$@" > /dev/full; }
