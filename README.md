@@ -61,10 +61,39 @@ second register. `name:` is a label, `name = 8` names a number, and `;` starts a
 src/isa.stet describes the program bytes.
 
 **Every iteration starts with the registers that the loop began with.** So keep a running total, or
-anything else that one iteration hands to the next, in memory. Use plain branches for inner loops.
+anything else that one iteration hands to the next, in memory. Marked loops don't nest, so use plain
+branches for inner loops.
 
 These are faults: an access that's outside memory or not aligned to its size, division by zero,
 running outside the program, `loop` inside a loop, and `next` or `exit` outside one.
+
+## Warnings
+The program on the left tries to add up 0 to 9 in a register. Its answer is 0, and `run` says why on
+standard error. The one on the right keeps the total in memory, and its answer is 45.
+
+          mov  r15, 10                    mov  r15, 10
+          loop r3                         loop r3
+          bge  r3, r15, done              bge  r3, r15, done
+                                          ld64 r5, [0]
+          add  r5, r5, r3                 add  r5, r5, r3
+                                          st64 r5, [0]
+          next                            next
+    done: exit                      done: exit
+                                          ld64 r5, [0]
+          out  r5                         out  r5
+          halt                            halt
+
+    slp: warning: r5 isn't carried past next, but is read at instruction 3: add r5, r5, r3
+
+Warnings go by the run in order, and change nothing else, not even the exit code.
+- At `next`, a register other than the counter becomes *lost* if it holds something other than it
+  did when the loop began. It stays lost, even past the exit, until an instruction writes it.
+- An instruction reads each register that it names as an operand, in an address or as the thing to
+  store, whether or not the result depends on it. It reads before it writes, and even if it faults.
+- Each register gets one warning, the first time that it's read while lost. They're printed as the
+  program runs, in the order of the reads, with the lower register first within an instruction.
+
+If each iteration is meant to start afresh, say so with a `mov` at its top, and there's no warning.
 
 ## How it runs
 - The oldest iteration uses memory directly. Each later one has a write buffer, with an entry for
@@ -82,6 +111,14 @@ running outside the program, `loop` inside a loop, and `next` or `exit` outside 
 - Starting the other cores at `loop`, or after a restart, takes 4 cycles. An iteration that becomes
   the oldest spends a cycle on each word in its write buffer. There are no caches, and cores don't
   compete for memory, so real hardware would usually gain less.
+
+## Limits
+- A wait is judged by the one value that the load was held for, so a load in an inner loop may keep
+  unlearning a wait that helps its later reads, and restarting to learn it again.
+- Restarts beyond the exit are counted and blamed, since they happened. So the report can name a
+  pair that a run in order never reaches.
+- `--dump` refuses a file that's an input or is being printed to, but a pipe's source isn't
+  protected: `cat f | slp run p - --dump f` replaces f.
 
 ## What's proved, and what's tested
 Proved of a whole run, for any program, number of cores and size of buffers:

@@ -1,5 +1,6 @@
 // One core's registers, and the instructions that touch nothing else.
 import ./isa { Instruction, Register, register_count }
+import ./losses { Usage }
 import ./sequential { can_compute, private_runs_join, runs_privately }
 
 pub data Core { registers: [Int; register_count] = [0; register_count], pc: Int = 0 }
@@ -20,7 +21,7 @@ pub fn Core.address(self, instruction: Instruction) -> Int {
 
 // Runs up to `limit` instructions, and returns the cycles that they take. It stops before one that
 // faults, or that another core could notice. Arithmetic wraps, as it does in hardware.
-pub fn Core.run_private(edit self, program: [Instruction], limit: u16) -> Int {
+pub fn Core.run_private(edit self, program: [Instruction], limit: u16, edit usage: Usage) -> Int {
   claim result >= 0 and runs_privately(program, old self, self, result)
   claim if limit > 0 and can_compute(program, old self) { result > 0 }
 
@@ -63,6 +64,7 @@ pub fn Core.run_private(edit self, program: [Instruction], limit: u16) -> Int {
       :halt | :out | :begin_loop | :next | :exit => break
     }
 
+    usage.note(instruction, pc)
     pc = next
     proof private_runs_join(
       program,

@@ -4,10 +4,10 @@ const lowest = Int.min_value()
 const highest = Int.max_value()
 
 fn result_of(mnemonic: Str, a: Int, b: Int) -> Int {
-  var core = Core {}
+  var core = Core {}, usage = Usage()
   core.set(1, a)
   core.set(2, b)
-  _ = core.run_private(assemble("{mnemonic} r3, r1, r2"), 1)
+  _ = core.run_private(assemble("{mnemonic} r3, r1, r2"), 1, edit usage)
   core.registers[3]
 }
 
@@ -28,8 +28,8 @@ test "bit operations, where a shift uses the low six bits of its count" {
 
 // Returns where a core stops within 100 instructions, and after how many cycles.
 fn stop_of(source: Str) -> (Int, Int) {
-  var core = Core {}
-  cycles = core.run_private(assemble(source), 100)
+  var core = Core {}, usage = Usage()
+  cycles = core.run_private(assemble(source), 100, edit usage)
   (core.pc, cycles)
 }
 

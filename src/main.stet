@@ -4,6 +4,7 @@ import io
 import system
 import ./assembly
 import ./isa
+import ./losses { Reading }
 import ./processor { BufferSize, Config, CoreCount, DataAddress, Ending, Processor }
 import ./report
 
@@ -131,13 +132,21 @@ fn run_program(options: RunOptions) -> Exit {
   bytes = io.read(options.program.path()) catch e { fail bad_input("{e}") }
   program = isa.decode(bytes) catch e { fail bad_input("{options.program.text()}: {e}") }
   var machine = Processor(program, read_data(options), options.config())
-  ending = machine.run(number => Console.print("answer      {number}"))
+  ending =
+    machine.run(number => Console.print("answer      {number}"), reading => warn(reading, program))
 
   // The dump comes last, so that if it fails, the rest has already been said.
   show_ending(ending, machine, program, options.cores)
   if options.dump is some(dump) { save(dump, machine.memory.committed.bytes()) }
   finish_printing()
   if ending == :halted { :done } else { :did_not_halt }
+}
+
+fn warn(reading: Reading, program: [isa.Instruction]) {
+  reader = report.describe(program, reading.pc)
+  for register in losses.members(reading.registers) {
+    complain("warning: r{register} isn't carried past next, but is read at instruction {reader}")
+  }
 }
 
 fn show_ending(ending: Ending, machine: Processor, program: [isa.Instruction], cores: CoreCount) {

@@ -167,6 +167,26 @@ test "a total that's kept in a register gets a warning" with scenarios {
   })
 }
 
+test "the same total in memory is right, and gets none" with scenarios {
+  source = """
+      mov r15, 10
+      loop r3
+      bge r3, r15, done
+      ld64 r5, [0]
+      add r5, r5, r3
+      st64 r5, [0]
+      next
+    done: exit
+      ld64 r5, [0]
+      out r5
+      halt
+    """
+  with_program(source, () => {
+    result = run_command("run p")
+    expect numbers_in(result.stdout) == ["45"] and result.stderr == ""
+  })
+}
+
 test "a flag that one iteration sets is still lost after the exit" with scenarios {
   source = """
       mov r15, 44
@@ -295,7 +315,7 @@ fn answer_of(example: Str, data: Str) -> List<Text> {
   for (name, source) in examples { write_file(name, source) }
   expect run_command("asm {example} -o p") == CommandResult {}
   result = run_command("run p -", input: data)
-  expect result.exit_code == 0
+  expect result.exit_code == 0 and result.stderr == ""
   numbers_in(result.stdout)
 }
 

@@ -10,6 +10,7 @@ import ./buffers { Write }
 import ./core { Core }
 import ./fault { Fault }
 import ./isa { Instruction, Register }
+import ./losses { Losses, Reading, Usage }
 import ./memory { Memory, Width }
 import ./predictor { Predictor, StoreHistory, Wait }
 import ./sequential { State, first_core, past_instruction, runs_join, with_register }
@@ -70,6 +71,8 @@ pub type Processor {
   current_loop: Loop? = none,
   oldest: Size = 0,  // the number of the oldest iteration in flight
   ring: [Iteration; max_cores] = [Iteration {}; max_cores],
+  usages: [Usage; max_cores] = [Usage(); max_cores],  // one for each of those
+  losses: Losses = Losses(),
   initial: ProofOnly<State>,                      // where a run in order begins
   answer: ProofOnly<List<Int>> = proof_only([]),  // what has been printed
 }
@@ -105,8 +108,9 @@ pub fn Processor.new(program: [Instruction], data: [u8], config: Config) -> Proc
   processor
 }
 
-// Runs the program to its end, and passes `print` each number of the answer.
-pub fn Processor.run(edit self, print: fn(Int)) -> Ending {
+// Runs the program to its end, and passes `print` each number of the answer. It passes `warn` the
+// first read of each register while it's lost.
+pub fn Processor.run(edit self, print: fn(Int), warn: fn(Reading)) -> Ending {
   proved require @is_in_step()
   claim @has_ended_in_order(result)
   claim @initial == old @initial and @program == old @program and @config == old @config
@@ -123,7 +127,9 @@ pub fn Processor.run(edit self, print: fn(Int)) -> Ending {
         // Any turn keeps this, so the result doesn't depend on the timing.
         invariant rank < @in_flight() and @is_in_step()
 
-        match @take_turn(rank) {
+        event = @take_turn(rank)
+        if rank == 0 { @losses.judge(edit @usages[@slot(0)], warn) }
+        match event {
           some(:prints(number)) => print(number)
           some(:ends(ending)) => return ending
           none => {}
@@ -157,7 +163,11 @@ fn Processor.in_flight(self) -> CoreCount {
   if @current_loop is none { 1 } else { @config.cores }
 }
 
-fn Processor.at(self, rank: Size) -> edit Iteration { @ring[(@oldest + rank) % max_cores] }
+fn Processor.slot(self, rank: Size) -> Size { (@oldest + rank) % max_cores }
+
+fn Processor.at(self, rank: Size) -> edit Iteration { @ring[@slot(rank)] }
+
+fn Processor.usage(self, rank: Size) -> edit Usage { @usages[@slot(rank)] }
 
 fn Processor.take_turn(edit self, rank: Size) -> Event? {
   proved require rank < @in_flight() and @is_in_step()
@@ -171,7 +181,12 @@ fn Processor.take_turn(edit self, rank: Size) -> Event? {
   }
 
   @execute(rank) catch fault {
-    if rank == 0 { return :ends(:faulted(@at(0).core.pc, fault)) }
+    if rank == 0 {
+      // An instruction reads its registers even if it faults.
+      pc = @at(0).core.pc
+      if @program.get(pc) is some(instruction) { @usage(0).note(instruction, pc) }
+      return :ends(:faulted(pc, fault))
+    }
 
     // It may have read a value too early, or be beyond the exit. If the fault is real, it happens
     // again when this iteration is the oldest.
@@ -343,6 +358,7 @@ fn Processor.begin_loop(edit self, instruction: Instruction) {
   done_at = @keep_oldest_work(instruction)
   entry = Core { ..@at(0).core, pc: @at(0).core.pc + 1 }
   @current_loop = Loop { entry, counter: instruction.d }
+  @losses.begin_iteration(instruction.d, changed: 0)
   @oldest = 0
   @start(0, done_at)
   @start_from(1, done_at + start_delay)
@@ -356,6 +372,8 @@ fn Processor.retire_oldest(edit self, instruction: Instruction) {
   proof runs_join(@program, @initial, @kept_cycles(), 1)
   done_at = @keep_oldest_work(instruction)
   @statistics.kept_iterations += 1
+  Loop { entry, counter } = @current_loop else panic("iterations only start in a loop")
+  @losses.begin_iteration(counter, losses.differing(entry.registers, @at(0).core.registers))
   @oldest += 1
   @start(@config.cores - 1, done_at)
 
@@ -414,6 +432,7 @@ fn Processor.start(edit self, rank: Size, ready_at: Int) {
   edit iteration = @at(rank)
   iteration = Iteration { core: entry, ready_at }
   iteration.core.set(counter, number)
+  @usage(rank).clear()
 }
 
 fn Processor.complete(edit self, rank: Size, instruction: Instruction) {
@@ -421,6 +440,7 @@ fn Processor.complete(edit self, rank: Size, instruction: Instruction) {
   claim @is_in_step() and @at(rank).work > (old self).at(rank).work
   claim identical(self, Processor { ..old self, ring: @ring })
 
+  @usage(rank).note(instruction, @at(rank).core.pc)
   @at(rank).core.pc += 1
   @at(rank).work += instruction.opcode.cycles
   @run_ahead(rank, @now + instruction.opcode.cycles)
@@ -435,9 +455,9 @@ fn Processor.run_ahead(edit self, rank: Size, from_cycle: Int) {
 
   claim identical(self, Processor { ..old self, ring: @ring })
 
-  (program, limit) = (@program, @config.run_ahead)
-  edit iteration = @at(rank)
-  cycles = iteration.core.run_private(program, limit)
+  (slot, limit) = (@slot(rank), @config.run_ahead)
+  edit iteration = @ring[slot]
+  cycles = iteration.core.run_private(@program, limit, edit @usages[slot])
   iteration.work += cycles
   iteration.ready_at = from_cycle + cycles
   proof runs_join(@program, @initial, (old self).kept_cycles(), cycles)

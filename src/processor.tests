@@ -5,17 +5,31 @@ import ./in_order
 import ./random_programs
 import ./statistics { Blame }
 
-data Run { ending: Ending, answer: List<Int>, memory: List<u8>, statistics: Statistics }
+data Run {
+  ending: Ending,
+  answer: List<Int>,
+  warnings: List<(Int, Int)>,  // each register, and where it was read
+  memory: List<u8>,
+  statistics: Statistics,
+}
 
 const small = Config { data_address: 32, max_cycles: 1_000_000 }
 
 fn run_source(source: Str, data: [u8] = [], config: Config = small) -> Run {
   program = assemble(source)
   var processor = Processor(program, data, config), answer = List<Int>()
-  ending = processor.run(number => answer.push(number))
+  var warnings = List<(Int, Int)>()
+  ending = processor.run(
+    number => answer.push(number),
+    reading => {
+      for register in losses.members(reading.registers) { warnings.push((register, reading.pc)) }
+    },
+  )
+
   Run {
     ending,
     answer,
+    warnings,
     memory: processor.memory.committed.bytes(),
     statistics: processor.statistics,
   }
@@ -114,6 +128,42 @@ test "a real fault comes after all that's before it, and nothing that's after it
   run = run_source(counted(9, "st8 r15, [r3]\ndiv r4, r4, r3-2\nout r3"))
   expect run.ending == :faulted(4, :division_by_zero)
   expect run.answer == [0, 1] and run.memory[..5] == [9, 9, 9, 0, 0]
+}
+
+// The first iteration loses r4, r5 and r6, and is slow. The second goes straight to the code, at
+// instruction 7, and so begins it while it's speculative.
+fn after_losing(code: Str) -> Text {
+  "loop r3\nbne r3, r0, 7\nmov r4, 1\nmov r5, 1\nmov r6, 1\ndiv r7, r7, 1\nnext\n{code}\nhalt"
+}
+
+fn warnings_of(code: Str) -> List<(Int, Int)> {
+  config = Config { ..small, max_cycles: 200 }
+  warnings = run_source(after_losing(code), config: config).warnings
+  expect run_source(after_losing(code), config: Config { ..config, cores: 1 }).warnings == warnings
+  warnings
+}
+
+test warnings_of {
+  "out r6\nout r4\nout r6"                => [(6, 7), (4, 8)]
+  "st8 r5, [r6+r4]"                       => [(4, 7), (5, 7), (6, 7)]
+  "ld8 r5, [r4]\nout r5"                  => [(4, 7)]
+  "xor r4, r4, r4"                        => [(4, 7)]
+  "div r4, r6, r5"                        => [(5, 7), (6, 7)]
+  "st8 r4, [-1]"                          => [(4, 7)]
+  "jmp r4-1"                              => [(4, 7)]
+  "mov r7, r4\njmp 8"                     => [(4, 7)]
+  "add r4, r4, 1\nnext"                   => [(4, 7)]
+  "mov r4, 0\ncall r5, 9\nadd r7, r4, r5" => []
+  "exit\nloop r4\nout r4\nout r5\nnext"   => [(5, 10)]
+  "sub r7, r3, 1\nbne r7, r0, 11\nmov r4, 0\nnext\nadd r7, r4, r5" => [(5, 11)]
+}
+
+test "every register can be read first by an instruction of its own" {
+  changes = List.filled_by(16, register => "mov r{register}, -1\n").join("")
+  reads = List.filled_by(16, n => "and r{15 - n}, r{15 - n}, r{15 - n}\n").join("")
+  source = "loop r0\n{reads}{changes}{slow_work}\nnext"
+  run = run_source(source, config: Config { ..small, max_cycles: 500 })
+  expect run.warnings == List.filled_by(15, n => (15 - n, 1 + n))
 }
 
 fn ending_of(source: Str) -> Ending {
@@ -239,7 +289,7 @@ fn cycle_of_load(wait: Wait, earlier: u8, body: Str) -> Int {
   config = Config { ..small, cores: earlier + 1 }
   var processor = Processor(program, List.filled(earlier, u8(0)), config)
   teach(edit processor.predictor, program.size - 5, wait)
-  expect processor.run(_ => {}) == :halted and processor.statistics.load_waits <= 1
+  expect processor.run(_ => {}, _ => {}) == :halted and processor.statistics.load_waits <= 1
 
   // The load, three divisions and the halt come last.
   processor.statistics.cycles - (2 + 3 * 12 + 1)
@@ -314,6 +364,7 @@ test "random programs do what they do in order" (seed: u64) {
     expected = in_order.run(isa.encode(assemble(source)), data, config.data_address)
     run = run_source(source, data, config)
     expect run.answer == expected.answer
+    expect run.warnings == expected.warnings
     expect run.memory == expected.memory
     expect run.statistics.kept_iterations == expected.iterations
     if expected.fault is some(expected_fault) {

@@ -35,7 +35,9 @@ for options in \
   '--cores 64 --read-buffer 256 --write-buffer 256'
 do
   echo "with $options"
-  "$PROGRAM" run blocks.slp input --dump memory $options > out
+  "$PROGRAM" run blocks.slp input --dump memory $options > out 2> err
+  echo "slp: warning: r7 isn't carried past next, but is read at instruction 5: add r7, r7, r6" |
+    cmp - err
   grep -x "answer  *$((97 * size))" out
   tail -c $size memory | cmp - expected
 done

@@ -1,0 +1,91 @@
+// Finds where a program reads a register whose value was lost at `next`.
+//
+// What's lost depends on every earlier iteration, so a speculative one can't know it. Each one just
+// notes how it uses the registers, and that's judged once it's the oldest.
+import hint
+import ./isa { Instruction, Register, register_count }
+
+// Bit n stands for register n.
+pub type RegisterSet = u16
+
+pub fn only(register: Register) -> RegisterSet { u16(1) << register }
+
+pub fn has(set: RegisterSet, register: Register) -> Bool { (set & only(register)) != 0 }
+
+// Lowest first.
+pub fn members(set: RegisterSet) -> List<u8> {
+  List.filled_by(register_count, number => u8(number)).filter(register => has(set, register))
+}
+
+pub fn differing(first: [Int; register_count], second: [Int; register_count]) -> RegisterSet {
+  var set: RegisterSet = 0
+  for register in 0..register_count {
+    set |= u16(Int(first[register] != second[register])) << register
+  }
+
+  set
+}
+
+// Some of the registers that the instruction at `pc` read.
+pub data Reading { pc: Int = 0, registers: RegisterSet = 0 }
+
+// How an iteration has used the registers since it last started. Only the first use of each one
+// matters, since that either gets its warning or writes it.
+pub type Usage {
+  used: RegisterSet = 0,
+  is_used: [Bool; register_count] = [false; register_count],  // the same, and quicker to test
+  first_reads: [Reading; register_count] = [Reading {}; register_count],
+  unjudged: Size = 0,  // how many of `first_reads` are filled in
+}
+
+pub fn Usage.new() -> Usage { Usage {} }
+
+pub fn Usage.clear(edit self) {
+  @used = 0
+  @is_used = [false; register_count]
+  @unjudged = 0
+}
+
+// This runs for every instruction, and has nothing to do for most. An operand that's left out is
+// r0, which is never lost.
+pub inline fn Usage.note(edit self, instruction: Instruction, pc: Int) {
+  Instruction { opcode, d, a, b, .. } = instruction
+  if @is_used[d] & @is_used[a] & @is_used[b] { return }
+
+  hint.cold_path()
+  stored = if opcode is :st8 | :st16 | :st32 | :st64 { only(d) } else { 0 }
+  registers = (only(a) | only(b) | stored) & ~@used
+  if registers != 0 {
+    @first_reads[@unjudged] = Reading { pc, registers }
+    @unjudged += 1
+  }
+
+  @used |= only(d) | only(a) | only(b)
+  @is_used[d] = true
+  @is_used[a] = true
+  @is_used[b] = true
+}
+
+// A register only gets one warning, so after that it no longer counts as lost.
+pub type Losses { lost: RegisterSet = 0, warned: RegisterSet = 0 }
+
+pub fn Losses.new() -> Losses { Losses {} }
+
+// Catches up with the oldest iteration, and passes `warn` its reads of lost registers, in order.
+pub fn Losses.judge(edit self, edit usage: Usage, warn: fn(Reading)) {
+  for reading in usage.first_reads[..usage.unjudged] {
+    registers = reading.registers & @lost
+    if registers != 0 {
+      warn(Reading { ..reading, registers })
+      @warned |= registers
+    }
+  }
+
+  usage.unjudged = 0
+  @lost &= ~usage.used
+}
+
+// An iteration begins with its counter written, and without what the one before it had changed.
+pub fn Losses.begin_iteration(edit self, counter: Register, changed: RegisterSet) {
+  @lost = (@lost | (changed & ~@warned)) & ~only(counter)
+}
