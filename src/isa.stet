@@ -63,6 +63,11 @@ pub table Opcode | mnemonic: Str | form: Form | cycles: u8 {
   st64           | "st64"        | :access    | 1
 }
 
+// What the slowest instruction takes.
+pub const most_cycles = Int(Opcode.div.cycles)
+
+claim every opcode: Opcode { opcode.cycles <= most_cycles }
+
 pub data Instruction {
   opcode: Opcode,
   d: Register = 0,  // where the result goes, or what a store writes

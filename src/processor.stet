@@ -455,7 +455,7 @@ fn Processor.run_ahead(edit self, rank: Size, from_cycle: Int) {
 
   claim identical(self, Processor { ..old self, ring: @ring })
 
-  (slot, limit) = (@slot(rank), @config.run_ahead)
+  (slot, limit) = (@slot(rank), @config.run_ahead_from(from_cycle))
   edit iteration = @ring[slot]
   cycles = iteration.core.run_private(@program, limit, edit @usages[slot])
   iteration.work += cycles
@@ -464,6 +464,14 @@ fn Processor.run_ahead(edit self, rank: Size, from_cycle: Int) {
   proof if rank > 0 {
     attempt.private_run_is_faithful((old self).attempt(rank), @attempt(rank))
   }
+}
+
+// How many instructions a core may run ahead. None begins after the last cycle, or it could warn of
+// a read that the run never reaches.
+fn Config.run_ahead_from(self, cycle: Int) -> u16 {
+  limit = @max_cycles else return @run_ahead
+  if cycle >= limit { return 0 }
+  u16(min((limit - cycle).ceil_div(isa.most_cycles), @run_ahead))
 }
 
 fn Processor.hold(edit self, rank: Size, reason: Hold) {

@@ -158,6 +158,17 @@ test warnings_of {
   "sub r7, r3, 1\nbne r7, r0, 11\nmov r4, 0\nnext\nadd r7, r4, r5" => [(5, 11)]
 }
 
+test "a run that's out of cycles only warns of the reads that it reached" {
+  // On one core, the second iteration reaches the code in cycle 19.
+  divisions = each(0, 1, 5, 70)
+  source = after_losing("div r7, r7, 1\n".repeat(divisions) + "mov r7, r4")
+  read_at = 19 + 12 * divisions
+  config = Config { ..small, cores: 1, max_cycles: read_at }
+  expect run_source(source, config: config).warnings.is_empty()
+  expect run_source(source, config: Config { ..config, max_cycles: read_at + 1 }).warnings
+    == [(4, 7 + divisions)]
+}
+
 test "every register can be read first by an instruction of its own" {
   changes = List.filled_by(16, register => "mov r{register}, -1\n").join("")
   reads = List.filled_by(16, n => "and r{15 - n}, r{15 - n}, r{15 - n}\n").join("")
