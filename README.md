@@ -123,8 +123,10 @@ If each iteration is meant to start afresh, say so with a `mov` at its top, and 
 ## What's proved, and what's tested
 Proved of a whole run, for any program, number of cores and size of buffers:
 - If it halts or faults, then running in order from the same start halts or faults in the same way,
-  with the same answer and memory. So an iteration beyond an exit leaves no trace in any of those.
-- If `--max-cycles` stops it, its answer and memory are ones that running in order passes through.
+  with the same answer, memory and warnings. So work that's redone, or is beyond an exit, leaves no
+  trace in any of those.
+- If `--max-cycles` stops it, its answer, memory and warnings are ones that running in order passes
+  through.
 - The cycles "in order", which the speedup is measured against, are exactly what the instructions
   of that run cost.
 
@@ -151,7 +153,8 @@ The proofs stop there, and these are only tested:
 - That a run ends if it would in order. That needs the oldest iteration to keep getting turns.
 - Passing on the options other than the buffers' sizes, splitting the program's bytes into
   instructions, putting the data in memory and setting r1 and r2 at the start.
-- Writing out the answer, the fault and `--dump`.
+- Writing out the answer, the fault, the warnings and `--dump`, and which files `--dump` refuses.
+- That a run which never ends still prints its warnings.
 - The cycles that a run takes on its cores, which are the other half of the speedup. That includes
   when a load waits and goes on, and that one core takes just the cycles "in order".
 - That nobody restarts needlessly, that loads learn to wait, and which pairs the report blames and

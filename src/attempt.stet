@@ -3,9 +3,11 @@
 import ./buffers { Read, Write, keeps_reads, patch_in, reads_agree }
 import ./core { Core }
 import ./isa { Instruction }
+import ./losses { Usage }
 import ./memory { Access, access_at, access_fault }
 import ./sequential {
-  State, address, past_instruction, runs_join, runs_privately, width_of, with_register,
+  Ledger, Progress, State, address, past_instruction, runs_join, runs_privately, width_of,
+  with_register,
 }
 
 // What an iteration has done since it last started.
@@ -14,6 +16,8 @@ pub spec data Attempt {
   memory_size: Size,
   start: Core,
   core: Core,
+  usage: Usage,
+  unnoted: (Instruction, Int)? = none,  // one that has run and isn't in `usage` yet, and where
   work: Int,
   reads: List<Read>,
   writes: List<Write>,
@@ -38,7 +42,8 @@ pub spec fn Attempt.can_follow(self, state: State) -> Bool {
 
 pub spec fn Attempt.replays(self, state: State) -> Bool {
   state.after(@program, @work) is some(reached)
-    and reached == State { ..state, core: @core, words: reached.words }
+    and reached
+      == State { ..state, core: @core, ledger: @applied_to(state.ledger), words: reached.words }
     and reached.words.size == state.words.size
     and every word: Size {
       if word < state.words.size {
@@ -47,17 +52,35 @@ pub spec fn Attempt.replays(self, state: State) -> Bool {
     }
 }
 
+spec fn Attempt.applied_to(self, ledger: Ledger) -> Ledger {
+  noted = @usage.applied_to(ledger)
+  if @unnoted is some((instruction, pc)) { noted.running(instruction, pc) } else { noted }
+}
+
+pub spec fn Attempt.progress(self) -> Progress { Progress { core: @core, usage: @usage } }
+
 pub spec fn Attempt.is_fresh(self) -> Bool {
-  @core == @start and @work == 0 and @reads.size == 0 and @writes.size == 0
+  @core == @start
+    and @work == 0
+    and @reads.size == 0
+    and @writes.size == 0
+    and @usage.is_clear()
+    and @unnoted is none
 }
 
 pub spec fn Attempt.past(self, instruction: Instruction) -> Attempt {
-  Attempt { ..self, core: past_instruction(@core), work: @work + instruction.opcode.cycles }
+  Attempt {
+    ..self,
+    core: past_instruction(@core),
+    unnoted: (instruction, @core.pc),
+    work: @work + instruction.opcode.cycles,
+  }
 }
 
 // Whether the next instruction is this one, and touches these bytes without a fault.
 pub spec fn Attempt.is_about_to_access(self, instruction: Instruction, access: Access) -> Bool {
   @program.get(@core.pc) == instruction
+    and @unnoted is none
     and width_of(instruction.opcode) is some(width)
     and access_fault(@memory_size, address(@core, instruction), width) is none
     and access == access_at(address(@core, instruction), width)
@@ -68,16 +91,37 @@ pub proof fn fresh_start_is_faithful(attempt: Attempt) {
   claim if attempt.is_fresh() { attempt.is_faithful() }
 }
 
+pub proof fn note_is_faithful(before: Attempt, after: Attempt) {
+  require before.is_faithful()
+  require after == Attempt { ..before, usage: after.usage, unnoted: none }
+  require every ledger: Ledger { after.usage.applied_to(ledger) == before.applied_to(ledger) }
+  claim after.is_faithful()
+}
+
 pub proof fn private_run_is_faithful(before: Attempt, after: Attempt) {
-  require before.is_faithful(), after.work >= before.work
-  require runs_privately(before.program, before.core, after.core, after.work - before.work)
-  require after == Attempt { ..before, core: after.core, work: after.work }
+  require before.is_faithful(), before.unnoted is none, after.work >= before.work
+  require runs_privately(
+    before.program,
+    before.progress(),
+    after.progress(),
+    after.work - before.work,
+  )
+  require after == Attempt { ..before, core: after.core, usage: after.usage, work: after.work }
   claim after.is_faithful()
 
   prove every state: State {
     if after.can_follow(state) { after.replays(state) }
   } by {
     runs_join(before.program, state, before.work, after.work - before.work)
+    if state.after(before.program, before.work) is some(reached) {
+      sequential.private_run_applies(
+        before.program,
+        State { ..state, words: reached.words },
+        before.progress(),
+        after.progress(),
+        after.work - before.work,
+      )
+    }
   }
 }
 

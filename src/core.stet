@@ -1,7 +1,7 @@
 // One core's registers, and the instructions that touch nothing else.
 import ./isa { Instruction, Register, register_count }
 import ./losses { Usage }
-import ./sequential { can_compute, private_runs_join, runs_privately }
+import ./sequential { Progress, can_compute, private_runs_join, runs_privately }
 
 pub data Core { registers: [Int; register_count] = [0; register_count], pc: Int = 0 }
 
@@ -22,16 +22,18 @@ pub fn Core.address(self, instruction: Instruction) -> Int {
 // Runs up to `limit` instructions, and returns the cycles that they take. It stops before one that
 // faults, or that another core could notice. Arithmetic wraps, as it does in hardware.
 pub fn Core.run_private(edit self, program: [Instruction], limit: u16, edit usage: Usage) -> Int {
-  claim result >= 0 and runs_privately(program, old self, self, result)
+  spec start = Progress { core: old self, usage: old usage }
+  claim result >= 0 and runs_privately(program, start, Progress { core: self, usage }, result)
   claim if limit > 0 and can_compute(program, old self) { result > 0 }
 
   var pc = @pc, cycles = 0
   for done in 0..limit {
     // The instructions so far are those that a run in order would have run.
-    invariant cycles >= 0 and runs_privately(program, old self, Core { ..self, pc }, cycles)
+    invariant cycles >= 0
+      and runs_privately(program, start, Progress { core: Core { ..self, pc }, usage }, cycles)
     invariant if done == 0 { Core { ..self, pc } == old self } else { cycles > 0 }
 
-    spec before = Core { ..self, pc }
+    spec before = Progress { core: Core { ..self, pc }, usage }
     instruction = program.get(pc) else break
     a = @registers[instruction.a]
     b = @registers[instruction.b]
@@ -68,9 +70,9 @@ pub fn Core.run_private(edit self, program: [Instruction], limit: u16, edit usag
     pc = next
     proof private_runs_join(
       program,
-      old self,
+      start,
       before,
-      Core { ..self, pc },
+      Progress { core: Core { ..self, pc }, usage },
       cycles,
       instruction.opcode.cycles,
     )

@@ -4,6 +4,7 @@
 // notes how it uses the registers, and that's judged once it's the oldest.
 import hint
 import ./isa { Instruction, Register, register_count }
+import ./sequential { Ledger, reads_of }
 
 // Bit n stands for register n.
 pub type RegisterSet = u16
@@ -18,6 +19,10 @@ pub fn members(set: RegisterSet) -> List<u8> {
 }
 
 pub fn differing(first: [Int; register_count], second: [Int; register_count]) -> RegisterSet {
+  claim every register: Register {
+    has(result, register) == (first[register] != second[register])
+  }
+
   var set: RegisterSet = 0
   for register in 0..register_count {
     set |= u16(Int(first[register] != second[register])) << register
@@ -29,18 +34,43 @@ pub fn differing(first: [Int; register_count], second: [Int; register_count]) ->
 // Some of the registers that the instruction at `pc` read.
 pub data Reading { pc: Int = 0, registers: RegisterSet = 0 }
 
+type RegisterCount = Int where 0 <= it <= register_count
+
 // How an iteration has used the registers since it last started. Only the first use of each one
 // matters, since that either gets its warning or writes it.
 pub type Usage {
   used: RegisterSet = 0,
   is_used: [Bool; register_count] = [false; register_count],  // the same, and quicker to test
   first_reads: [Reading; register_count] = [Reading {}; register_count],
-  unjudged: Size = 0,  // how many of `first_reads` are filled in
+  unjudged: RegisterCount = 0,  // how many of `first_reads` are filled in
+}
+  claim every register: Register { @is_used[register] == has(@used, register) }
+
+// What this use of the registers does to a run in order, whatever had been lost before it.
+pub spec fn Usage.applied_to(self, ledger: Ledger) -> Ledger {
+  opaque
+
+  @after_first_reads(ledger).clearing(@used)
 }
 
-pub fn Usage.new() -> Usage { Usage {} }
+spec fn after_reads(ledger: Ledger, readings: [Reading]) -> Ledger {
+  last = readings.last() else return ledger
+  after_reads(ledger, readings[..readings.size - 1]).reading(last.registers, last.pc)
+}
+
+pub spec fn Usage.is_clear(self) -> Bool {
+  every ledger: Ledger { @applied_to(ledger) == ledger }
+}
+
+pub fn Usage.new() -> Usage {
+  claim result.is_clear()
+
+  Usage {}
+}
 
 pub fn Usage.clear(edit self) {
+  claim @is_clear()
+
   @used = 0
   @is_used = [false; register_count]
   @unjudged = 0
@@ -49,34 +79,94 @@ pub fn Usage.clear(edit self) {
 // This runs for every instruction, and has nothing to do for most. An operand that's left out is
 // r0, which is never lost.
 pub inline fn Usage.note(edit self, instruction: Instruction, pc: Int) {
+  claim every ledger: Ledger {
+    @applied_to(ledger) == (old self).applied_to(ledger).running(instruction, pc)
+  }
+
   Instruction { opcode, d, a, b, .. } = instruction
-  if @is_used[d] & @is_used[a] & @is_used[b] { return }
+  prove every ledger: Ledger {
+    @applied_to(ledger).running(instruction, pc)
+      == @after_first_reads(ledger)
+        .reading(reads_of(instruction) & ~@used, pc)
+        .clearing(@used | named_by(instruction))
+  } by {
+    only_first_reads_matter(@after_first_reads(ledger), @used, instruction, pc)
+  }
+
+  if @is_used[d] & @is_used[a] & @is_used[b] {
+    prove (reads_of(instruction) & ~@used) == 0 and (@used | named_by(instruction)) == @used
+    return
+  }
 
   hint.cold_path()
   stored = if opcode is :st8 | :st16 | :st32 | :st64 { only(d) } else { 0 }
   registers = (only(a) | only(b) | stored) & ~@used
-  if registers != 0 {
-    @first_reads[@unjudged] = Reading { pc, registers }
-    @unjudged += 1
-  }
-
+  prove registers == (reads_of(instruction) & ~@used)
+  if registers != 0 { @add_first_read(Reading { pc, registers }) }
   @used |= only(d) | only(a) | only(b)
   @is_used[d] = true
   @is_used[a] = true
   @is_used[b] = true
 }
 
+spec fn named_by(instruction: Instruction) -> RegisterSet {
+  only(instruction.d) | only(instruction.a) | only(instruction.b)
+}
+
+proof fn only_first_reads_matter(
+  ledger: Ledger,
+  used: RegisterSet,
+  instruction: Instruction,
+  pc: Int,
+) {
+  claim ledger.clearing(used).running(instruction, pc)
+    == ledger.reading(reads_of(instruction) & ~used, pc).clearing(used | named_by(instruction))
+
+  unfold ledger.clearing(used).running(instruction, pc)
+}
+
+spec fn Usage.after_first_reads(self, ledger: Ledger) -> Ledger {
+  after_reads(ledger, @first_reads[..@unjudged])
+}
+
+fn Usage.add_first_read(edit self, reading: Reading) {
+  claim every ledger: Ledger {
+    @after_first_reads(ledger)
+      == (old self).after_first_reads(ledger).reading(reading.registers, reading.pc)
+  }
+
+  @first_reads[@unjudged] = reading
+  @unjudged += 1
+  prove @first_reads[..@unjudged][..@unjudged - 1] == (old @first_reads)[..old @unjudged]
+}
+
 // A register only gets one warning, so after that it no longer counts as lost.
-pub type Losses { lost: RegisterSet = 0, warned: RegisterSet = 0 }
+pub type Losses {
+  lost: RegisterSet = 0,
+  warned: RegisterSet = 0,
+  warnings: ProofOnly<List<Reading>> = proof_only([]),  // what `warn` has been passed
+}
+
+pub spec fn Losses.ledger(self) -> Ledger {
+  Ledger { lost: @lost, warned: @warned, warnings: @warnings }
+}
 
 pub fn Losses.new() -> Losses { Losses {} }
 
 // Catches up with the oldest iteration, and passes `warn` its reads of lost registers, in order.
 pub fn Losses.judge(edit self, edit usage: Usage, warn: fn(Reading)) {
-  for reading in usage.first_reads[..usage.unjudged] {
+  claim @ledger() == (old usage).applied_to((old self).ledger())
+  claim usage.applied_to(@ledger()) == @ledger()
+
+  for done, reading in usage.first_reads[..usage.unjudged] {
+    invariant @ledger() == after_reads((old self).ledger(), usage.first_reads[..done])
+
     registers = reading.registers & @lost
     if registers != 0 {
-      warn(Reading { ..reading, registers })
+      warning = Reading { ..reading, registers }
+      warn(warning)
+      @warnings = proof_only(@warnings + [warning])
+      @lost &= ~registers
       @warned |= registers
     }
   }

@@ -86,7 +86,7 @@ pub type Processor {
 // The program starts at instruction 0, with the data's address in r1 and its size in r2.
 pub fn Processor.new(program: [Instruction], data: [u8], config: Config) -> Processor {
   claim result.config == config and result.program == program
-  claim result.is_in_step() and result.kept_cycles() == 0
+  claim result.is_in_step() and result.is_judged() and result.kept_cycles() == 0
 
   committed = Memory(config.data_address, data)
   var core = Core {}
@@ -111,8 +111,8 @@ pub fn Processor.new(program: [Instruction], data: [u8], config: Config) -> Proc
 // Runs the program to its end, and passes `print` each number of the answer. It passes `warn` the
 // first read of each register while it's lost.
 pub fn Processor.run(edit self, print: fn(Int), warn: fn(Reading)) -> Ending {
-  proved require @is_in_step()
-  claim @has_ended_in_order(result)
+  proved require @is_in_step() and @is_judged()
+  claim @has_ended_in_order(result) and @is_judged()
   claim @initial == old @initial and @program == old @program and @config == old @config
   claim if result == :out_of_cycles { @config.max_cycles is some(limit) and @now >= limit }
 
@@ -125,7 +125,7 @@ pub fn Processor.run(edit self, print: fn(Int), warn: fn(Reading)) -> Ending {
       // If the oldest retires, another takes its rank, and may be ready too.
       while @at(rank).ready_at <= @now {
         // Any turn keeps this, so the result doesn't depend on the timing.
-        invariant rank < @in_flight() and @is_in_step()
+        invariant @can_take_turn(rank)
 
         event = @take_turn(rank)
         if rank == 0 { @losses.judge(edit @usages[@slot(0)], warn) }
@@ -145,14 +145,19 @@ pub fn Processor.run(edit self, print: fn(Int), warn: fn(Reading)) -> Ending {
   }
 }
 
-// Whether a run in order reaches the same memory and answer, and then halts or faults in the same
-// way. If it halts, it has taken the cycles that the speedup is measured against.
+// Whether a run in order reaches the same memory, answer and warnings, and then halts or faults in
+// the same way. If it halts, it has taken the cycles that the speedup is measured against.
 spec fn Processor.has_ended_in_order(self, ending: Ending) -> Bool {
   cycles = if ending == :halted { @statistics.in_order_cycles - 1 } else { @kept_cycles() }
+  warnings = @oldest_state().ledger.warnings
   @state_in_order(cycles) is some(state)
     and state.words == @memory.committed.words
     and state.answer == @answer
-    and (ending == :out_of_cycles or state.ending(@program) == ending)
+    and if ending == :out_of_cycles {
+      state.ledger.warnings == warnings
+    } else {
+      state.ending(@program) == ending and state.final_warnings(@program) == warnings
+    }
 }
 
 spec fn Processor.state_in_order(self, cycles: Int) -> State? { @initial.after(@program, cycles) }
@@ -170,7 +175,7 @@ fn Processor.at(self, rank: Size) -> edit Iteration { @ring[@slot(rank)] }
 fn Processor.usage(self, rank: Size) -> edit Usage { @usages[@slot(rank)] }
 
 fn Processor.take_turn(edit self, rank: Size) -> Event? {
-  proved require rank < @in_flight() and @is_in_step()
+  proved require @can_take_turn(rank)
   claim @has_taken_turn(old self, rank, result)
 
   // An iteration that may yet be thrown away can't change memory, print, halt, fault or exit.
@@ -196,7 +201,7 @@ fn Processor.take_turn(edit self, rank: Size) -> Event? {
 }
 
 fn Processor.execute(edit self, rank: Size) -> Event? {
-  proved require rank < @in_flight() and @is_in_step()
+  proved require @can_take_turn(rank)
   claim if succeeds { @has_taken_turn(old self, rank, result) }
   claim if fails fault { @is_stopped_by(fault, old self, rank) }
 
@@ -351,7 +356,7 @@ fn Processor.restart(edit self, early: EarlyRead, store_pc: Size) {
 
 fn Processor.begin_loop(edit self, instruction: Instruction) {
   proved require @is_about_to_run(0, instruction) and instruction.opcode == :begin_loop
-  proved require @current_loop is none
+  proved require @current_loop is none and @is_judged()
   claim @follows(old self, 0)
 
   proof runs_join(@program, @initial, @kept_cycles(), 1)
@@ -366,7 +371,7 @@ fn Processor.begin_loop(edit self, instruction: Instruction) {
 
 fn Processor.retire_oldest(edit self, instruction: Instruction) {
   proved require @is_about_to_run(0, instruction) and instruction.opcode == :next
-  proved require @current_loop is not none
+  proved require @current_loop is not none and @is_judged()
   claim @follows(old self, 0)
 
   proof runs_join(@program, @initial, @kept_cycles(), 1)
@@ -414,13 +419,15 @@ fn Processor.keep_oldest_work(edit self, last: Instruction) -> Int {
 
 // Starts the iteration of this rank afresh, and all its successors.
 fn Processor.start_from(edit self, first_rank: Size, ready_at: Int) {
-  claim identical(self, Processor { ..old self, ring: @ring })
+  claim identical(self, Processor { ..old self, ring: @ring, usages: @usages })
   claim every rank in 0..first_rank {
-    if rank < @config.cores { @at(rank) == (old self).at(rank) }
+    if rank < @config.cores {
+      @at(rank) == (old self).at(rank) and @usage(rank) == (old self).usage(rank)
+    }
   }
 
   claim every rank in first_rank..@config.cores {
-    @at(rank) == Iteration { core: @first_core_of(rank), ready_at }
+    @at(rank) == Iteration { core: @first_core_of(rank), ready_at } and @usage(rank).is_clear()
   }
 
   for rank in first_rank..@config.cores { @start(rank, ready_at) }
@@ -438,22 +445,27 @@ fn Processor.start(edit self, rank: Size, ready_at: Int) {
 fn Processor.complete(edit self, rank: Size, instruction: Instruction) {
   proved require @is_in_step_once_past(rank, instruction)
   claim @is_in_step() and @at(rank).work > (old self).at(rank).work
-  claim identical(self, Processor { ..old self, ring: @ring })
+  claim identical(self, Processor { ..old self, ring: @ring, usages: @usages })
 
   @usage(rank).note(instruction, @at(rank).core.pc)
   @at(rank).core.pc += 1
   @at(rank).work += instruction.opcode.cycles
+  proof if rank > 0 {
+    attempt.note_is_faithful((old self).attempt(rank).past(instruction), @attempt(rank))
+  }
+
   @run_ahead(rank, @now + instruction.opcode.cycles)
 }
 
 fn Processor.run_ahead(edit self, rank: Size, from_cycle: Int) {
   proved require rank < @in_flight() and @is_in_step()
   claim @is_in_step() and @at(rank).work >= (old self).at(rank).work
-  claim if sequential.can_compute(@program, (old self).at(rank).core) {
+  claim if sequential.can_compute(@program, (old self).at(rank).core)
+      and @config.reaches(from_cycle) {
     @at(rank).work > (old self).at(rank).work
   }
 
-  claim identical(self, Processor { ..old self, ring: @ring })
+  claim identical(self, Processor { ..old self, ring: @ring, usages: @usages })
 
   (slot, limit) = (@slot(rank), @config.run_ahead_from(from_cycle))
   edit iteration = @ring[slot]
@@ -461,6 +473,13 @@ fn Processor.run_ahead(edit self, rank: Size, from_cycle: Int) {
   iteration.work += cycles
   iteration.ready_at = from_cycle + cycles
   proof runs_join(@program, @initial, (old self).kept_cycles(), cycles)
+  proof sequential.private_run_applies(
+    @program,
+    State { ..@oldest_state(), ledger: @losses.ledger() },
+    (old self).attempt(rank).progress(),
+    @attempt(rank).progress(),
+    cycles,
+  )
   proof if rank > 0 {
     attempt.private_run_is_faithful((old self).attempt(rank), @attempt(rank))
   }

@@ -14,8 +14,11 @@ spec fn Processor.is_in_step(self) -> Bool {
 // The same, for an iteration that has carried out an instruction, and has yet to move past it.
 spec fn Processor.is_in_step_once_past(self, moving: Size, instruction: Instruction) -> Bool {
   is_oldest_in_step = if moving == 0 {
-    @state_in_order(@kept_cycles() + instruction.opcode.cycles)
-      == State { ..@oldest_state(), core: past_instruction(@at(0).core) }
+    @state_in_order(@kept_cycles() + instruction.opcode.cycles) == State {
+      ..@oldest_state(),
+      core: past_instruction(@at(0).core),
+      ledger: @oldest_state().ledger.running(instruction, @at(0).core.pc),
+    }
   } else {
     @state_in_order(@kept_cycles()) == @oldest_state()
       and @attempt(moving).past(instruction).is_faithful()
@@ -27,6 +30,17 @@ spec fn Processor.is_in_step_once_past(self, moving: Size, instruction: Instruct
     and every rank in 1..@in_flight() { rank == moving or @attempt(rank).is_faithful() }
 }
 
+// Every warning that the oldest iteration has earned so far has been given.
+spec fn Processor.is_judged(self) -> Bool { @oldest_state().ledger == @losses.ledger() }
+
+spec fn Processor.can_take_turn(self, rank: Size) -> Bool {
+  rank < @in_flight() and @is_in_step() and @is_judged() and @config.reaches(@now)
+}
+
+spec fn Config.reaches(self, cycle: Int) -> Bool {
+  if @max_cycles is some(limit) { cycle < limit } else { true }
+}
+
 spec fn Processor.oldest_state(self) -> State {
   State {
     core: @at(0).core,
@@ -35,6 +49,7 @@ spec fn Processor.oldest_state(self) -> State {
     current_loop: @current_loop,
     iteration: @oldest,
     answer: @answer,
+    ledger: @usage(0).applied_to(@losses.ledger()),
   }
 }
 
@@ -44,6 +59,7 @@ spec fn Processor.attempt(self, rank: Size) -> Attempt {
     memory_size: @memory.committed.size,
     start: @first_core_of(rank),
     core: @at(rank).core,
+    usage: @usage(rank),
     work: @at(rank).work,
     reads: @memory.reads_of(rank),
     writes: @memory.writes_of(rank),
@@ -64,7 +80,10 @@ spec fn Processor.follows(self, before: Processor, rank: Size) -> Bool {
     and if rank == 0 {
       @kept_cycles() > before.kept_cycles()
     } else {
-      @memory.committed == before.memory.committed and @current_loop == before.current_loop
+      @memory.committed == before.memory.committed
+        and @current_loop == before.current_loop
+        and @usage(0) == before.usage(0)
+        and @losses.ledger() == before.losses.ledger()
     }
 }
 
@@ -102,7 +121,7 @@ proof fn successor_takes_over(before: Processor, instruction: Instruction, words
   }
 
   claim before.state_in_order(before.kept_cycles() + 1 + successor.work)
-    == State { ..next, core: successor.core, words }
+    == State { ..next.with_progress(successor.progress()), words }
 
   runs_join(before.program, before.initial, before.kept_cycles(), 1)
   prove before.state_in_order(before.kept_cycles() + 1) == next

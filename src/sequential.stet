@@ -2,6 +2,7 @@
 // claims, and is never built. Keep it apart from the code that it judges.
 import ./core { Core }
 import ./isa { Instruction, Opcode, Register }
+import ./losses { Reading, RegisterSet, Usage, differing, only }
 import ./memory { Width, access_at, access_fault }
 import ./processor { Ending, Loop }
 
@@ -12,6 +13,50 @@ pub spec data State {
   current_loop: Loop? = none,
   iteration: Int = 0,  // the number of the latest one to begin
   answer: List<Int> = [],
+  ledger: Ledger = Ledger {},
+}
+
+// A register only gets one warning, so after that it no longer counts as lost.
+pub spec data Ledger {
+  lost: RegisterSet = 0,
+  warned: RegisterSet = 0,
+  warnings: List<Reading> = [],
+}
+
+// An instruction reads its registers, and then writes one. An operand that's left out is r0.
+pub spec fn Ledger.running(self, instruction: Instruction, pc: Int) -> Ledger {
+  opaque
+
+  @reading(reads_of(instruction), pc).clearing(writes_of(instruction))
+}
+
+pub spec fn reads_of(instruction: Instruction) -> RegisterSet {
+  operands = only(instruction.a) | only(instruction.b)
+  if is_store(instruction.opcode) { operands | only(instruction.d) } else { operands }
+}
+
+spec fn writes_of(instruction: Instruction) -> RegisterSet {
+  if is_store(instruction.opcode) { 0 } else { only(instruction.d) }
+}
+
+spec fn is_store(opcode: Opcode) -> Bool { opcode is :st8 | :st16 | :st32 | :st64 }
+
+pub spec fn Ledger.reading(self, operands: RegisterSet, pc: Int) -> Ledger {
+  registers = operands & @lost
+  if registers == 0 { return self }
+  Ledger {
+    lost: @lost & ~registers,
+    warned: @warned | registers,
+    warnings: @warnings + [Reading { pc: Int.wrap(pc), registers }],
+  }
+}
+
+pub spec fn Ledger.clearing(self, registers: RegisterSet) -> Ledger {
+  Ledger { ..self, lost: @lost & ~registers }
+}
+
+pub spec fn Ledger.losing(self, registers: RegisterSet) -> Ledger {
+  Ledger { ..self, lost: @lost | (registers & ~@warned) }
 }
 
 // The state after exactly this many cycles. It's none if the program has halted or faulted by then,
@@ -43,8 +88,22 @@ pub spec fn State.ending(self, program: [Instruction]) -> Ending? {
   }
 }
 
+// The warnings of a program that ends here. An instruction reads its registers even if it faults.
+pub spec fn State.final_warnings(self, program: [Instruction]) -> List<Reading> {
+  if program.get(@core.pc) is some(instruction) and instruction.opcode != :halt {
+    return @ledger.running(instruction, @core.pc).warnings
+  }
+
+  @ledger.warnings
+}
+
 // Runs an instruction that doesn't end the program.
 pub spec fn State.step(self, instruction: Instruction) -> State {
+  if instruction.opcode is :begin_loop | :next { return @performing(instruction) }
+  State { ..self, ledger: @ledger.running(instruction, @core.pc) }.performing(instruction)
+}
+
+spec fn State.performing(self, instruction: Instruction) -> State {
   core = past_instruction(@core)
   if width_of(instruction.opcode) is some(width) {
     access = access_at(Size.of(address(@core, instruction)) else 0, width)
@@ -60,14 +119,18 @@ pub spec fn State.step(self, instruction: Instruction) -> State {
   match instruction.opcode {
     :out => State { ..self, core, answer: @answer + [value(core, instruction)] }
     :begin_loop => @beginning(Loop { entry: core, counter: instruction.d }, 0)
-    :next if @current_loop is some(marked) => @beginning(marked, @iteration + 1)
+    :next if @current_loop is some(marked) => {
+      ledger = @ledger.losing(differing(marked.entry.registers, core.registers))
+      State { ..self, ledger }.beginning(marked, @iteration + 1)
+    }
     :exit => State { ..self, core, current_loop: none }
     else => State { ..self, core: computed(core, instruction) }
   }
 }
 
 spec fn State.beginning(self, marked: Loop, iteration: Int) -> State {
-  State { ..self, core: first_core(marked, iteration), current_loop: marked, iteration }
+  ledger = @ledger.clearing(only(marked.counter))
+  State { ..self, core: first_core(marked, iteration), current_loop: marked, iteration, ledger }
 }
 
 // What an iteration starts with.
@@ -142,11 +205,23 @@ pub spec fn can_compute(program: [Instruction], core: Core) -> Bool {
   }
 }
 
-// Whether these cycles take a core from `from` to `to`, whatever else is in the state, and change
-// nothing else.
-pub spec fn runs_privately(program: [Instruction], from: Core, to: Core, cycles: Int) -> Bool {
+// How far an iteration has got.
+pub spec data Progress { core: Core, usage: Usage }
+
+pub spec fn State.with_progress(self, progress: Progress) -> State {
+  State { ..self, core: progress.core, ledger: progress.usage.applied_to(@ledger) }
+}
+
+// Whether these cycles take an iteration from `from` to `to`, whatever else is in the state, and
+// change nothing else.
+pub spec fn runs_privately(
+  program: [Instruction],
+  from: Progress,
+  to: Progress,
+  cycles: Int,
+) -> Bool {
   every state: State {
-    if state.core == from { state.after(program, cycles) == State { ..state, core: to } }
+    state.with_progress(from).after(program, cycles) == state.with_progress(to)
   }
 }
 
@@ -165,11 +240,22 @@ pub proof fn runs_join(program: [Instruction], state: State, first: Int, second:
   }
 }
 
+pub proof fn private_run_applies(
+  program: [Instruction],
+  state: State,
+  from: Progress,
+  to: Progress,
+  cycles: Int,
+) {
+  require runs_privately(program, from, to, cycles)
+  claim state.with_progress(from).after(program, cycles) == state.with_progress(to)
+}
+
 pub proof fn private_runs_join(
   program: [Instruction],
-  from: Core,
-  middle: Core,
-  to: Core,
+  from: Progress,
+  middle: Progress,
+  to: Progress,
   first: Int,
   second: Int,
 ) {
@@ -179,10 +265,8 @@ pub proof fn private_runs_join(
   claim runs_privately(program, from, to, first + second)
 
   prove every state: State {
-    if state.core == from {
-      state.after(program, first + second) == State { ..state, core: to }
-    }
+    state.with_progress(from).after(program, first + second) == state.with_progress(to)
   } by {
-    runs_join(program, state, first, second)
+    runs_join(program, state.with_progress(from), first, second)
   }
 }
