@@ -125,13 +125,15 @@ Proved of a whole run, for any program, number of cores and size of buffers:
 - If it halts or faults, then running in order from the same start halts or faults in the same way,
   with the same answer, memory and warnings. So work that's redone, or is beyond an exit, leaves no
   trace in any of those.
+- If it halts or faults with no warning, its answer, memory and fault are what they would be if every
+  register but the counter kept its value at `next`.
 - If `--max-cycles` stops it, its answer, memory and warnings are ones that running in order passes
   through.
 - The cycles "in order", which the speedup is measured against, are exactly what the instructions
   of that run cost.
 
 src/sequential.stet defines running in order, and the claim is on `Processor.run`.
-src/processor_lemmas.stet says why it holds.
+src/processor_lemmas.stet says why it holds, and src/carrying.stet has the claim about no warning.
 
 Proved of each step:
 - A load gets what memory would hold if the stores so far, by earlier iterations and its own, had
@@ -147,7 +149,8 @@ Proved of each step:
 - No full buffer or waiting load ever holds up the oldest iteration. Each of its turns runs an
   instruction or ends the program.
 - An iteration's record of the stores that it has run never takes one store for another.
-- No bytes can crash the decoder, and each valid instruction decodes as it was encoded.
+- No bytes can crash the decoder or get an invalid instruction past it, and each valid instruction
+  decodes as it was encoded.
 
 The proofs stop there, and these are only tested:
 - That a run ends if it would in order. That needs the oldest iteration to keep getting turns.
@@ -165,6 +168,7 @@ The proofs stop there, and these are only tested:
 The tests compare random programs with a separate, plain interpreter. Those programs have inner
 loops, calls, exits that depend on a load, and loops of up to 1,100 iterations. The timing, waits
 and blame in their first 2,000 cycles are compared with a separate model that visits every cycle.
+Short programs, which often get no warning, are also compared with a run that loses no register.
 
 Outside the decoder, indexes and sums that the compiler can't prove safe are checked at run time.
 So are two assumptions: that some iteration can always go on, and that iterations only start in a

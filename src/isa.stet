@@ -95,6 +95,10 @@ pub fn encode(program: [Instruction]) -> List<u8> {
 }
 
 pub fn decode(bytes: [u8]) -> List<Instruction> {
+  claim if succeeds {
+    every instruction in result { instruction.is_valid() }
+  }
+
   body = bytes.strip_prefix(magic) else fail BadProgram.not_a_program
   if body.size % instruction_size != 0 { fail BadProgram.truncated }
 

@@ -39,7 +39,7 @@ spec fn writes_of(instruction: Instruction) -> RegisterSet {
   if is_store(instruction.opcode) { 0 } else { only(instruction.d) }
 }
 
-spec fn is_store(opcode: Opcode) -> Bool { opcode is :st8 | :st16 | :st32 | :st64 }
+pub spec fn is_store(opcode: Opcode) -> Bool { opcode is :st8 | :st16 | :st32 | :st64 }
 
 pub spec fn Ledger.reading(self, operands: RegisterSet, pc: Int) -> Ledger {
   registers = operands & @lost
