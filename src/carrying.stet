@@ -85,8 +85,6 @@ proof fn endings_agree(program: [Instruction], state: State, carried: State) {
   require state.final_warnings(program).size == 0
     or program.get(state.core.pc)?.opcode is some(:begin_loop | :next)
   claim carried.ending(program) == state.ending(program)
-
-  if program.get(state.core.pc) is some(instruction) { operands_agree(state, carried, instruction) }
 }
 
 proof fn steps_agree(

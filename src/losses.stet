@@ -2,6 +2,8 @@
 //
 // What's lost depends on every earlier iteration, so a speculative one can't know it. Each one just
 // notes how it uses the registers, and that's judged once it's the oldest.
+part losses_lemmas
+
 import hint
 import ./isa { Instruction, Register, register_count }
 import ./sequential { Ledger, reads_of }
@@ -45,22 +47,6 @@ pub type Usage {
   unjudged: RegisterCount = 0,  // how many of `first_reads` are filled in
 }
   claim every register: Register { @is_used[register] == has(@used, register) }
-
-// What this use of the registers does to a run in order, whatever had been lost before it.
-pub spec fn Usage.applied_to(self, ledger: Ledger) -> Ledger {
-  opaque
-
-  @after_first_reads(ledger).clearing(@used)
-}
-
-spec fn after_reads(ledger: Ledger, readings: [Reading]) -> Ledger {
-  last = readings.last() else return ledger
-  after_reads(ledger, readings[..readings.size - 1]).reading(last.registers, last.pc)
-}
-
-pub spec fn Usage.is_clear(self) -> Bool {
-  every ledger: Ledger { @applied_to(ledger) == ledger }
-}
 
 pub fn Usage.new() -> Usage {
   claim result.is_clear()
@@ -109,26 +95,6 @@ pub inline fn Usage.note(edit self, instruction: Instruction, pc: Int) {
   @is_used[b] = true
 }
 
-spec fn named_by(instruction: Instruction) -> RegisterSet {
-  only(instruction.d) | only(instruction.a) | only(instruction.b)
-}
-
-proof fn only_first_reads_matter(
-  ledger: Ledger,
-  used: RegisterSet,
-  instruction: Instruction,
-  pc: Int,
-) {
-  claim ledger.clearing(used).running(instruction, pc)
-    == ledger.reading(reads_of(instruction) & ~used, pc).clearing(used | named_by(instruction))
-
-  unfold ledger.clearing(used).running(instruction, pc)
-}
-
-spec fn Usage.after_first_reads(self, ledger: Ledger) -> Ledger {
-  after_reads(ledger, @first_reads[..@unjudged])
-}
-
 fn Usage.add_first_read(edit self, reading: Reading) {
   claim every ledger: Ledger {
     @after_first_reads(ledger)
@@ -137,7 +103,6 @@ fn Usage.add_first_read(edit self, reading: Reading) {
 
   @first_reads[@unjudged] = reading
   @unjudged += 1
-  prove @first_reads[..@unjudged][..@unjudged - 1] == (old @first_reads)[..old @unjudged]
 }
 
 // A register only gets one warning, so after that it no longer counts as lost.

@@ -321,6 +321,8 @@ fn Processor.store(edit self, rank: Size, instruction: Instruction, width: Width
       or @attempt(other).is_fresh()
   }
 
+  // A store only restarts later iterations.
+  prove @usage(0) == (old self).usage(0) and @usage(rank) == (old self).usage(rank)
   prove @is_in_step_once_past(rank, instruction)
   @at(rank).stores.add(pc)
   @release_loads_after(rank)
@@ -392,9 +394,14 @@ fn Processor.retire_oldest(edit self, instruction: Instruction) {
   prove every rank in 1..@config.cores - 1 { @attempt(rank) == (old self).attempt(rank + 1) }
   prove every rank in 1..@config.cores { @attempt(rank).is_faithful() }
 
+  spec retired = self
   @at(0).release(done_at)
   @at(0).ready_at += words
   @release_loads_after(0)
+
+  // Waking an iteration doesn't change what it has done.
+  prove every rank in 1..@config.cores { @attempt(rank) == retired.attempt(rank) }
+  prove @oldest_state() == retired.oldest_state()
 }
 
 // The oldest iteration carries on as the program, and the others are dropped.
@@ -445,6 +452,7 @@ fn Processor.start(edit self, rank: Size, ready_at: Int) {
 fn Processor.complete(edit self, rank: Size, instruction: Instruction) {
   proved require @is_in_step_once_past(rank, instruction)
   claim @is_in_step() and @at(rank).work > (old self).at(rank).work
+  claim rank == 0 or @usage(0) == (old self).usage(0)
   claim identical(self, Processor { ..old self, ring: @ring, usages: @usages })
 
   @usage(rank).note(instruction, @at(rank).core.pc)
