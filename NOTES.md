@@ -35,6 +35,8 @@ None.
 - If a load learns a new wait while it's held, it may wait, and be counted, a second time.
 - After a fault or `--max-cycles`, the answers so far are printed and `--dump` is written, but
   there's no speedup or list of pairs.
+- A run that `--max-cycles` stops only warns of reads that it reached, in iterations that were no
+  longer speculative. So its warnings can depend on the cores.
 - `-o` and `--dump` refuse a file that's also an input, even through a link or as in `- < FILE`.
 - `--dump` refuses an ordinary file that standard output or standard error goes to, even through a
   link, before it runs anything. The streams' own names, such as `/dev/stdout` and `/dev/fd/2`, are

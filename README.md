@@ -125,8 +125,8 @@ Proved of a whole run, for any program, number of cores and size of buffers:
 - If it halts or faults, then running in order from the same start halts or faults in the same way,
   with the same answer, memory and warnings. So work that's redone, or is beyond an exit, leaves no
   trace in any of those.
-- If it halts or faults with no warning, its answer, memory and fault are what they would be if every
-  register but the counter kept its value at `next`.
+- If it halts or faults with no warning, its answer, memory and fault are what they would be if
+  every register but the counter kept its value at `next`.
 - If `--max-cycles` stops it, its answer, memory and warnings are ones that running in order passes
   through.
 - The cycles "in order", which the speedup is measured against, are exactly what the instructions
@@ -157,7 +157,7 @@ The proofs stop there, and these are only tested:
 - Passing on the options other than the buffers' sizes, splitting the program's bytes into
   instructions, putting the data in memory and setting r1 and r2 at the start.
 - Writing out the answer, the fault, the warnings and `--dump`, and which files `--dump` refuses.
-- That a run which never ends still prints its warnings.
+- That a run which never ends still prints its warnings, and that they don't change its timing.
 - The cycles that a run takes on its cores, which are the other half of the speedup. That includes
   when a load waits and goes on, and that one core takes just the cycles "in order".
 - That nobody restarts needlessly, that loads learn to wait, and which pairs the report blames and

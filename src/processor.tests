@@ -431,3 +431,13 @@ test "the random programs run long, restart, wait and fault often enough to be a
   expect runs.count(run => run.statistics.load_waits > 0) >= 20
   expect runs.count(run => run.statistics.buffer_waits > 0) >= 20
 }
+
+test "the short programs warn, and keep quiet, often enough to be a test" {
+  runs = List.filled_by(200, seed => {
+    run_source(random_programs.short_program(u64(seed)).source, "a".repeat(32))
+  })
+
+  (halts, warns) = (each(true, false), each(true, false))
+  alike = runs.count(run => (run.ending == :halted) == halts and run.warnings.is_empty() != warns)
+  expect alike >= 10
+}

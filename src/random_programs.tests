@@ -156,7 +156,9 @@ pub fn short_program(seed: u64) -> Program {
   }
 
   writer.add_short_statements()
-  writer.lines.push("halt")
+  fault = "jmp {writer.low_register()}+1000000"
+  ending = writer.one_of("halt;halt;halt;{fault}")
+  writer.lines.push(ending)
   Program { source: writer.lines.join("\n"), memory_size: writer.memory_size }
 }
 
