@@ -4,7 +4,6 @@
 // notes how it uses the registers, and that's judged once it's the oldest.
 part losses_lemmas
 
-import hint
 import ./isa { Instruction, Register, register_count }
 import ./sequential { Ledger, reads_of }
 
@@ -84,7 +83,6 @@ pub inline fn Usage.note(edit self, instruction: Instruction, pc: Int) {
     return
   }
 
-  hint.cold_path()
   stored = if opcode is :st8 | :st16 | :st32 | :st64 { only(d) } else { 0 }
   registers = (only(a) | only(b) | stored) & ~@used
   prove registers == (reads_of(instruction) & ~@used)
