@@ -5,23 +5,32 @@ None.
 
 ## Rules that must always hold
 1. My program's answer, its final memory and its fault, if it has one, are those of running the
-   iterations in order, whatever the number of cores and the size of the buffers.
-2. A load gets each byte from its own iteration's latest store, or else from the nearest earlier
-   iteration that has stored it, or else from memory. It never sees a later iteration's store.
-3. When a store changes a value that a later iteration has already read, that reader and all its
-   successors start again, and the report blames that load and that store.
-4. An iteration beyond the loop's exit never writes memory, prints or raises a fault that I see.
+   iterations in order, whatever the number of cores and the size of the buffers. An update that's
+   redone counts once.
+2. A load of any width gets what memory would hold if the stores and updates so far, by earlier
+   iterations and its own, had been made in order. It never sees those of a later iteration.
+3. When a store or an update changes bytes that a later iteration has already read, once those of
+   the iterations between them are applied, that reader and all its successors start again. The
+   report blames that load and that store or update.
+4. An iteration beyond the loop's exit never stores to memory or updates it, prints or raises a
+   fault that I see.
 5. A buffer never holds more than its size, and if my program ends when it's run in order, no full
-   buffer or waiting load keeps it from ending here.
+   buffer, waiting load or update keeps it from ending here.
 6. The speedup is honest: it's measured against the cycles that one core really takes.
 7. If my program halts or faults with no warning, its answer, memory and fault are what they would
    be if every register but the counter kept its value at `next`.
 8. A program that halts or faults gets the same warnings whatever the cores and buffers. Work that's
    redone, or is beyond an exit, never adds one.
 9. Warnings change nothing else: not standard output, memory, cycles or the exit code.
+10. A word that no iteration loads never causes a restart, however many iterations update it.
 
 ## Other rules
 - A store of the value that was already read corrects nobody.
+- An update that changes nothing, such as adding 0, still takes its entry in the write buffer, and
+  still ends the wait of a load that's waiting for it.
+- Narrower stores that cover a word between them count as storing all eight bytes.
+- A load that follows its own iteration's updates stays in the read buffer even if `st64` then
+  replaces them. Its waits are judged by the value that it gets, not by all eight bytes.
 - The answer is the numbers that the program gives to `out`, in order.
 - The iteration that runs `exit` or `halt` counts as kept, so a loop that tests for its end first
   shows one more iteration than it has items.
