@@ -103,10 +103,6 @@ fn WriteBuffer.find(self, word: Size) -> Size? {
 // What the instruction at `load_pc` saw of a word, apart from bytes that its own iteration stored.
 pub data Read { word: Size, seen: Patch, load_pc: Size }
 
-pub fn Read.is_corrected_by(self, write: Write) -> Bool {
-  @word == write.word and @seen.contradicts(write.patch)
-}
-
 // Has one entry for each word that each load instruction has read.
 pub type ReadBuffer {
   pub readonly entries: List<Read> = [],
@@ -163,16 +159,22 @@ pub fn ReadBuffer.add(edit self, added: Read) -> Bool {
   true
 }
 
-// Returns the position of the first load that saw something other than what's now written.
-pub fn ReadBuffer.load_corrected_by(self, write: Write) -> Size? {
+// A quick test, which is sometimes true of a word that hasn't been read.
+pub fn ReadBuffer.may_hold(self, word: Size) -> Bool {
+  claim result or every entry in @entries { entry.word != word }
+
+  @signature.may_hold(word)
+}
+
+// Returns the position of the first load that saw something other than this value in the word.
+pub fn ReadBuffer.stale_load(self, word: Size, value: u64) -> Size? {
   claim if result is some(load_pc) {
-    any entry in @entries { entry.is_corrected_by(write) and entry.load_pc == load_pc }
+    any entry in @entries { entry.load_pc == load_pc and not entry.agrees(word, value) }
   } else {
-    every entry in @entries { not entry.is_corrected_by(write) }
+    reads_agree(@entries, word, value)
   }
 
-  if not @signature.may_hold(write.word) { return none }
-  @entries.first_where(entry => entry.is_corrected_by(write))?.load_pc
+  @entries.first_where(entry => entry.word == word and entry.seen.over(value) != value)?.load_pc
 }
 
 pub fn ReadBuffer.clear(edit self) {

@@ -19,10 +19,6 @@ pub fn Patch.over(self, word: u64) -> u64 { (word & ~@mask) | (@bits & @mask) }
 
 pub spec fn Patch.matches(self, word: u64) -> Bool { @over(word) == word }
 
-pub spec fn Patch.is_part_of(self, whole: Patch) -> Bool {
-  @bits == whole.bits and (@mask & ~whole.mask) == 0
-}
-
 // Returns one patch that does what this one and then the other do.
 pub fn Patch.followed_by(self, newer: Patch) -> Patch {
   claim every word: u64 { result.over(word) == newer.over(@over(word)) }
@@ -43,11 +39,7 @@ pub fn Patch.outside(self, other: Patch) -> Patch {
 }
 
 // Whether the two have different values for a bit that both cover.
-pub fn Patch.contradicts(self, other: Patch) -> Bool {
-  claim every word: u64 {
-    if @matches(word) { result == not @matches(other.over(word)) }
-  }
-
+pub spec fn Patch.contradicts(self, other: Patch) -> Bool {
   ((@bits ^ other.bits) & @mask & other.mask) != 0
 }
 

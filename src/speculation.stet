@@ -142,10 +142,11 @@ pub fn SpeculativeMemory.store(edit self, rank: Size, write: Write) -> StoreResu
     }
   }
 
-  // The load that's blamed really did see something else.
+  // The load that's blamed read this word, and saw something other than it would now.
   claim if result is :corrected(early) {
     early.rank > rank and any entry in (old @by_rank)[early.rank].reads.entries {
-      entry.load_pc == early.load_pc and entry.is_corrected_by(write)
+      entry.load_pc == early.load_pc
+        and not entry.agrees(write.word, @view(early.rank - 1, write.word))
     }
   }
 
@@ -176,7 +177,7 @@ pub fn SpeculativeMemory.store(edit self, rank: Size, write: Write) -> StoreResu
   }
 
   spec written = @by_rank
-  proof store_spreads(
+  proof store_spares_the_rest(
     old @committed.words,
     old @by_rank,
     @committed.words,
@@ -185,18 +186,8 @@ pub fn SpeculativeMemory.store(edit self, rank: Size, write: Write) -> StoreResu
     write,
     @by_rank.size - 1,
   )
-  prove every reader in 1..@by_rank.size {
-    reader > rank and is_corrected(@by_rank, rank, reader, write)
-      or is_up_to_date(@committed.words, @by_rank, reader)
-  } by {
-    only_corrected_reads_go_stale(
-      @by_rank[reader].reads.entries,
-      Write { word: write.word, patch: reaching(@by_rank, rank, reader - 1, write) },
-      (old self).view(reader - 1, write.word),
-    )
-  }
 
-  early = find_early_read(@by_rank, rank, write) else return :stored
+  early = find_early_read(@committed.words, @by_rank, rank, write.word) else return :stored
   discard(edit @by_rank, early.rank)
   proof same_writes_same_order(@committed.words, written, @by_rank, early.rank - 1)
   :corrected(early)
@@ -241,46 +232,38 @@ pub fn SpeculativeMemory.discard_speculation(edit self) {
   discard(edit @by_rank, 1)
 }
 
-// The part of the writer's write that this rank sees. Bytes that an iteration has stored itself
-// hide the write from it, and from all that come after it.
-spec fn reaching(by_rank: [Buffers], writer: Int, rank: Int, write: Write) -> Patch {
-  claim result.is_part_of(write.patch)
-
-  if not 0 <= writer < rank < by_rank.size { return write.patch }
-  reaching(by_rank, writer, rank - 1, write)
-    .outside(patch_in(by_rank[rank].writes.entries, write.word))
-}
-
-spec fn is_corrected(by_rank: [Buffers], writer: Int, reader: Int, write: Write) -> Bool {
-  visible = Write { word: write.word, patch: reaching(by_rank, writer, reader - 1, write) }
-  0 <= reader < by_rank.size
-    and any entry in by_rank[reader].reads.entries { entry.is_corrected_by(visible) }
-}
-
-// Finds the earliest iteration after the writer that read a value which this write changes.
-fn find_early_read(by_rank: [Buffers], writer: Size, write: Write) -> EarlyRead? {
+// Finds the earliest iteration after the writer whose read of the word is out of date.
+fn find_early_read(words: [u64], by_rank: [Buffers], writer: Size, word: Size) -> EarlyRead? {
   claim if result is some(early) {
     early.rank > writer and any entry in by_rank[early.rank].reads.entries {
-      entry.load_pc == early.load_pc and entry.is_corrected_by(write)
+      entry.load_pc == early.load_pc
+        and not entry.agrees(word, in_order(words, by_rank, early.rank - 1, word))
     }
   }
 
   claim every rank in writer + 1..(result?.rank else by_rank.size) {
-    not is_corrected(by_rank, writer, rank, write)
+    reads_agree(by_rank[rank].reads.entries, word, in_order(words, by_rank, rank - 1, word))
   }
 
-  var visible = write
+  // Usually nobody has read the word, so its value is only worked out as far as a reader needs.
+  var value = words[word], applied: Size = 0
   for rank in writer + 1..by_rank.size {
-    invariant visible.word == write.word
-      and visible.patch == reaching(by_rank, writer, rank - 1, write)
-    invariant every passed in writer + 1..rank { not is_corrected(by_rank, writer, passed, write) }
-
-    if by_rank[rank].reads.load_corrected_by(visible) is some(load_pc) {
-      proof part_contradicts_less(visible.patch, write.patch)
-      return EarlyRead { rank, load_pc }
+    invariant applied < rank and value == in_order(words, by_rank, applied, word)
+    invariant every passed in writer + 1..rank {
+      reads_agree(by_rank[passed].reads.entries, word, in_order(words, by_rank, passed - 1, word))
     }
 
-    visible.patch = visible.patch.outside(by_rank[rank].writes.patch_of(write.word))
+    if not by_rank[rank].reads.may_hold(word) { continue }
+    while applied < rank - 1 {
+      invariant applied < rank and value == in_order(words, by_rank, applied, word)
+
+      applied += 1
+      value = by_rank[applied].writes.patch_of(word).over(value)
+    }
+
+    if by_rank[rank].reads.stale_load(word, value) is some(load_pc) {
+      return EarlyRead { rank, load_pc }
+    }
   }
 
   none

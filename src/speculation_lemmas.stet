@@ -13,7 +13,7 @@ proof fn same_writes_same_order(words: [u64], before: [Buffers], after: [Buffers
   if last > 0 { same_writes_same_order(words, before, after, last - 1) }
 }
 
-proof fn store_spreads(
+proof fn store_spares_the_rest(
   old_words: [u64],
   before: [Buffers],
   words: [u64],
@@ -45,17 +45,17 @@ proof fn store_spreads(
 
   claim every rank in 0..=last {
     every word: Size {
-      in_order(words, after, rank, word)
-        == if rank >= writer and word == write.word {
-          reaching(after, writer, rank, write).over(in_order(old_words, before, rank, word))
-        } else {
-          in_order(old_words, before, rank, word)
-        }
+      had = in_order(old_words, before, rank, word)
+      if rank < writer or word != write.word {
+        in_order(words, after, rank, word) == had
+      } else {
+        rank > writer or in_order(words, after, rank, word) == write.patch.over(had)
+      }
     }
   }
 
   if last > 0 {
-    store_spreads(old_words, before, words, after, writer, write, last - 1)
+    store_spares_the_rest(old_words, before, words, after, writer, write, last - 1)
   }
 }
 
@@ -88,24 +88,10 @@ proof fn current_reads_never_clash(entries: [Read], word: Size, seen: Patch, val
   claim every entry in entries { entry.word != word or not entry.seen.contradicts(seen) }
 }
 
-proof fn only_corrected_reads_go_stale(entries: [Read], write: Write, value: u64) {
-  require reads_agree(entries, write.word, value)
-  claim every entry in entries {
-    entry.agrees(write.word, write.patch.over(value)) == not entry.is_corrected_by(write)
-  }
-}
-
 proof fn seen_part_decides(access: Access, own: Patch, inherited: u64) {
   claim every other: u64 {
     if (Patch { mask: access.mask, bits: inherited }).outside(own).matches(other) {
       (own.over(other) & access.mask) == (own.over(inherited) & access.mask)
     }
-  }
-}
-
-proof fn part_contradicts_less(part: Patch, whole: Patch) {
-  require part.is_part_of(whole)
-  claim every seen: Patch {
-    if seen.contradicts(part) { seen.contradicts(whole) }
   }
 }
