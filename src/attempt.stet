@@ -1,6 +1,6 @@
 // What makes a speculative iteration's work safe to keep, and why each of its instructions
 // preserves that. This is only for proofs.
-import ./buffers { Read, Write, keeps_reads, patch_in, reads_agree }
+import ./buffers { Read, Write, keeps_reads, change_in, reads_agree }
 import ./core { Core }
 import ./isa { Instruction }
 import ./losses { Usage }
@@ -47,7 +47,7 @@ pub spec fn Attempt.replays(self, state: State) -> Bool {
     and reached.words.size == state.words.size
     and every word: Size {
       if word < state.words.size {
-        reached.words[word] == patch_in(@writes, word).over(state.words[word])
+        reached.words[word] == change_in(@writes, word).over(state.words[word])
       }
     }
 }
@@ -143,7 +143,7 @@ pub proof fn load_is_faithful(
   require keeps_reads(before.reads, after.reads)
   require every inherited: u64 {
     if reads_agree(after.reads, access.word, inherited) {
-      value == access.value_in(patch_in(after.writes, access.word).over(inherited))
+      value == access.value_in(change_in(after.writes, access.word).over(inherited))
     }
   }
 
@@ -168,8 +168,9 @@ pub proof fn store_is_faithful(
   require after == Attempt { ..before.past(instruction), writes: after.writes }
   require every word: Size {
     patch = access.patch_for(before.core.registers[instruction.d])
-    had = patch_in(before.writes, word)
-    patch_in(after.writes, word) == if word == access.word { had.followed_by(patch) } else { had }
+    had = change_in(before.writes, word)
+    has = change_in(after.writes, word)
+    if word == access.word { had.followed_by(:store(patch)) == has } else { had == has }
   }
 
   claim after.is_faithful()

@@ -2,12 +2,13 @@
 //
 // Most searches would find nothing, so a buffer is only searched if its signature may hold the
 // word.
+import ./change { Change, no_change }
 import ./memory { Memory, Patch }
 import ./signature { Signature }
 
-pub data Write { word: Size, patch: Patch }
+pub data Write { word: Size, change: Change }
 
-// Has one entry for each word that has been stored to.
+// Has one entry for each word that has been stored to or updated.
 pub type WriteBuffer {
   pub readonly entries: List<Write> = [],
   pub readonly capacity: Size,
@@ -19,43 +20,40 @@ pub type WriteBuffer {
     every j in 0..i { @entries[i].word != @entries[j].word }
   }
 
-pub spec fn patch_in(entries: [Write], word: Size) -> Patch {
+pub spec fn change_in(entries: [Write], word: Size) -> Change {
   if entries.find_where(entry => entry.word == word) is some(at) {
-    entries[at].patch
+    entries[at].change
   } else {
-    Patch {}
+    no_change
   }
 }
 
 pub fn WriteBuffer.new(capacity: Size) -> WriteBuffer { WriteBuffer { capacity } }
 
-// Returns what has been stored to the word, which has an empty mask if nothing has.
-pub fn WriteBuffer.patch_of(self, word: Size) -> Patch {
-  claim result == patch_in(@entries, word)
+pub fn WriteBuffer.change_of(self, word: Size) -> Change {
+  claim result == change_in(@entries, word)
 
-  if @find(word) is some(at) { @entries[at].patch } else { Patch {} }
+  if @find(word) is some(at) { @entries[at].change } else { no_change }
 }
 
-// Returns false, and changes nothing, if there's no room.
+// Returns false, and changes nothing, if there's no room, or the word's entry can't hold this too.
 pub fn WriteBuffer.add(edit self, write: Write) -> Bool {
-  claim result
-    == (old @entries.size < @capacity or (old @entries).any(entry => entry.word == write.word))
-  claim if not result { self == old self }
-  claim if result {
-    patch_in(@entries, write.word) == patch_in(old @entries, write.word).followed_by(write.patch)
-  }
-
+  spec both = change_in(old @entries, write.word).followed_by(write.change)
+  spec has_room =
+    old @entries.size < old @capacity or (old @entries).any(entry => entry.word == write.word)
+  claim result == (has_room and both is not none)
+  claim if result { both == change_in(@entries, write.word) } else { self == old self }
   claim every other: Size {
-    if other != write.word { patch_in(@entries, other) == patch_in(old @entries, other) }
+    if other != write.word { change_in(@entries, other) == change_in(old @entries, other) }
   }
 
   if @find(write.word) is some(at) {
-    @entries[at].patch = @entries[at].patch.followed_by(write.patch)
+    @entries[at].change = @entries[at].change.followed_by(write.change) else return false
     return true
   }
 
   if @entries.size >= @capacity { return false }
-  @entries.push(Write { word: write.word, patch: Patch {}.followed_by(write.patch) })
+  @entries.push(write)
   @signature.add(write.word)
   true
 }
@@ -63,29 +61,29 @@ pub fn WriteBuffer.add(edit self, write: Write) -> Bool {
 pub fn WriteBuffer.write_to(self, edit target: Memory) {
   claim every word: Size {
     (target.words.get(word) else 0)
-      == patch_in(@entries, word).over((old target).words.get(word) else 0)
+      == change_in(@entries, word).over((old target).words.get(word) else 0)
   }
 
   for done, entry in @entries {
     invariant every word: Size {
       (target.words.get(word) else 0)
-        == patch_in(@entries[..done], word).over((old target).words.get(word) else 0)
+        == change_in(@entries[..done], word).over((old target).words.get(word) else 0)
     }
 
     proof one_more_entry(@entries, done)
-    target.write(entry.word, entry.patch)
+    target.write(entry.word, entry.change)
   }
 }
 
 proof fn one_more_entry(entries: [Write], done: Int) {
   require 0 <= done < entries.size, every i in 0..done { entries[i].word != entries[done].word }
-  claim patch_in(entries[..done], entries[done].word) == Patch {}
+  claim change_in(entries[..done], entries[done].word) == no_change
   claim every word: Size {
-    patch_in(entries[..done + 1], word)
+    change_in(entries[..done + 1], word)
       == if word == entries[done].word {
-        entries[done].patch
+        entries[done].change
       } else {
-        patch_in(entries[..done], word)
+        change_in(entries[..done], word)
       }
   }
 }

@@ -1,8 +1,10 @@
 // Main memory. Programs address it by bytes, lowest first, and it's kept as 64-bit words. Every
 // access is aligned, so it touches only one word.
+import ./change { Change }
 import ./fault { Fault }
 
 pub const word_size = 8
+pub const whole_word = Width.eight.mask
 
 pub table Width | size: u8 | mask: u64 {
   one           | 1        | 0xff
@@ -125,7 +127,9 @@ pub fn Memory.locate(self, address: Int, width: Width) -> Access {
   Access { word: address / word_size, shift, mask: width.mask <<% shift }
 }
 
-pub fn Memory.write(edit self, word: Size, patch: Patch) { @words[word] = patch.over(@words[word]) }
+pub fn Memory.write(edit self, word: Size, change: Change) {
+  @words[word] = change.over(@words[word])
+}
 
 pub fn Memory.bytes(self) -> List<u8> {
   var bytes = List<u8>()

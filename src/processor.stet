@@ -296,7 +296,7 @@ fn Processor.store(edit self, rank: Size, instruction: Instruction, width: Width
   access = @memory.committed.locate(@at(rank).core.address(instruction), width)
   patch = access.patch_for(@at(rank).core.registers[instruction.d])
   pc = @at(rank).core.pc
-  match @memory.store(rank, Write { word: access.word, patch }) {
+  match @memory.store(rank, Write { word: access.word, change: :store(patch) }) {
     :stored => {}
     :corrected(early) => {
       @predictor.note_restart(early.load_pc, pc, @at(rank).stores)

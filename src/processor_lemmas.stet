@@ -117,7 +117,7 @@ proof fn successor_takes_over(before: Processor, instruction: Instruction, words
 
   require words.size == next.words.size
   require every word in 0..words.size {
-    words[word] == buffers.patch_in(successor.writes, word).over(next.words[word])
+    words[word] == buffers.change_in(successor.writes, word).over(next.words[word])
   }
 
   claim before.state_in_order(before.kept_cycles() + 1 + successor.work)

@@ -4,7 +4,7 @@
 // restart the one of rank 0, so it reads and writes main memory itself, and its buffers stay empty.
 part speculation_lemmas
 
-import ./buffers { Read, ReadBuffer, Write, WriteBuffer, keeps_reads, patch_in, reads_agree }
+import ./buffers { Read, ReadBuffer, Write, WriteBuffer, keeps_reads, change_in, reads_agree }
 import ./memory { Access, Memory, Patch }
 
 type Buffers { reads: ReadBuffer, writes: WriteBuffer }
@@ -23,10 +23,11 @@ pub type SpeculativeMemory {
   // No iteration goes on with a value that's out of date.
   claim every rank in 1..@by_rank.size { is_up_to_date(@committed.words, @by_rank, rank) }
 
-// What a word would hold if the stores so far were made in order, up to and including this rank's.
+// What a word would hold if the stores and updates so far were made in order, up to and including
+// this rank's.
 spec fn in_order(words: [u64], by_rank: [Buffers], rank: Int, word: Size) -> u64 {
   if not 0 < rank < by_rank.size { return words.get(word) else 0 }
-  patch_in(by_rank[rank].writes.entries, word).over(in_order(words, by_rank, rank - 1, word))
+  change_in(by_rank[rank].writes.entries, word).over(in_order(words, by_rank, rank - 1, word))
 }
 
 spec fn is_up_to_date(words: [u64], by_rank: [Buffers], rank: Int) -> Bool {
@@ -75,7 +76,7 @@ pub fn SpeculativeMemory.word_for(self, rank: Size, word: Size) -> u64 {
   claim result == @view(rank, word)
 
   var value = @committed.words[word]
-  for writer in 1..rank + 1 { value = @by_rank[writer].writes.patch_of(word).over(value) }
+  for writer in 1..rank + 1 { value = @by_rank[writer].writes.change_of(word).over(value) }
 
   value
 }
@@ -105,7 +106,7 @@ pub fn SpeculativeMemory.load(edit self, rank: Size, access: Access, load_pc: Si
     every inherited: u64 {
       if reads_agree(@by_rank[rank].reads.entries, access.word, inherited) {
         value
-          == access.value_in(patch_in(@by_rank[rank].writes.entries, access.word).over(inherited))
+          == access.value_in(change_in(@by_rank[rank].writes.entries, access.word).over(inherited))
       }
     }
   }
@@ -113,32 +114,34 @@ pub fn SpeculativeMemory.load(edit self, rank: Size, access: Access, load_pc: Si
   if rank == 0 { return access.value_in(@committed.words[access.word]) }
 
   inherited = @word_for(rank - 1, access.word)
-  own = @by_rank[rank].writes.patch_of(access.word)
-  seen = Patch { mask: access.mask, bits: inherited }.outside(own)
+  own = @by_rank[rank].writes.change_of(access.word)
+  seen = own.seen_through(access.mask, inherited)
   proof current_reads_never_clash(@by_rank[rank].reads.entries, access.word, seen, inherited)
-  proof seen_part_decides(access, own, inherited)
   has_room = seen.mask == 0 or @by_rank[rank].reads.add(Read { word: access.word, seen, load_pc })
   proof same_writes_same_order(@committed.words, old @by_rank, @by_rank, @by_rank.size - 1)
   if has_room { access.value_in(own.over(inherited)) } else { none }
 }
 
-// If the store corrects what a later iteration read, this empties the buffers of that reader and
-// its successors, and the caller has to restart them.
+// Makes a store or an update. If it corrects what a later iteration read, this empties the buffers
+// of that reader and its successors, and the caller has to restart them.
 pub fn SpeculativeMemory.store(edit self, rank: Size, write: Write) -> StoreResult {
   claim if rank > 0 { @committed == old @committed } else { result is not :full }
 
   claim @by_rank.size == old @by_rank.size
   claim if result is :full {
-    self == old self and @by_rank[rank].writes.entries.size == @by_rank[rank].writes.capacity
+    writes = @by_rank[rank].writes
+    self == old self
+      and (writes.entries.size == writes.capacity
+        or change_in(writes.entries, write.word).followed_by(write.change) is none)
   }
 
   // The writer keeps its reads and its other writes. The store is buffered even if it changes no
   // value, since it has to hide an earlier iteration's later store.
   claim if rank > 0 and result is not :full {
     @by_rank[rank].reads == (old @by_rank)[rank].reads and every word: Size {
-      before = patch_in((old @by_rank)[rank].writes.entries, word)
-      patch_in(@by_rank[rank].writes.entries, word)
-        == if word == write.word { before.followed_by(write.patch) } else { before }
+      before = change_in((old @by_rank)[rank].writes.entries, word)
+      after = change_in(@by_rank[rank].writes.entries, word)
+      if word == write.word { before.followed_by(write.change) == after } else { before == after }
     }
   }
 
@@ -163,7 +166,7 @@ pub fn SpeculativeMemory.store(edit self, rank: Size, write: Write) -> StoreResu
     every word: Size {
       @view(rank, word)
         == if word == write.word {
-          write.patch.over((old self).view(rank, word))
+          write.change.over((old self).view(rank, word))
         } else {
           (old self).view(rank, word)
         }
@@ -171,7 +174,7 @@ pub fn SpeculativeMemory.store(edit self, rank: Size, write: Write) -> StoreResu
   }
 
   if rank == 0 {
-    @committed.write(write.word, write.patch)
+    @committed.write(write.word, write.change)
   } else if not @by_rank[rank].writes.add(write) {
     return :full
   }
@@ -203,7 +206,7 @@ pub fn SpeculativeMemory.retire_oldest(edit self) -> Size {
   claim if @sizes.cores == 1 { @committed == old @committed }
   claim @committed.size == old @committed.size and every word: Size {
     (@committed.words.get(word) else 0)
-      == patch_in((old self).writes_of(1), word).over((old @committed).words.get(word) else 0)
+      == change_in((old self).writes_of(1), word).over((old @committed).words.get(word) else 0)
   }
 
   // Those that are still speculative keep their reads and writes, and the new one has none.
@@ -258,7 +261,7 @@ fn find_early_read(words: [u64], by_rank: [Buffers], writer: Size, word: Size) -
       invariant applied < rank and value == in_order(words, by_rank, applied, word)
 
       applied += 1
-      value = by_rank[applied].writes.patch_of(word).over(value)
+      value = by_rank[applied].writes.change_of(word).over(value)
     }
 
     if by_rank[rank].reads.stale_load(word, value) is some(load_pc) {

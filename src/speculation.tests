@@ -1,4 +1,5 @@
 import random
+import ./change { UpdateKind }
 import ./memory { Width }
 
 fn four_cores(buffer_size: Size = 64) -> SpeculativeMemory {
@@ -23,7 +24,11 @@ fn SpeculativeMemory.put(
   width: Width = :one,
 ) -> StoreResult {
   access = @committed.locate(address, width)
-  @store(rank, Write { word: access.word, patch: access.patch_for(value) })
+  @store(rank, Write { word: access.word, change: :store(access.patch_for(value)) })
+}
+
+fn SpeculativeMemory.update(edit self, rank: Size, kind: UpdateKind, operand: Int) -> StoreResult {
+  @store(rank, Write { word: 0, change: :update(kind, operand) })
 }
 
 test "a load takes each byte from the nearest iteration that isn't later" {
@@ -63,6 +68,58 @@ test "a full buffer refuses a new word, and the oldest iteration needs no room" 
   expect subject.get(2, 0) is none
   expect subject.retire_oldest() == 1
   expect subject.put(0, 15, 5) == :stored
+}
+
+test "updates of one kind share an entry, wrap and compare with their signs" {
+  (kind, expected) = each(
+    (UpdateKind.add, Int.min_value() + 2),
+    (UpdateKind.min, -7),
+    (UpdateKind.max, Int.max_value()),
+  )
+  var subject = four_cores(buffer_size: 1)
+  for operand in [Int.max_value(), 4, -7] { expect subject.update(1, kind, operand) == :stored }
+  expect subject.put(1, 8, 5) == :full
+  expect subject.put(0, 0, 6) == :stored
+  expect subject.retire_oldest() == 1
+  expect subject.get(0, 0, :eight) == expected
+}
+
+test "an entry can't mix kinds of update, or an update and part of a word" {
+  var subject = four_cores()
+  (first, second) = (each(UpdateKind.all), each(UpdateKind.all))
+  expect subject.update(1, first, 1) == :stored
+  expect subject.update(1, second, 1) == if first == second { :stored } else { :full }
+  expect subject.put(1, 0, 1, :four) == :full
+  expect subject.put(2, 4, 1, :four) == :stored and subject.update(2, first, 1) == :full
+}
+
+test "a word that's wholly stored takes any update, and storing it replaces updates" {
+  var subject = four_cores(buffer_size: 1)
+  expect subject.put(1, 0, 5, :four) == :stored and subject.put(1, 4, 0, :four) == :stored
+  expect subject.update(2, :add, 100) == :stored and subject.put(2, 0, 5, :eight) == :stored
+  rank = each(1, 2)
+  expect subject.update(rank, :max, 9) == :stored and subject.update(rank, :add, 1) == :stored
+  expect subject.get(rank, 0, :eight) == 10
+  expect subject.update(0, :add, 1) == :stored
+}
+
+test "a load after its own iteration's update reads the whole word, and no other load does" {
+  var subject = four_cores()
+  _ = subject.update(1, :add, 3)
+  _ = subject.update(3, :add, 4)
+  expect subject.get(2, 0) == 3 and subject.get(3, 0, pc: 7) == 7
+  expect subject.put(0, 7, 1) == :corrected(EarlyRead { rank: 3, load_pc: 7 })
+}
+
+test "an update only corrects a reader if it changes the bytes that were read" {
+  var subject = four_cores()
+  _ = subject.update(1, :max, 250)
+  expect subject.get(3, 1) == 0
+  expect subject.update(2, :add, 5) == :stored
+  expect subject.get(3, 0, pc: 1) == 255
+  expect subject.update(2, :add, 0) == :stored
+  expect subject.update(0, :max, 249) == :stored and subject.put(0, 0, 250) == :stored
+  expect subject.update(0, :add, 1) == :corrected(EarlyRead { rank: 3, load_pc: 0 })
 }
 
 // The model keeps single bytes, and checks every read again after each store.

@@ -26,7 +26,7 @@ proof fn store_spares_the_rest(
   require every word: Size {
     (words.get(word) else 0)
       == if writer == 0 and word == write.word {
-        write.patch.over(old_words.get(word) else 0)
+        write.change.over(old_words.get(word) else 0)
       } else {
         old_words.get(word) else 0
       }
@@ -34,12 +34,13 @@ proof fn store_spares_the_rest(
 
   require every rank in 1..before.size {
     every word: Size {
-      patch_in(after[rank].writes.entries, word)
-        == if rank == writer and word == write.word {
-          patch_in(before[rank].writes.entries, word).followed_by(write.patch)
-        } else {
-          patch_in(before[rank].writes.entries, word)
-        }
+      had = change_in(before[rank].writes.entries, word)
+      has = change_in(after[rank].writes.entries, word)
+      if rank == writer and word == write.word {
+        had.followed_by(write.change) == has
+      } else {
+        had == has
+      }
     }
   }
 
@@ -49,7 +50,7 @@ proof fn store_spares_the_rest(
       if rank < writer or word != write.word {
         in_order(words, after, rank, word) == had
       } else {
-        rank > writer or in_order(words, after, rank, word) == write.patch.over(had)
+        rank > writer or in_order(words, after, rank, word) == write.change.over(had)
       }
     }
   }
@@ -86,12 +87,4 @@ proof fn ranks_move_up(
 proof fn current_reads_never_clash(entries: [Read], word: Size, seen: Patch, value: u64) {
   require reads_agree(entries, word, value), seen.matches(value)
   claim every entry in entries { entry.word != word or not entry.seen.contradicts(seen) }
-}
-
-proof fn seen_part_decides(access: Access, own: Patch, inherited: u64) {
-  claim every other: u64 {
-    if (Patch { mask: access.mask, bits: inherited }).outside(own).matches(other) {
-      (own.over(other) & access.mask) == (own.over(inherited) & access.mask)
-    }
-  }
 }
