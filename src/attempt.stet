@@ -1,6 +1,7 @@
 // What makes a speculative iteration's work safe to keep, and why each of its instructions
 // preserves that. This is only for proofs.
 import ./buffers { Read, Write, keeps_reads, change_in, reads_agree }
+import ./change { Change }
 import ./core { Core }
 import ./isa { Instruction }
 import ./losses { Usage }
@@ -162,15 +163,20 @@ pub proof fn store_is_faithful(
   after: Attempt,
   instruction: Instruction,
   access: Access,
+  change: Change,
 ) {
   require before.is_faithful(), before.is_about_to_access(instruction, access)
-  require instruction.opcode is :st8 | :st16 | :st32 | :st64
+  require sequential.is_store(instruction.opcode)
+  require every word: u64 {
+    operand = before.core.registers[instruction.d]
+    change.over(word) == sequential.word_after(instruction.opcode, access, operand, word)
+  }
+
   require after == Attempt { ..before.past(instruction), writes: after.writes }
   require every word: Size {
-    patch = access.patch_for(before.core.registers[instruction.d])
     had = change_in(before.writes, word)
     has = change_in(after.writes, word)
-    if word == access.word { had.followed_by(:store(patch)) == has } else { had == has }
+    if word == access.word { had.followed_by(change) == has } else { had == has }
   }
 
   claim after.is_faithful()

@@ -1,5 +1,7 @@
 // What stores and updates do to a word, and which of them one entry of a write buffer can hold.
-import ./memory { Patch, whole_word }
+import ./isa { Opcode }
+import ./memory { Access, Patch, whole_word }
+import ./sequential { word_after }
 
 pub type UpdateKind = add | min | max
 
@@ -7,6 +9,20 @@ pub type Change = store(Patch) | update(UpdateKind, Int)
 
 // A store of no bytes.
 pub const no_change = Change.store(Patch {})
+
+// Returns what an instruction does, if it's a store or an update.
+pub fn Change.new(opcode: Opcode, access: Access, operand: Int) -> Change {
+  claim every word: u64 {
+    result.over(word) == word_after(opcode, access, operand, word)
+  }
+
+  match opcode {
+    :stadd => :update(:add, operand)
+    :stmin => :update(:min, operand)
+    :stmax => :update(:max, operand)
+    else => :store(access.patch_for(operand))
+  }
+}
 
 // Returns the word after this change.
 pub fn Change.over(self, word: u64) -> u64 {

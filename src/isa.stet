@@ -61,6 +61,9 @@ pub table Opcode | mnemonic: Str | form: Form | cycles: u8 {
   st16           | "st16"        | :access    | 1
   st32           | "st32"        | :access    | 1
   st64           | "st64"        | :access    | 1
+  stadd          | "stadd"       | :access    | 4
+  stmin          | "stmin"       | :access    | 4
+  stmax          | "stmax"       | :access    | 4
 }
 
 // What the slowest instruction takes.
@@ -70,7 +73,7 @@ claim every opcode: Opcode { opcode.cycles <= most_cycles }
 
 pub data Instruction {
   opcode: Opcode,
-  d: Register = 0,  // where the result goes, or what a store writes
+  d: Register = 0,  // where the result goes, or the operand of a store or an update
   a: Register = 0,
   b: Register = 0,
   constant: i32 = 0,

@@ -8,6 +8,12 @@ test "the format, worked by hand" {
   expect decode(bytes) == program
 }
 
+test "the updates are opcodes 31 to 33" {
+  (opcode, byte) = each((Opcode.stadd, u8(31)), (Opcode.stmin, u8(32)), (Opcode.stmax, u8(33)))
+  expect encode([Instruction { opcode, d: 1, a: 2, b: 3, constant: 8 }])
+    == concat(["SLP1", [byte, 1, 2, 3, 8, 0, 0, 0]])
+}
+
 test "decoding undoes encoding" (instructions: List<Instruction>) {
   program = instructions.filter(instruction => instruction.is_valid())
   expect decode(encode(program)) == program
@@ -20,7 +26,7 @@ test "bytes that aren't a whole program are refused" {
 
 test "an unknown opcode, a register above r15 or a stray field is refused" {
   second: [u8; 8] = each(
-    [31, 0, 0, 0, 0, 0, 0, 0],
+    [34, 0, 0, 0, 0, 0, 0, 0],
     [6, 16, 0, 0, 0, 0, 0, 0],
     [6, 0, 16, 0, 0, 0, 0, 0],
     [6, 0, 0, 16, 0, 0, 0, 0],

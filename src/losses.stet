@@ -83,7 +83,8 @@ pub inline fn Usage.note(edit self, instruction: Instruction, pc: Int) {
     return
   }
 
-  stored = if opcode is :st8 | :st16 | :st32 | :st64 { only(d) } else { 0 }
+  reads_d = opcode is :st8 | :st16 | :st32 | :st64 | :stadd | :stmin | :stmax
+  stored = if reads_d { only(d) } else { 0 }
   registers = (only(a) | only(b) | stored) & ~@used
   prove registers == (reads_of(instruction) & ~@used)
   if registers != 0 { @add_first_read(Reading { pc, registers }) }

@@ -270,6 +270,165 @@ test "counters, temporaries, unchanged values and work beyond the exit get none"
   })
 }
 
+const three_totals = """
+    mov r4, 1000
+    st64 r4, [8]
+    loop r3
+    shl r3, r3, 2
+    bge r3, r2, done
+    add r8, r3, 4
+  item: ld8 r4, [r1+r3]
+    sub r4, r4, 100
+    stadd r4, [0]
+    stmin r4, [8]
+    stmax r4, [16]
+    add r3, r3, 1
+    blt r3, r8, item
+    next
+  done: exit
+    ld64 r4, [0]
+    out r4
+    ld64 r4, [8]
+    out r4
+    ld64 r4, [16]
+    out r4
+    halt
+  """
+
+test "updates need no room in the read buffer, and restart nobody" with scenarios {
+  stdout = """
+    answer      -345
+    answer      -68
+    answer      22
+    speedup     3.51x on 4 cores
+    cycles      251, against 880 in order
+    iterations  13 kept, 3 beyond an exit (0 of them faulted)
+    waits       0 by loads that learned to, 0 for a full buffer
+    restarts    0
+
+    """
+  with_program(three_totals, () => {
+    input = "the quick brown fox jumps over a lazy dog again."
+    expect run_command("run p - --cores 4 --read-buffer 1 --write-buffer 3", input: input)
+      == CommandResult { stdout }
+  })
+}
+
+test "each word that's updated needs an entry in the write buffer" with scenarios {
+  stdout = """
+    answer      -345
+    answer      -68
+    answer      22
+    speedup     1.18x on 4 cores
+    cycles      746, against 880 in order
+    iterations  13 kept, 3 beyond an exit (0 of them faulted)
+    waits       0 by loads that learned to, 11 for a full buffer
+    restarts    0
+
+    """
+  with_program(three_totals, () => {
+    input = "the quick brown fox jumps over a lazy dog again."
+    expect run_command("run p - --cores 4 --read-buffer 1 --write-buffer 2", input: input)
+      == CommandResult { stdout }
+  })
+}
+
+const running_totals = """
+    loop r3
+    bge r3, r2, done
+    ld8 r4, [r1+r3]
+    ld8 r6, [8]
+    div r4, r4, 1
+    stmax r4, [8]
+    stadd r4, [0]
+    ld64 r5, [0]
+    add r5, r5, r6
+    stadd r5, [16]
+    next
+  done: exit
+    ld64 r4, [0]
+    out r4
+    ld64 r4, [16]
+    out r4
+    halt
+  """
+
+test "an update is blamed, and waited for, as a store is" with scenarios {
+  stdout = """
+    answer      1971
+    answer      22395
+    speedup     2.06x on 4 cores
+    cycles      325, against 670 in order
+    iterations  21 kept, 3 beyond an exit (0 of them faulted)
+    waits       12 by loads that learned to, 0 for a full buffer
+    restarts    3
+
+    restarts  redone  early load       correcting store
+    2         6       3: ld8 r6, [8]   5: stmax r4, [8]
+    1         3       7: ld64 r5, [0]  6: stadd r4, [0]
+
+    """
+  with_program(running_totals, () => {
+    input = "abcdaaaaaaaaaaaaaaaz"
+    expect run_command("run p - --cores 4", input: input) == CommandResult { stdout }
+  })
+}
+
+const mixed_writes = """
+    mov r15, 10
+    loop r3
+    stadd r15, [24]
+    ld8 r4, [r1+r3]
+    beq r4, r15, done
+    stadd r4, [0]
+    st64 r3, [0]
+    stmax r15, [0]
+    stadd r4, [0]
+    stadd r4, [8]
+    st8 r3, [9]
+    sub r5, r4, 32
+    stadd r4, [r5]
+    next
+  done: exit
+    ld64 r4, [0]
+    out r4
+    ld64 r4, [8]
+    out r4
+    ld64 r4, [16]
+    out r4
+    ld64 r4, [24]
+    out r4
+    halt
+  """
+
+test "a mix that an entry can't hold counts as a full buffer" with scenarios {
+  stdout = """
+    answer      58
+    answer      968
+    answer      144
+    answer      106
+    speedup     1.88x on 4 cores
+    cycles      78, against 147 in order
+    iterations  5 kept, 3 beyond an exit (0 of them faulted)
+    waits       0 by loads that learned to, 3 for a full buffer
+    restarts    0
+
+    """
+  with_program(mixed_writes, () => {
+    input = "0800\n11"
+    expect run_command("run p - --cores 4", input: input) == CommandResult { stdout }
+  })
+}
+
+test "an update's fault names it" with scenarios {
+  reason = "address 17 isn't a multiple of the access's size"
+  stderr = "slp: fault at instruction 12: stadd r4, [r5]: {reason}\n"
+  with_program(mixed_writes, () => {
+    expect run_command("run p - --cores 4", input: "0810\n")
+      == CommandResult { exit_code: 1, stderr }
+  })
+}
+
 // Runs the program with these options, and checks all that it says but the report.
 fn expect_warnings_in_order(drawn: random_programs.Program, options: Str) {
   program = assembly.assemble(drawn.source)

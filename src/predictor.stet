@@ -53,7 +53,7 @@ pub fn Predictor.note_wait(edit self, load_pc: Size, was_needed: Bool) {
   }
 }
 
-// The store instructions that an iteration has run.
+// The stores and updates that an iteration has run.
 pub type StoreHistory { pcs: BitSet }
 
 pub fn StoreHistory.new() -> StoreHistory {

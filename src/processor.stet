@@ -7,6 +7,7 @@ part processor_lemmas
 
 import ./attempt { Attempt }
 import ./buffers { Write }
+import ./change { Change }
 import ./core { Core }
 import ./fault { Fault }
 import ./isa { Instruction, Register }
@@ -214,7 +215,7 @@ fn Processor.execute(edit self, rank: Size) -> Event? {
     :st8 => @store(rank, instruction, :one)
     :st16 => @store(rank, instruction, :two)
     :st32 => @store(rank, instruction, :four)
-    :st64 => @store(rank, instruction, :eight)
+    :st64 | :stadd | :stmin | :stmax => @store(rank, instruction, :eight)
 
     // These can't be undone, so only the oldest iteration may do them.
     :next | :exit | :halt if rank > 0 => {
@@ -286,17 +287,18 @@ fn Processor.load(edit self, rank: Size, instruction: Instruction, width: Width)
   @complete(rank, instruction)
 }
 
+// Runs a store or an update.
 fn Processor.store(edit self, rank: Size, instruction: Instruction, width: Width) {
   proved require @is_about_to_run(rank, instruction)
-  proved require instruction.opcode is :st8 | :st16 | :st32 | :st64
+  proved require sequential.is_store(instruction.opcode)
     and sequential.width_of(instruction.opcode) == width
   claim if succeeds { @follows(old self, rank) }
   claim if fails fault { @is_stopped_by(fault, old self, rank) }
 
   access = @memory.committed.locate(@at(rank).core.address(instruction), width)
-  patch = access.patch_for(@at(rank).core.registers[instruction.d])
+  change = Change(instruction.opcode, access, @at(rank).core.registers[instruction.d])
   pc = @at(rank).core.pc
-  match @memory.store(rank, Write { word: access.word, change: :store(patch) }) {
+  match @memory.store(rank, Write { word: access.word, change }) {
     :stored => {}
     :corrected(early) => {
       @predictor.note_restart(early.load_pc, pc, @at(rank).stores)
@@ -312,6 +314,7 @@ fn Processor.store(edit self, rank: Size, instruction: Instruction, width: Width
       @attempt(rank).past(instruction),
       instruction,
       access,
+      change,
     )
   }
 

@@ -69,6 +69,11 @@ test "buffered words take a cycle each to reach memory" {
   expect run_source(counted(2, body)).statistics.cycles == 19 + 2 + 1 + 5
 }
 
+test "updates work outside a loop, and take four cycles each" {
+  run = run_source("stadd r1, [0]\nstmin r2, [0]\nstmax r2, [8]\nhalt", "abc")
+  expect run.memory[0] == 3 and run.memory[8] == 3 and run.statistics.cycles == 3 * 4 + 1
+}
+
 test "each iteration starts with the loop's registers, and the last one's are kept" {
   source =
     "mov r4, 10\nloop r3\nadd r4, r4, r3\nout r4\nbeq r3, r2, done\nnext\ndone: exit\nout r4\nhalt"
@@ -81,6 +86,8 @@ test "iterations beyond the exit don't write, print or fault" {
     ("halt", 0),
     ("spin: jmp spin", 0),
     ("st8 r3, [8]\nst8 r3, [16]", 0),
+    ("stadd r3, [8]\nstmax r3, [8]", 0),
+    ("stmin r3, [4]", 3),
     ("ld8 r4, [-1]", 3),
     ("st16 r4, [1]", 3),
     ("div r4, r4, 0", 3),
@@ -146,6 +153,8 @@ fn warnings_of(code: Str) -> List<(Int, Int)> {
 test warnings_of {
   "out r6\nout r4\nout r6"                => [(6, 7), (4, 8)]
   "st8 r5, [r6+r4]"                       => [(4, 7), (5, 7), (6, 7)]
+  "stadd r5, [r6+r4]"                     => [(4, 7), (5, 7), (6, 7)]
+  "stmin r5, [0]\nstmax r4, [1]"          => [(5, 7), (4, 8)]
   "ld8 r5, [r4]\nout r5"                  => [(4, 7)]
   "xor r4, r4, r4"                        => [(4, 7)]
   "div r4, r6, r5"                        => [(5, 7), (6, 7)]
@@ -188,6 +197,8 @@ test ending_of {
   "loop r1\nloop r2"          => :faulted(1, :nested_loop)
   "ld8 r1, [32]"              => :faulted(0, :outside_memory(32))
   "st32 r1, [2]"              => :faulted(0, :misaligned(2))
+  "stadd r1, [4]"             => :faulted(0, :misaligned(4))
+  "stmax r1, [32]"            => :faulted(0, :outside_memory(32))
   "out 1\nout 2\nhalt"        => :halted
   "out 1\nout 2\nout 3\nhalt" => :out_of_cycles
   "jmp 0"                     => :out_of_cycles
@@ -215,6 +226,11 @@ test "after two restarts a load waits for its store, and the rest still overlaps
   // Each core runs 125 iterations, which take 45 cycles and one more to write back a word. Starting
   // up and learning cost less than another.
   expect run.statistics.cycles < 126 * 46
+}
+
+test "an update that's redone counts once" {
+  run = run_source(counted(20, "stadd r3, [0]\nld64 r4, [8]\n{slow_work}\nstadd r15, [8]"))
+  expect run.answer == [190] and run.statistics.restarts() == 2
 }
 
 test "a load isn't held up by an unrelated store, however far that is from its own" {
@@ -312,6 +328,11 @@ const store_midway = "div r4, r4, 1\nst64 r1, [0]\ndiv r4, r4, 1"
 test "a waiting load goes on in the cycle after the last of its stores" {
   expect cycle_of_load(:for_store(3), 1, store_midway) == 2 + 12 + 1
   expect cycle_of_load(:for_store(3), each(2, 5), store_midway) == 6 + 12 + 1
+}
+
+test "an update takes effect in its first cycle, and ends a wait even if it changes nothing" {
+  body = store_midway.replace("st64", each("stadd", "stmin", "stmax"))
+  expect cycle_of_load(:for_store(3), 1, body) == 2 + 12 + 1
 }
 
 test "a load doesn't wait if its store has already run" {

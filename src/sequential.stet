@@ -3,7 +3,7 @@
 import ./core { Core }
 import ./isa { Instruction, Opcode, Register }
 import ./losses { Reading, RegisterSet, Usage, differing, only }
-import ./memory { Width, access_at, access_fault }
+import ./memory { Access, Width, access_at, access_fault }
 import ./processor { Ending, Loop }
 
 pub spec data State {
@@ -39,7 +39,10 @@ spec fn writes_of(instruction: Instruction) -> RegisterSet {
   if is_store(instruction.opcode) { 0 } else { only(instruction.d) }
 }
 
-pub spec fn is_store(opcode: Opcode) -> Bool { opcode is :st8 | :st16 | :st32 | :st64 }
+// An update counts as a store.
+pub spec fn is_store(opcode: Opcode) -> Bool {
+  opcode is :st8 | :st16 | :st32 | :st64 | :stadd | :stmin | :stmax
+}
 
 pub spec fn Ledger.reading(self, operands: RegisterSet, pc: Int) -> Ledger {
   registers = operands & @lost
@@ -112,7 +115,7 @@ spec fn State.performing(self, instruction: Instruction) -> State {
       return State { ..self, core: with_register(core, instruction.d, access.value_in(word)) }
     }
 
-    stored = access.patch_for(core.registers[instruction.d]).over(word)
+    stored = word_after(instruction.opcode, access, core.registers[instruction.d], word)
     return State { ..self, core, words: @words.with_item_at(access.word, stored) }
   }
 
@@ -125,6 +128,16 @@ spec fn State.performing(self, instruction: Instruction) -> State {
     }
     :exit => State { ..self, core, current_loop: none }
     else => State { ..self, core: computed(core, instruction) }
+  }
+}
+
+// What a store or an update leaves in the word that it touches.
+pub spec fn word_after(opcode: Opcode, access: Access, operand: Int, word: u64) -> u64 {
+  match opcode {
+    :stadd => u64.wrap(word + operand)
+    :stmin => if operand < Int.wrap(word) { u64.wrap(operand) } else { word }
+    :stmax => if operand > Int.wrap(word) { u64.wrap(operand) } else { word }
+    else => access.patch_for(Int.wrap(operand)).over(word)
   }
 }
 
@@ -190,7 +203,7 @@ pub spec fn width_of(opcode: Opcode) -> Width? {
     :ld8 | :st8 => :one
     :ld16 | :st16 => :two
     :ld32 | :st32 => :four
-    :ld64 | :st64 => :eight
+    :ld64 | :st64 | :stadd | :stmin | :stmax => :eight
     else => none
   }
 }
