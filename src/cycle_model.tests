@@ -1,6 +1,6 @@
 // A slow model of the rules under "How it runs" in README.md. It visits every cycle, runs one
 // instruction at a time and keeps single bytes. It looks at every waiting load after each cycle,
-// and at every read after each store.
+// and at every read after each store or update.
 //
 // It shares nothing with the emulator, so keep it from importing any of that.
 import ./in_order { Machine, Outcome }
@@ -29,6 +29,7 @@ data Habit {
 }
 
 data ByteRead { address: Int, value: u8, pc: Int }
+data Update { address: Int, opcode: Int, operand: Int }
 
 data Iteration {
   machine: Machine,  // it's only given a memory for the length of a step
@@ -36,6 +37,7 @@ data Iteration {
   hold: Hold? = none,
   has_finished: Bool = false,
   stored: Map<Int, u8> = Map(),
+  updates: List<Update> = [],  // in order, and only of words that it hasn't stored to
   store_pcs: List<Int> = [],
   reads: List<ByteRead> = [],
   early_bytes: List<u8>? = none,
@@ -114,6 +116,10 @@ fn Model.step(edit self, rank: Int) {
     4 => @drop_later_iterations()
     23..=26 => @load(rank, before.pc, first, memory[first..end])
     27..=30 => @store(rank, before.pc, first, memory[first..end])
+    31..=33 => {
+      operand = before.registers[@code[8 * before.pc + 1]]
+      @update(rank, before.pc, Update { address: first, opcode, operand }, memory[first..end])
+    }
     else => {}
   }
 
@@ -125,11 +131,34 @@ fn Model.step(edit self, rank: Int) {
 
 fn Model.memory_for(self, rank: Int) -> List<u8> {
   var memory = copy @memory
-  for iteration in @iterations[..rank + 1] {
-    for address, value in iteration.stored { memory[address] = value }
-  }
+  for iteration in @iterations[..rank + 1] { iteration.write_to(edit memory, 0) }
 
   memory
+}
+
+fn Model.byte_for(self, rank: Int, address: Int) -> u8 {
+  start = address / 8 * 8
+  var word = copy @memory[start..start + 8]
+  for iteration in @iterations[..rank + 1] { iteration.write_to(edit word, start) }
+  word[address - start]
+}
+
+// Makes the stores and updates that fall in these words, which begin at `start`.
+fn Iteration.write_to(self, edit bytes: [u8], start: Int) {
+  for address, value in @stored {
+    if 0 <= address - start < bytes.size { bytes[address - start] = value }
+  }
+
+  for Update { address, opcode, operand } in @updates {
+    at = address - start
+    if 0 <= at < bytes.size { in_order.update(edit bytes[at..at + 8], opcode, operand) }
+  }
+}
+
+fn Iteration.addresses(self) -> List<Int> { @stored.keys() + @updates.map(one => one.address) }
+
+fn Iteration.has_updated(self, address: Int) -> Bool {
+  @updates.any(update => update.address / 8 == address / 8)
 }
 
 fn Model.begin_loop(edit self, first: Machine) {
@@ -147,8 +176,9 @@ fn Model.retire(edit self) {
   @memory = @memory_for(0)
   edit oldest = @iterations[0]
   if oldest.hold.take() is not none { oldest.ready_at = @now + 1 }
-  oldest.ready_at += word_count(oldest.stored.keys())
+  oldest.ready_at += word_count(oldest.addresses())
   oldest.stored = Map()
+  oldest.updates = []
 }
 
 fn Model.drop_later_iterations(edit self) {
@@ -167,8 +197,14 @@ fn Model.load(edit self, rank: Int, pc: Int, first: Int, bytes: [u8]) {
 
   if rank > 0 {
     var reads = @iterations[rank].reads
-    for i, value in bytes {
-      address = first + i
+    (start, size) = if @iterations[rank].has_updated(first) {
+      (first / 8 * 8, 8)
+    } else {
+      (first, bytes.size)
+    }
+
+    for address in start..start + size {
+      value = @byte_for(rank - 1, address)
       if not @iterations[rank].stored.has(address) { reads.push(ByteRead { address, value, pc }) }
     }
 
@@ -186,12 +222,34 @@ fn Model.load(edit self, rank: Int, pc: Int, first: Int, bytes: [u8]) {
 fn Model.store(edit self, rank: Int, pc: Int, first: Int, bytes: [u8]) {
   if rank == 0 {
     for i, value in bytes { @memory[first + i] = value }
-  } else if word_count(@iterations[rank].stored.keys() + [first]) <= @hardware.write_buffer {
-    for i, value in bytes { @iterations[rank].stored[first + i] = value }
   } else {
-    return @wait_for_room(rank)
+    is_mixed = bytes.size < 8 and @iterations[rank].has_updated(first)
+    if is_mixed or not @has_room(rank, first) { return @wait_for_room(rank) }
+    @iterations[rank].updates.retain(update => update.address != first)
+    for i, value in bytes { @iterations[rank].stored[first + i] = value }
   }
 
+  @correct_readers(rank, pc)
+}
+
+// `bytes` is the word as this iteration sees it after the update.
+fn Model.update(edit self, rank: Int, pc: Int, update: Update, bytes: [u8]) {
+  Update { address, opcode, .. } = update
+  stored = @iterations[rank].stored.keys().count(byte => byte / 8 == address / 8)
+  if rank == 0 or stored == 8 { return @store(rank, pc, address, bytes) }
+
+  is_mixed = stored > 0
+    or @iterations[rank].updates.any(other => other.address == address and other.opcode != opcode)
+  if is_mixed or not @has_room(rank, address) { return @wait_for_room(rank) }
+  @iterations[rank].updates.push(update)
+  @correct_readers(rank, pc)
+}
+
+fn Model.has_room(self, rank: Int, address: Int) -> Bool {
+  word_count(@iterations[rank].addresses() + [address]) <= @hardware.write_buffer
+}
+
+fn Model.correct_readers(edit self, rank: Int, pc: Int) {
   for reader in rank + 1..@iterations.size {
     load_pc = @stale_load(reader) else continue
     @counts.restarts.push(Restart { load_pc, store_pc: pc, redone: @iterations.size - reader })
@@ -207,11 +265,7 @@ fn Model.store(edit self, rank: Int, pc: Int, first: Int, bytes: [u8]) {
 // Returns the load of the first entry in the read buffer that has a byte which is out of date.
 fn Model.stale_load(self, rank: Int) -> Int? {
   reads = @iterations[rank].reads
-  stale = reads.filter(seen => {
-    writer = @iterations[..rank].last_where(earlier => earlier.stored.has(seen.address))
-    seen.value != (writer?.stored.get(seen.address) else @memory[seen.address])
-  })
-
+  stale = reads.filter(seen => seen.value != @byte_for(rank - 1, seen.address))
   reads.first_where(seen => stale.any(other => entry_of(other) == entry_of(seen)))?.pc
 }
 

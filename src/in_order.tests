@@ -18,7 +18,7 @@ pub data Machine {
   registers: List<Int>,
   pc: Int = 0,
   marked: Loop? = none,
-  last_access: (Int, Int) = (0, 0),  // where the latest load or store began and ended
+  last_access: (Int, Int) = (0, 0),  // where the latest access began and ended
   lost: [Bool; 16] = [false; 16],
   carries: Bool = false,  // registers keep their values at `next`, as in an ordinary loop
 }
@@ -64,6 +64,7 @@ pub fn Machine.step(edit self, code: [u8]) -> Bool {
     8 => 3
     9 | 10 => 12
     23..=26 => 2
+    31..=33 => 4
     else => 1
   }
 
@@ -98,6 +99,10 @@ pub fn Machine.step(edit self, code: [u8]) -> Bool {
       (address, size) = @checked(a +% value, 1 << (opcode - 23))
       @registers[d] =
         Int.wrap(concat([@outcome.memory[address..address + size], [u8(0); 8]]).load_le64(0))
+    }
+    31..=33 => {
+      (address, _) = @checked(a +% value, 8)
+      update(edit @outcome.memory[address..address + 8], opcode, @registers[d])
     }
     else => {
       (address, size) = @checked(a +% value, 1 << (opcode - 27))
@@ -138,6 +143,13 @@ fn Machine.checked(edit self, address: Int, size: Int) -> (Int, Int) {
 
   @last_access = (address, address + size)
   (address, size)
+}
+
+// Applies stadd, stmin or stmax to a word's eight bytes.
+pub fn update(edit bytes: [u8], opcode: Int, operand: Int) {
+  had = Int.wrap(bytes.load_le64(0))
+  value = [had +% operand, min(had, operand), max(had, operand)][opcode - 31]
+  bytes.copy_from(u64.wrap(value).le_bytes())
 }
 
 // Works out the exact result, and keeps its low 64 bits.

@@ -452,10 +452,14 @@ fn expect_warnings_in_order(drawn: random_programs.Program, options: Str) {
 
 test "no lost value changes a run unless it warns, whatever the processor" (seed: u64)
     with scenarios {
+  has_updates = each(false, true)
   with_tool(() => {
     var rng = random.new(seed)
-    short = List.filled_by(10, _ => random_programs.short_program(u64(rng.below(1 << 56))))
-    for drawn in short + [random_programs.program(seed)] {
+    short = List.filled_by(10, _ => {
+      random_programs.short_program(u64(rng.below(1 << 56)), has_updates)
+    })
+
+    for drawn in short + [random_programs.program(seed, has_updates)] {
       (cores, entries) = ([1, 2, 4, 64][rng.below(4)], [1, 16][rng.below(2)])
       options = "--cores {cores} --read-buffer {entries} --write-buffer {entries}"
       expect_warnings_in_order(drawn, options)

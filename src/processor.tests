@@ -233,6 +233,21 @@ test "an update that's redone counts once" {
   expect run.answer == [190] and run.statistics.restarts() == 2
 }
 
+test "words that nobody loads cause no restart, however they're written" (seed: u64) {
+  var rng = random.new(seed)
+  mnemonics = ["stadd", "stadd", "stmin", "stmax", "st8", "st64"]
+  writes = List.filled_by(1 + rng.below(8), _ => {
+    "{mnemonics[rng.below(6)]} r4, [{8 * rng.below(4)}]\n"
+  })
+
+  source = counted(100, "ld8 r4, [r1+r3]\nsub r4, r4, 128\n{writes.join("")}")
+  data = List.filled_by(100, _ => u8(rng.below(256)))
+  config = Config { ..small, cores: 2 + rng.below(63), write_buffer: 1 + rng.below(4) }
+  run = run_source(source, data, config)
+  expect run.ending == :halted and run.statistics.restarts() == 0 and run.statistics.load_waits == 0
+  expect run.memory == in_order.run(isa.encode(assemble(source)), data, config.data_address).memory
+}
+
 test "a load isn't held up by an unrelated store, however far that is from its own" {
   distance = each(63, 64, 65, 128)
   gap = "add r6, r6, 1\n".repeat(distance - 3)
@@ -372,11 +387,11 @@ test "a load that has been woken doesn't wait again when the oldest retires" {
 
 data Case { source: Text, data: List<u8>, config: Config }
 
-fn random_cases(seed: u64) -> List<Case> {
+fn random_cases(seed: u64, has_updates: Bool) -> List<Case> {
   var rng = random.new(seed)
   List.filled_by(10, _ => {
     random_programs.Program { source, memory_size } =
-      random_programs.program(u64(rng.below(1 << 56)))
+      random_programs.program(u64(rng.below(1 << 56)), has_updates)
     Case {
       source,
       data: List.filled_by(memory_size - small.data_address, _ => u8(rng.below(256))),
@@ -392,7 +407,7 @@ fn random_cases(seed: u64) -> List<Case> {
 }
 
 test "random programs do what they do in order" (seed: u64) {
-  for Case { source, data, config } in random_cases(seed) {
+  for Case { source, data, config } in random_cases(seed, has_updates: each(false, true)) {
     expected = in_order.run(isa.encode(assemble(source)), data, config.data_address)
     run = run_source(source, data, config)
     expect run.answer == expected.answer
@@ -413,7 +428,7 @@ test "random programs do what they do in order" (seed: u64) {
 
 test "the cycles, waits and restarts are those of a model that visits every cycle" (seed: u64) {
   cycles = 2000
-  for Case { source, data, config } in random_cases(seed) {
+  for Case { source, data, config } in random_cases(seed, has_updates: each(false, true)) {
     Config { cores, read_buffer, write_buffer, data_address, .. } = config
     hardware = Hardware { cores, read_buffer, write_buffer }
     expected = cycle_model.run(isa.encode(assemble(source)), data, data_address, hardware, cycles)
@@ -436,14 +451,16 @@ test "the cycles, waits and restarts are those of a model that visits every cycl
 }
 
 test "running ahead changes neither the timing nor the restarts" (seed: u64) {
-  for Case { source, data, config } in random_cases(seed) {
+  for Case { source, data, config } in random_cases(seed, has_updates: each(false, true)) {
     expect run_source(source, data, config)
       == run_source(source, data, Config { ..config, run_ahead: 1 })
   }
 }
 
 test "the random programs run long, restart, wait and fault often enough to be a test" {
-  runs = [u64(1), 2, 3, 4, 5, 6, 7, 8, 9, 10].flat_map(random_cases)
+  has_updates = each(false, true)
+  runs = [u64(1), 2, 3, 4, 5, 6, 7, 8, 9, 10]
+    .flat_map(seed => random_cases(seed, has_updates))
     .map(case => run_source(case.source, case.data, case.config))
   expect runs.count(run => run.ending == :halted) >= 70
   expect runs.count(run => run.ending is :faulted(_, _)) >= 5
@@ -454,8 +471,9 @@ test "the random programs run long, restart, wait and fault often enough to be a
 }
 
 test "the short programs warn, and keep quiet, often enough to be a test" {
+  has_updates = each(false, true)
   runs = List.filled_by(200, seed => {
-    run_source(random_programs.short_program(u64(seed)).source, "a".repeat(32))
+    run_source(random_programs.short_program(u64(seed), has_updates).source, "a".repeat(32))
   })
 
   (halts, warns) = (each(true, false), each(true, false))

@@ -10,14 +10,14 @@ const subroutine_count = 2
 // The program seldom reaches beyond `memory_size`, which is a power of two.
 pub data Program { source: Text, memory_size: Size }
 
-data Writer { rng: random.Rng, memory_size: Size, lines: List<Text> = [] }
+data Writer { rng: random.Rng, memory_size: Size, has_updates: Bool, lines: List<Text> = [] }
 
-pub fn program(seed: u64) -> Program {
+pub fn program(seed: u64, has_updates: Bool) -> Program {
   var rng = random.new(seed)
 
   // Iterations collide in a small memory, and fill their buffers in a large one.
   memory_size = if rng.below(4) == 0 { 8192 } else { 64 }
-  var writer = Writer { rng, memory_size }
+  var writer = Writer { rng, memory_size, has_updates }
   writer.add_program()
   Program { source: writer.lines.join("\n"), memory_size }
 }
@@ -101,6 +101,7 @@ fn Writer.add_branch(edit self) {
 
 fn Writer.add_statement(edit self) {
   (result, input) = ("r{@rng.below(5)}", @input())
+  if @has_updates and @rng.below(3) == 0 { return @add_update(input) }
   operands = "{result}, {input}, {@input()}+{@rng.below(300)}"
   match @rng.below(24) {
     0 => @lines.push("out {input}")
@@ -108,7 +109,7 @@ fn Writer.add_statement(edit self) {
     3..=8 => @lines.push("{@one_of("add;add;sub;mul;and;or;xor;shl;shr;sar")} {operands}")
     9..=14 => @add_access("ld", result)
     15..=19 => @add_access("st", input)
-    else => @add_update(result, input)
+    else => @add_increment(result, input)
   }
 }
 
@@ -118,7 +119,7 @@ fn Writer.add_access(edit self, kind: Str, register: Str) {
 }
 
 // Adds to a number in memory, which is the commonest way for iterations to depend on each other.
-fn Writer.add_update(edit self, register: Str, input: Str) {
+fn Writer.add_increment(edit self, register: Str, input: Str) {
   (bits, address) = @add_address()
   @lines.extend([
     "ld{bits} {register}, [{address}]",
@@ -127,12 +128,22 @@ fn Writer.add_update(edit self, register: Str, input: Str) {
   ])
 }
 
+fn Writer.add_update(edit self, input: Str) {
+  mnemonic = @one_of("stadd;stadd;stmin;stmax")
+  address = if @rng.below(100) == 0 { @input() } else { @add_aligned_address(8) }  // a few fault
+  @lines.push("{mnemonic} {input}, [{address}]")
+}
+
 // Returns a width in bits and an address that suits it, after adding any code that works it out.
 fn Writer.add_address(edit self) -> (Int, Text) {
   size = 1 << @rng.below(4)
-  if @rng.below(2) == 0 { return (8 * size, "{@rng.below(16 / size) * size}") }
+  (8 * size, @add_aligned_address(size))
+}
+
+fn Writer.add_aligned_address(edit self, size: Int) -> Text {
+  if @rng.below(2) == 0 { return "{@rng.below(16 / size) * size}" }
   @lines.push("and r14, {@input()}, {@memory_size - size}")
-  (8 * size, "r14")
+  "r14"
 }
 
 fn Writer.input(edit self) -> Text { @one_of("r0;r1;r2;r3;r4;r12;r13;r13") }
@@ -144,8 +155,8 @@ fn Writer.one_of(edit self, choices: Str) -> Text {
 
 // A short program that uses r1 to r6 for everything, even as counters, and seldom reads them all.
 // So it may lose a register and then write it, read it once, or leave it alone.
-pub fn short_program(seed: u64) -> Program {
-  var writer = Writer { rng: random.new(seed), memory_size: 64 }
+pub fn short_program(seed: u64, has_updates: Bool) -> Program {
+  var writer = Writer { rng: random.new(seed), memory_size: 64, has_updates }
   for _ in 0..1 + writer.rng.below(3) {
     (counter, exit) = ("r{1 + writer.rng.below(6)}", "exit{writer.lines.size}")
     count = writer.rng.below(5)
@@ -175,6 +186,7 @@ fn Writer.add_short_statements(edit self) {
       5..=8 => "out {a}"
       9..=16 => "{@one_of("ld;st")}{@one_of("8;8;8;16;32;64")} {d}, [{a}+{b}]"
       17..=26 => "{@one_of("add;sub;mul;div;rem;and;or;xor;shl;shr;sar")} {d}, {a}, {b}"
+      27..=32 if @has_updates => "{@one_of("stadd;stmin;stmax")} {d}, [{a}+{b}]"
       else => "mov {d}, {@rng.below(3)}"
     }
 

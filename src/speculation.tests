@@ -1,5 +1,6 @@
 import random
 import ./change { UpdateKind }
+import ./in_order
 import ./memory { Width }
 
 fn four_cores(buffer_size: Size = 64) -> SpeculativeMemory {
@@ -122,37 +123,80 @@ test "an update only corrects a reader if it changes the bytes that were read" {
   expect subject.update(0, :add, 1) == :corrected(EarlyRead { rank: 3, load_pc: 0 })
 }
 
-// The model keeps single bytes, and checks every read again after each store.
+// The model keeps single bytes, and checks every read again after each store or update.
 data ByteRead { address: Int, value: u8, pc: Size }
-data ModelIteration { stored: Map<Int, u8> = Map(), reads: List<ByteRead> = [] }
+data Update { start: Int, kind: UpdateKind, operand: Int }
+
+data ModelIteration {
+  stored: Map<Int, u8> = Map(),
+  updates: List<Update> = [],  // in order, and only of words that it hasn't stored to
+  reads: List<ByteRead> = [],
+}
+
 data Model { bytes: List<u8>, iterations: List<ModelIteration> }
 
-fn Model.byte_for(self, rank: Int, address: Int) -> u8 {
-  nearest = @iterations[..rank + 1].last_where(iteration => iteration.stored.has(address))
-  nearest?.stored.get(address) else @bytes[address]
+fn ModelIteration.write_to(self, edit bytes: [u8]) {
+  for address, value in @stored { bytes[address] = value }
+  for Update { start, kind, operand } in @updates {
+    in_order.update(edit bytes[start..start + 8], 31 + Int(kind), operand)
+  }
+}
+
+fn ModelIteration.has_updated(self, address: Int) -> Bool {
+  @updates.any(update => update.start / 8 == address / 8)
+}
+
+fn Model.bytes_for(self, rank: Int) -> List<u8> {
+  var bytes = copy @bytes
+  for iteration in @iterations[..rank + 1] { iteration.write_to(edit bytes) }
+  bytes
 }
 
 fn Model.load(edit self, rank: Int, start: Int, size: Int, pc: Size) -> Int {
-  var loaded = [u8(0); 8]
-  for address in start..start + size {
-    value = @byte_for(rank, address)
-    loaded[address - start] = value
+  (first, count) = if @iterations[rank].has_updated(start) {
+    (start / 8 * 8, 8)
+  } else {
+    (start, size)
+  }
+
+  for address in first..first + count {
     if rank > 0 and not @iterations[rank].stored.has(address) {
+      value = @bytes_for(rank - 1)[address]
       @iterations[rank].reads.push(ByteRead { address, value, pc })
     }
   }
 
-  Int.wrap(loaded.load_le64(0))
+  Int.wrap(concat([@bytes_for(rank)[start..start + size], [u8(0); 8]]).load_le64(0))
+}
+
+// This and `update` return false for a mix that an entry can't hold.
+fn Model.store(edit self, rank: Int, start: Int, bytes: [u8]) -> Bool {
+  edit iteration = @iterations[rank]
+  if bytes.size < 8 and iteration.has_updated(start) { return false }
+  iteration.updates.retain(update => update.start != start)
+  for i, value in bytes { iteration.stored[start + i] = value }
+  true
+}
+
+fn Model.update(edit self, rank: Int, update: Update) -> Bool {
+  Update { start, kind, .. } = update
+  stored = @iterations[rank].stored.keys().count(address => address / 8 == start / 8)
+  is_mixed = 0 < stored < 8
+    or @iterations[rank].updates.any(other => other.start == start and other.kind != kind)
+  if is_mixed { return false }
+  @iterations[rank].updates.push(update)
+  bytes = @bytes_for(rank)
+  stored == 0 or @store(rank, start, bytes[start..start + 8])
 }
 
 fn Model.stale_loads(self, rank: Int) -> List<Size> {
   @iterations[rank].reads
-    .filter(seen => seen.value != @byte_for(rank - 1, seen.address))
+    .filter(seen => seen.value != @bytes_for(rank - 1)[seen.address])
     .map(seen => seen.pc)
 }
 
 fn Model.commit_oldest(edit self) {
-  for address, value in @iterations[0].stored { @bytes[address] = value }
+  @bytes = @bytes_for(0)
   @iterations[0] = ModelIteration {}
 }
 
@@ -161,6 +205,7 @@ fn Model.discard(edit self, first_rank: Int) {
 }
 
 test "it agrees with a model that works a byte at a time" (seed: u64) {
+  has_updates = each(false, true)
   var rng = random.new(seed), subject = four_cores()
   var model = Model { bytes: List.filled(16, u8(0)), iterations: List.filled(4, ModelIteration {}) }
   for _ in 0..200 {
@@ -183,16 +228,25 @@ test "it agrees with a model that works a byte at a time" (seed: u64) {
       else => {
         // With two values for a byte, a store often writes what was read.
         value = List.filled_by(8, _ => u8(rng.below(2) * 255))
-        for i in 0..Int(width.size) { model.iterations[rank].stored[address + i] = value[i] }
+        operand = Int.wrap(value.load_le64(0))
+        (fits, actual) = if has_updates and rng.below(2) == 0 {
+          (word, kind) = (address / 8, UpdateKind.all[rng.below(3)])
+          write = Write { word, change: :update(kind, operand) }
+          update = Update { start: 8 * word, kind, operand }
+          (model.update(rank, update), subject.store(rank, write))
+        } else {
+          bytes = value[..width.size]
+          (model.store(rank, address, bytes), subject.put(rank, address, operand, width))
+        }
+
         model.commit_oldest()
-        actual = subject.put(rank, address, Int.wrap(value.load_le64(0)), width)
         if [1, 2, 3].first_where(later => not model.stale_loads(later).is_empty()) is some(reader) {
           expect actual is :corrected(early)
             and early.rank == reader
             and model.stale_loads(reader).has(early.load_pc)
           model.discard(reader)
         } else {
-          expect actual == :stored
+          expect actual == if fits { :stored } else { :full }
         }
       }
     }
