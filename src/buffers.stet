@@ -64,6 +64,8 @@ pub fn WriteBuffer.write_to(self, edit target: Memory) {
       == change_in(@entries, word).over((old target).words.get(word) else 0)
   }
 
+  prove every word: Size { change_in(@entries[..0], word) == no_change }
+  prove every value: u64 { no_change.over(value) == value }
   for done, entry in @entries {
     invariant every word: Size {
       (target.words.get(word) else 0)

@@ -101,6 +101,15 @@ pub fn SpeculativeMemory.load(edit self, rank: Size, access: Access, load_pc: Si
       }
   }
 
+  // It records no read of any other word, so a word that nobody loads can correct nobody.
+  claim every word: Size {
+    every value: u64 {
+      if word != access.word and reads_agree((old self).reads_of(rank), word, value) {
+        reads_agree(@reads_of(rank), word, value)
+      }
+    }
+  }
+
   // The read is recorded, so any change that would alter the result puts the buffer out of date.
   claim if rank > 0 and result is some(value) {
     every inherited: u64 {
