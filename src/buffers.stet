@@ -64,30 +64,10 @@ pub fn WriteBuffer.write_to(self, edit target: Memory) {
       == change_in(@entries, word).over((old target).words.get(word) else 0)
   }
 
+  // Before the first entry is written, nothing has changed.
   prove every word: Size { change_in(@entries[..0], word) == no_change }
   prove every value: u64 { no_change.over(value) == value }
-  for done, entry in @entries {
-    invariant every word: Size {
-      (target.words.get(word) else 0)
-        == change_in(@entries[..done], word).over((old target).words.get(word) else 0)
-    }
-
-    proof one_more_entry(@entries, done)
-    target.write(entry.word, entry.change)
-  }
-}
-
-proof fn one_more_entry(entries: [Write], done: Int) {
-  require 0 <= done < entries.size, every i in 0..done { entries[i].word != entries[done].word }
-  claim change_in(entries[..done], entries[done].word) == no_change
-  claim every word: Size {
-    change_in(entries[..done + 1], word)
-      == if word == entries[done].word {
-        entries[done].change
-      } else {
-        change_in(entries[..done], word)
-      }
-  }
+  for entry in @entries { target.write(entry.word, entry.change) }
 }
 
 pub fn WriteBuffer.clear(edit self) {

@@ -318,6 +318,7 @@ fn Processor.store(edit self, rank: Size, instruction: Instruction, width: Width
     )
   }
 
+  // Each of the other iterations is either untouched or restarted.
   prove every other in 1..@in_flight() { other == rank or @attempt(other).is_faithful() } by {
     prove other == rank
       or @attempt(other) == (old self).attempt(other)
