@@ -1,0 +1,48 @@
+#!/bin/sh
+# Runs updates in the built program, $PROGRAM, with the smallest and the largest processors.
+set -eu
+
+# Finds the data's sum and its greatest byte, and adds 1 to each byte, a word at a time. A block of
+# 4,096 bytes has twice as many words as the largest buffers hold.
+cat > updates.s <<'END'
+        mov  r9, 0x01010101
+        shl  r10, r9, 32
+        or   r9, r9, r10
+        loop r3
+        shl  r4, r3, 12
+        bge  r4, r2, done
+        add  r5, r4, 4096
+byte:   ld8  r6, [r1+r4]
+        stadd r6, [0]
+        stmax r6, [8]
+        add  r4, r4, 1
+        and  r6, r4, 7
+        bne  r6, r0, byte
+        stadd r9, [r1+r4-8]
+        blt  r4, r5, byte
+        next
+done:   exit
+        ld64 r6, [0]
+        out  r6
+        ld64 r6, [8]
+        out  r6
+        halt
+END
+"$PROGRAM" asm updates.s -o updates.slp
+
+size=2097152
+head -c $size /dev/zero | tr '\0' a > input
+tr a b < input > expected
+for options in \
+  '--cores 1' \
+  '--cores 2 --read-buffer 1 --write-buffer 1' \
+  '--cores 64 --read-buffer 256 --write-buffer 256'
+do
+  echo "with $options"
+  "$PROGRAM" run updates.slp input --dump memory $options > out 2> err
+  test ! -s err
+  grep -x "answer  *$((97 * size))" out
+  grep -x 'answer  *97' out
+  grep -x 'restarts  *0' out
+  tail -c $size memory | cmp - expected
+done
