@@ -1,7 +1,9 @@
 # Notes
 
 ## Open questions
-None.
+- Should a narrow load's wait be judged by all eight bytes, if its iteration has only updated the
+  word? It counts as reading all eight, but the rule for unlearning still goes by the value that it
+  gets. So if only the other bytes change, it keeps unlearning a wait that saves it from restarts.
 
 ## Rules that must always hold
 1. My program's answer, its final memory and its fault, if it has one, are those of running the

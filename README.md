@@ -55,28 +55,61 @@ data. A program starts at instruction 0, with the data's address in r1 and its s
 | `jmp v`, `call d, v` | Jump. `call` puts the return position in d, so `jmp d` returns. | 1 |
 | `ld8 d, [address]`, and `ld16` `ld32` `ld64` | Load, lowest byte first, and fill the rest with zeros. | 2 |
 | `st8 d, [address]`, and `st16` `st32` `st64` | Store the low bits of d. | 1 |
+| `stadd d, [address]` | Adds d to the 64-bit word. The result wraps. | 4 |
+| `stmin d, [address]`, and `stmax` | The 64-bit word becomes the lesser, or the greater, of itself and d, signed. | 4 |
 
 A value `v` is a register, a signed 32-bit constant or their sum, as in `r3+8`. An address may add a
 second register. `name:` is a label, `name = 8` names a number, and `;` starts a comment. The top of
 src/isa.stet describes the program bytes.
 
 **Every iteration starts with the registers that the loop began with.** So keep a running total, or
-anything else that one iteration hands to the next, in memory. Marked loops don't nest, so use plain
-branches for inner loops.
+anything else that one iteration hands to the next, in memory. For a sum, a count, a minimum or a
+maximum, use an [update](#updates). Marked loops don't nest, so use plain branches for inner loops.
 
 These are faults: an access that's outside memory or not aligned to its size, division by zero,
 running outside the program, `loop` inside a loop, and `next` or `exit` outside one.
 
+## Updates
+`stadd`, `stmin` and `stmax` are *updates*. They change a word without reading it, so iterations that
+feed the same total don't depend on each other. A word that no iteration loads never causes a
+restart. Their operands, faults and warnings are those of `st64`, and they work outside a loop too.
+
+examples/sum.s adds up the data's bytes, 16 to an iteration:
+
+    $ tmp/slp asm examples/sum.s -o tmp/sum.slp
+    $ seq 20000 | tmp/slp run tmp/sum.slp - --cores 16
+
+| It adds each byte with | Cycles in order | On 16 cores | Speedup |
+|-|-|-|-|
+| `stadd r4, [total]`, as it's written | 905191 | 57102 | 15.85x |
+| `ld64 r5, [total]`, `add r5, r5, r4` and `st64 r5, [total]` | 905191 | 864358 | 1.05x |
+
+**Memory starts at zero,** apart from the data, so a minimum or a maximum may need a first value
+stored before the loop. Without the first two lines here, the least byte would always be 0.
+
+          mov   r4, 255
+          st64  r4, [0]
+          loop  r3
+          bge   r3, r2, done
+          ld8   r4, [r1+r3]
+          stmin r4, [0]
+          next
+    done: exit
+          ld64  r4, [0]
+          out   r4
+          halt
+
+You can load a total inside the loop, or mix stores and updates of one word. The answer is still that
+of running in order, but it may cost restarts or waits, as [How it runs](#how-it-runs) explains.
+
 ## Warnings
 The program on the left tries to add up 0 to 9 in a register. Its answer is 0, and `run` says why on
-standard error. The one on the right keeps the total in memory, and its answer is 45.
+standard error. The one on the right keeps the total in memory with an update, and its answer is 45.
 
           mov  r15, 10                    mov  r15, 10
           loop r3                         loop r3
           bge  r3, r15, done              bge  r3, r15, done
-                                          ld64 r5, [0]
-          add  r5, r5, r3                 add  r5, r5, r3
-                                          st64 r5, [0]
+          add  r5, r5, r3                 stadd r3, [0]
           next                            next
     done: exit                      done: exit
                                           ld64 r5, [0]
@@ -97,10 +130,22 @@ If each iteration is meant to start afresh, say so with a `mov` at its top, and 
 
 ## How it runs
 - The oldest iteration uses memory directly. Each later one has a write buffer, with an entry for
-  each 8-byte word that it stores to, and a read buffer, with one for each word that each load
-  instruction reads.
-- A load takes each byte from the nearest iteration, itself included, that has stored it and isn't
-  later. A store that changes what a later one read restarts that reader and its successors.
+  each 8-byte word that it stores to or updates, and a read buffer, with one for each word that each
+  load instruction reads.
+- An update takes effect in its first cycle. It isn't a read, so it's never corrected and never
+  learns to wait. Any number of updates of one kind to one word share an entry.
+- Once an iteration has stored all eight bytes of a word, updates of any kind just change what it
+  stored. `st64` replaces the iteration's earlier updates of that word.
+- An entry can't hold any other mix: an update after one of another kind, an update of a word that's
+  only partly stored, or a narrower store to a word that's only updated. That counts as a full
+  buffer. Different iterations may mix them freely.
+- A load gets what memory would hold if the stores and updates so far, by earlier iterations and its
+  own, had been made in order. If its own iteration has only updated the word, it counts as reading
+  all eight bytes as the earlier iterations left them.
+- A store or an update restarts a later reader and its successors if it changes the bytes that were
+  read, once the stores and updates of the iterations between them are applied. So adding 0 corrects
+  nobody, and nor does a `stmax` that's outdone by one in between.
+- For blame and for learning to wait, an update counts as a store.
 - An iteration that finishes, prints, faults or overflows a buffer waits until it's the oldest.
 - After its second restart, a load waits until every earlier iteration has run the store that
   corrected it, or has finished. It waits for them to finish if that store is repeating, as in an
@@ -114,7 +159,8 @@ If each iteration is meant to start afresh, say so with a `mov` at its top, and 
 
 ## Limits
 - A wait is judged by the one value that the load was held for, so a load in an inner loop may keep
-  unlearning a wait that helps its later reads, and restarting to learn it again.
+  unlearning a wait that helps its later reads, and restarting to learn it again. So may a narrow
+  load of a word that its iteration has only updated, if it's the other bytes that keep changing.
 - Restarts beyond the exit are counted and blamed, since they happened. So the report can name a
   pair that a run in order never reaches.
 - `--dump` refuses a file that's an input or is being printed to, but a pipe's source isn't
@@ -124,7 +170,7 @@ If each iteration is meant to start afresh, say so with a `mov` at its top, and 
 Proved of a whole run, for any program, number of cores and size of buffers:
 - If it halts or faults, then running in order from the same start halts or faults in the same way,
   with the same answer, memory and warnings. So work that's redone, or is beyond an exit, leaves no
-  trace in any of those.
+  trace in any of those, and an update that's redone counts once.
 - If it halts or faults with no warning, its answer, memory and fault are what they would be if
   every register but the counter kept its value at `next`.
 - If `--max-cycles` stops it, its answer, memory and warnings are ones that running in order passes
@@ -136,18 +182,19 @@ src/sequential.stet defines running in order, and the claim is on `Processor.run
 src/processor_lemmas.stet says why it holds, and src/carrying.stet has the claim about no warning.
 
 Proved of each step:
-- A load gets what memory would hold if the stores so far, by earlier iterations and its own, had
-  been made in order. A load or a store touches just the bytes at its address, or faults.
+- A load gets what memory would hold if the stores and updates so far, by earlier iterations and its
+  own, had been made in order. Each of those touches just the bytes at its address, or faults.
 - Each early read is recorded, and a read buffer never holds a value that's out of date.
 - A correction empties the buffers of a reader and its successors, and no others, and names a load
-  that saw something other than what was stored.
-- Apart from that, no load, store or retirement loses the reads or writes of an iteration that's
-  still speculative. Retiring an iteration doesn't change what the others see.
+  whose record of that word is now out of date. A store or an update records no read, and a load
+  records none of any other word, so a word that nobody loads corrects nobody.
+- Apart from that, no load, store, update or retirement loses the reads or writes of an iteration
+  that's still speculative. Retiring an iteration doesn't change what the others see.
 - Only the oldest iteration can change memory, print, halt, raise a fault or end a loop.
 - Whenever no loop is running, every buffer is empty.
 - Each buffer has the size that its own option asks for, and never holds more entries than that.
-- No full buffer or waiting load ever holds up the oldest iteration. Each of its turns runs an
-  instruction or ends the program.
+- No full buffer, waiting load or update ever holds up the oldest iteration. Each of its turns runs
+  an instruction or ends the program.
 - An iteration's record of the stores that it has run never takes one store for another.
 - No bytes can crash the decoder or get an invalid instruction past it, and each valid instruction
   decodes as it was encoded.
@@ -162,13 +209,16 @@ The proofs stop there, and these are only tested:
   when a load waits and goes on, and that one core takes just the cycles "in order".
 - That nobody restarts needlessly, that loads learn to wait, and which pairs the report blames and
   how often.
+- Which mixes of stores and updates share an entry, and which bytes of its word a load counts as
+  reading.
 - The assembler, the rest of the report, and that instructions have the costs and widths that the
   table above gives.
 
-The tests compare random programs with a separate, plain interpreter. Those programs have inner
-loops, calls, exits that depend on a load, and loops of up to 1,100 iterations. The timing, waits
-and blame in their first 2,000 cycles are compared with a separate model that visits every cycle.
-Short programs, which often get no warning, are also compared with a run that loses no register.
+The tests compare random programs, with and without updates, with a separate, plain interpreter.
+Those programs have inner loops, calls, exits that depend on a load, and loops of up to 1,100
+iterations. The timing, waits and blame in their first 2,000 cycles are compared with a separate
+model that visits every cycle. Short programs, which often get no warning, are also compared with a
+run that loses no register.
 
 Outside the decoder, indexes and sums that the compiler can't prove safe are checked at run time.
 So are two assumptions: that some iteration can always go on, and that iterations only start in a

@@ -187,6 +187,24 @@ test "the same total in memory is right, and gets none" with scenarios {
   })
 }
 
+test "the same total by an update is right, and gets none" with scenarios {
+  source = """
+      mov r15, 10
+      loop r3
+      bge r3, r15, done
+      stadd r3, [0]
+      next
+    done: exit
+      ld64 r5, [0]
+      out r5
+      halt
+    """
+  with_program(source, () => {
+    result = run_command("run p")
+    expect numbers_in(result.stdout) == ["45"] and result.stderr == ""
+  })
+}
+
 test "a flag that one iteration sets is still lost after the exit" with scenarios {
   source = """
       mov r15, 44
@@ -487,6 +505,20 @@ test "the examples give the right answers" with scenarios {
     expect answer_of("histogram.s", "abracadabra") == ["97", "5"]
     expect answer_of("hash.s", "foobar") == ["{0xbf9cf968}"]
     expect answer_of("line_length.s", "hello\n") == ["5"]
+    expect answer_of("sum.s", "a".repeat(35)) == ["{35 * 97}"]
     expect answer_of("collatz.s", "") == ["6171", "261"]
+  })
+}
+
+test "the sum has the speedups that README.md shows, with and without its update" with scenarios {
+  (adding, speedup) = each(
+    ("stadd r4, [total]", "15.85x"),
+    ("ld64 r5, [total]\nadd r5, r5, r4\nst64 r5, [total]", "1.05x"),
+  )
+  (_, source) = examples.first_where(example => example.0 == "sum.s") else panic("it's an example")
+  input = List.filled_by(20_000, line => "{line + 1}\n").join("")
+  with_program(source.utf8_lossy().replace("stadd r4, [total]", adding), () => {
+    expect run_command("run p - --cores 16", input: input).stdout
+      .starts_with("answer      4836914\nspeedup     {speedup} on 16 cores\n")
   })
 }
