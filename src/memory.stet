@@ -42,6 +42,10 @@ pub fn Patch.outside(self, other: Patch) -> Patch {
 
 // Whether the two have different values for a bit that both cover.
 pub spec fn Patch.contradicts(self, other: Patch) -> Bool {
+  claim every word: u64 {
+    if @matches(word) { result == not @matches(other.over(word)) }
+  }
+
   ((@bits ^ other.bits) & @mask & other.mask) != 0
 }
 
