@@ -1,9 +1,7 @@
 # Notes
 
 ## Open questions
-- Should a narrow load's wait be judged by all eight bytes, if its iteration has only updated the
-  word? It counts as reading all eight, but the rule for unlearning still goes by the value that it
-  gets. So if only the other bytes change, it keeps unlearning a wait that saves it from restarts.
+None.
 
 ## Rules that must always hold
 1. My program's answer, its final memory and its fault, if it has one, are those of running the
@@ -25,6 +23,8 @@
    redone, or is beyond an exit, never adds one.
 9. Warnings change nothing else: not standard output, memory, cycles or the exit code.
 10. A word that no iteration loads never causes a restart, however many iterations update it.
+11. `staddc` never leaves a wrapped total in memory.
+12. Programs without `staddc` keep the bytes and the whole output that they had before it was added.
 
 ## Other rules
 - A store of the value that was already read corrects nobody.
@@ -32,7 +32,14 @@
   still ends the wait of a load that's waiting for it.
 - Narrower stores that cover a word between them count as storing all eight bytes.
 - A load that follows its own iteration's updates stays in the read buffer even if `st64` then
-  replaces them. Its waits are judged by the value that it gets, not by all eight bytes.
+  replaces them.
+- Each `staddc` is judged by its own sum in the run in order. It faults even if a later one would
+  bring the total back, or `st64` would replace it, and never for a sum that only speculation saw.
+- In a speculative iteration, `staddc` acts as `stadd` does, so a load there may see a wrapped total,
+  in work that's never kept unless the load was right. An overflow beyond an exit isn't counted among
+  the iterations that faulted.
+- An overflow in a speculative iteration is raised as soon as that iteration is the oldest. Finding
+  the instruction uses none of `--max-cycles`.
 - The answer is the numbers that the program gives to `out`, in order.
 - The iteration that runs `exit` or `halt` counts as kept, so a loop that tests for its end first
   shows one more iteration than it has items.
