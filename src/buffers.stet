@@ -58,6 +58,11 @@ pub fn WriteBuffer.add(edit self, write: Write) -> Bool {
   true
 }
 
+// Whether every entry can be written to this memory without a checked sum overflowing.
+pub fn WriteBuffer.fits(self, target: Memory) -> Bool {
+  @entries.all(entry => entry.change.fits(target.words[entry.word]))
+}
+
 pub fn WriteBuffer.write_to(self, edit target: Memory) {
   claim every word: Size {
     (target.words.get(word) else 0)

@@ -2,7 +2,7 @@
 import ./checked_sum { CheckedSum, Span, empty_span, full_span }
 import ./isa { Opcode }
 import ./memory { Access, Patch, whole_word }
-import ./sequential { word_after }
+import ./sequential { overflows, word_after }
 
 pub type UpdateKind = add | min | max
 
@@ -19,12 +19,14 @@ pub const no_change = Change.store(Patch {})
 pub fn Change.new(opcode: Opcode, access: Access, operand: Int) -> Change {
   claim every word: u64 {
     result.over(word) == word_after(opcode, access, operand, word)
+      and result.fits(word) == not overflows(opcode, operand, word)
   }
 
   match opcode {
     :stadd => :update(:add, operand)
     :stmin => :update(:min, operand)
     :stmax => :update(:max, operand)
+    :staddc => :checked_add(CheckedSum(operand))
     else => :store(access.patch_for(operand))
   }
 }

@@ -2,6 +2,7 @@
 pub type Fault =
   | outside_memory(Int)
   | misaligned(Int)
+  | overflow(Int)
   | division_by_zero
   | no_instruction
   | nested_loop
@@ -12,6 +13,7 @@ pub Fault is Shown {
     match self {
       :outside_memory(address) => "the access at address {address} is outside memory"
       :misaligned(address) => "address {address} isn't a multiple of the access's size"
+      :overflow(address) => "the total at address {address} overflows"
       :division_by_zero => "division by zero"
       :no_instruction => "there's no instruction there"
       :nested_loop => "a loop is already running"

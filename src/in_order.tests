@@ -64,7 +64,7 @@ pub fn Machine.step(edit self, code: [u8]) -> Bool {
     8 => 3
     9 | 10 => 12
     23..=26 => 2
-    31..=33 => 4
+    31..=34 => 4
     else => 1
   }
 
@@ -100,8 +100,12 @@ pub fn Machine.step(edit self, code: [u8]) -> Bool {
       @registers[d] =
         Int.wrap(concat([@outcome.memory[address..address + size], [u8(0); 8]]).load_le64(0))
     }
-    31..=33 => {
+    31..=34 => {
       (address, _) = @checked(a +% value, 8)
+      if opcode == 34 and not sum_fits(@outcome.memory[address..address + 8], @registers[d]) {
+        fail Trap { message: "the total at address {address} overflows" }
+      }
+
       update(edit @outcome.memory[address..address + 8], opcode, @registers[d])
     }
     else => {
@@ -145,10 +149,14 @@ fn Machine.checked(edit self, address: Int, size: Int) -> (Int, Int) {
   (address, size)
 }
 
-// Applies stadd, stmin or stmax to a word's eight bytes.
+pub fn sum_fits(bytes: [u8], operand: Int) -> Bool {
+  Int.of(i128(Int.wrap(bytes.load_le64(0))) + operand) is not none
+}
+
+// Applies stadd, stmin, stmax or staddc to a word's eight bytes, with no check.
 pub fn update(edit bytes: [u8], opcode: Int, operand: Int) {
   had = Int.wrap(bytes.load_le64(0))
-  value = [had +% operand, min(had, operand), max(had, operand)][opcode - 31]
+  value = [had +% operand, min(had, operand), max(had, operand), had +% operand][opcode - 31]
   bytes.copy_from(u64.wrap(value).le_bytes())
 }
 

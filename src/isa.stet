@@ -64,6 +64,7 @@ pub table Opcode | mnemonic: Str | form: Form | cycles: u8 {
   stadd          | "stadd"       | :access    | 4
   stmin          | "stmin"       | :access    | 4
   stmax          | "stmax"       | :access    | 4
+  staddc         | "staddc"      | :access    | 4
 }
 
 // What the slowest instruction takes.

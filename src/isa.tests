@@ -8,8 +8,13 @@ test "the format, worked by hand" {
   expect decode(bytes) == program
 }
 
-test "the updates are opcodes 31 to 33" {
-  (opcode, byte) = each((Opcode.stadd, u8(31)), (Opcode.stmin, u8(32)), (Opcode.stmax, u8(33)))
+test "the updates are opcodes 31 to 34" {
+  (opcode, byte) = each(
+    (Opcode.stadd, u8(31)),
+    (Opcode.stmin, u8(32)),
+    (Opcode.stmax, u8(33)),
+    (Opcode.staddc, u8(34)),
+  )
   expect encode([Instruction { opcode, d: 1, a: 2, b: 3, constant: 8 }])
     == concat(["SLP1", [byte, 1, 2, 3, 8, 0, 0, 0]])
 }
@@ -26,7 +31,7 @@ test "bytes that aren't a whole program are refused" {
 
 test "an unknown opcode, a register above r15 or a stray field is refused" {
   second: [u8; 8] = each(
-    [34, 0, 0, 0, 0, 0, 0, 0],
+    [35, 0, 0, 0, 0, 0, 0, 0],
     [6, 16, 0, 0, 0, 0, 0, 0],
     [6, 0, 16, 0, 0, 0, 0, 0],
     [6, 0, 0, 16, 0, 0, 0, 0],

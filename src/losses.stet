@@ -83,7 +83,7 @@ pub inline fn Usage.note(edit self, instruction: Instruction, pc: Int) {
     return
   }
 
-  reads_d = opcode is :st8 | :st16 | :st32 | :st64 | :stadd | :stmin | :stmax
+  reads_d = opcode is :st8 | :st16 | :st32 | :st64 | :stadd | :stmin | :stmax | :staddc
   stored = if reads_d { only(d) } else { 0 }
   registers = (only(a) | only(b) | stored) & ~@used
   prove registers == (reads_of(instruction) & ~@used)

@@ -447,6 +447,119 @@ test "an update's fault names it" with scenarios {
   })
 }
 
+const at_the_limits = """
+  mov r4, -1
+  shr r4, r4, 1
+  sub r5, r4, 7
+  mov r6, 7
+  staddc r5, [8]
+  staddc r6, [8]
+  ld64 r7, [8]
+  out r7
+  sub r5, r0, r4
+  mov r6, -1
+  staddc r5, [16]
+  staddc r6, [16]
+  ld64 r7, [16]
+  out r7
+  stadd r6, [16]
+  ld64 r7, [16]
+  out r7
+  sub r6, r0, r6
+  stadd r6, [16]
+  mov r6, -1
+  staddc r6, [16]
+  out r6
+  halt
+  """
+
+test "a checked total can reach either limit, but not pass it" with scenarios {
+  stdout = """
+    answer      9223372036854775807
+    answer      -9223372036854775808
+    answer      9223372036854775807
+
+    """
+  stderr = "slp: fault at instruction 20: staddc r6, [16]: the total at address 16 overflows\n"
+  with_program(at_the_limits, () => {
+    expect run_command("run p --cores 4") == CommandResult { exit_code: 1, stdout, stderr }
+  })
+}
+
+const sum_of_squares = """
+    loop r3
+    shl r3, r3, 2
+    bge r3, r2, done
+    ld32 r4, [r1+r3]
+    mul r4, r4, r4
+    staddc r4, [0]
+    next
+  done: exit
+    ld64 r4, [0]
+    out r4
+    halt
+  """
+
+test "a checked total needs one entry in the write buffer, and none for reads" with scenarios {
+  stdout = """
+    answer      7926243571711824048
+    speedup     2.98x on 4 cores
+    cycles      51, against 152 in order
+    iterations  13 kept, 3 beyond an exit (0 of them faulted)
+    waits       0 by loads that learned to, 0 for a full buffer
+    restarts    0
+
+    """
+  with_program(sum_of_squares, () => {
+    input = "000100200300400000010020030040000001002003004000"
+    expect run_command("run p - --cores 4 --read-buffer 1 --write-buffer 1", input: input)
+      == CommandResult { stdout }
+  })
+}
+
+test "a total that overflows faults, and keeps the last sum that fitted" with scenarios {
+  cores = each(1, 4, 64)
+  stderr = "slp: fault at instruction 5: staddc r4, [0]: the total at address 0 overflows\n"
+  with_program(sum_of_squares, () => {
+    (input, sample) = ("z".repeat(20), 2_054_847_098)
+    expect run_command("run p - --cores {cores} --dump memory", input: input)
+      == CommandResult { exit_code: 1, stderr }
+    expect read_file_bytes("memory")?.le64(0) == u64(2 * sample * sample)
+  })
+}
+
+const checked_and_unchecked = """
+    mov r15, 1
+    loop r3
+    bge r3, r2, done
+    ld8 r4, [r1+r3]
+    staddc r4, [0]
+    staddc r15, [0]
+    sub r5, r4, 44
+    bne r5, r0, skip
+    stadd r4, [0]
+  skip: next
+  done: exit
+    ld64 r4, [0]
+    out r4
+    halt
+  """
+
+test "checked additions share an entry with each other, but not with stadd" with scenarios {
+  stdout = """
+    answer      990
+    speedup     2.79x on 4 cores
+    cycles      56, against 156 in order
+    iterations  11 kept, 3 beyond an exit (0 of them faulted)
+    waits       0 by loads that learned to, 1 for a full buffer
+    restarts    0
+
+    """
+  with_program(checked_and_unchecked, () => {
+    expect run_command("run p - --cores 4", input: "ab,cde,fgh") == CommandResult { stdout }
+  })
+}
+
 // Runs the program with these options, and checks all that it says but the report.
 fn expect_warnings_in_order(drawn: random_programs.Program, options: Str) {
   program = assembly.assemble(drawn.source)

@@ -54,6 +54,7 @@ data Iteration {
   ready_at: Int = 0,
   hold: Hold? = none,
   has_finished: Bool = false,  // it has reached `next`, `exit` or `halt`
+  is_replay: Bool = false,  // it's being run again to find an overflow, which takes no cycles
   work: Int = 0,  // the cycles of the instructions that it has run since it last started
   stores: StoreHistory = StoreHistory(),
   early_value: Int? = none,  // what a load that's waiting would have read if it hadn't waited
@@ -215,7 +216,7 @@ fn Processor.execute(edit self, rank: Size) -> Event? {
     :st8 => @store(rank, instruction, :one)
     :st16 => @store(rank, instruction, :two)
     :st32 => @store(rank, instruction, :four)
-    :st64 | :stadd | :stmin | :stmax => @store(rank, instruction, :eight)
+    :st64 | :stadd | :stmin | :stmax | :staddc => @store(rank, instruction, :eight)
 
     // These can't be undone, so only the oldest iteration may do them.
     :next | :exit | :halt if rank > 0 => {
@@ -234,7 +235,10 @@ fn Processor.execute(edit self, rank: Size) -> Event? {
     :begin_loop if @current_loop is not none => fail Fault.nested_loop
     :begin_loop => @begin_loop(instruction)
     :next | :exit if @current_loop is none => fail Fault.no_loop
-    :next => @retire_oldest(instruction)
+    :next => {
+      if @memory.successor_overflows() { @replay_successor(@now + instruction.opcode.cycles) }
+      @retire_oldest(instruction)
+    }
     :exit => {
       proof runs_join(@program, @initial, @kept_cycles(), 1)
       @end_loop()
@@ -295,8 +299,15 @@ fn Processor.store(edit self, rank: Size, instruction: Instruction, width: Width
   claim if succeeds { @follows(old self, rank) }
   claim if fails fault { @is_stopped_by(fault, old self, rank) }
 
-  access = @memory.committed.locate(@at(rank).core.address(instruction), width)
+  address = @at(rank).core.address(instruction)
+  access = @memory.committed.locate(address, width)
   change = Change(instruction.opcode, access, @at(rank).core.registers[instruction.d])
+
+  // Only the oldest iteration knows the true total. The others are checked as they take its place.
+  if rank == 0 and not change.fits(@memory.committed.words[access.word]) {
+    fail Fault.overflow(address)
+  }
+
   pc = @at(rank).core.pc
   match @memory.store(rank, Write { word: access.word, change }) {
     :stored => {}
@@ -373,6 +384,14 @@ fn Processor.begin_loop(edit self, instruction: Instruction) {
   @oldest = 0
   @start(0, done_at)
   @start_from(1, done_at + start_delay)
+}
+
+// A write buffer shows that a sum overflows, but not at which instruction, or what had been written
+// by then. So the successor starts afresh as the oldest, and runs into the fault itself.
+fn Processor.replay_successor(edit self, ready_at: Int) {
+  @memory.discard_speculation()
+  @start_from(1, ready_at)
+  @at(1).is_replay = true
 }
 
 fn Processor.retire_oldest(edit self, instruction: Instruction) {
@@ -483,7 +502,7 @@ fn Processor.run_ahead(edit self, rank: Size, from_cycle: Int) {
   edit iteration = @ring[slot]
   cycles = iteration.core.run_private(@program, limit, edit @usages[slot])
   iteration.work += cycles
-  iteration.ready_at = from_cycle + cycles
+  iteration.ready_at = if iteration.is_replay { @now } else { from_cycle + cycles }
   proof runs_join(@program, @initial, (old self).kept_cycles(), cycles)
   proof sequential.private_run_applies(
     @program,

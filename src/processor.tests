@@ -40,6 +40,7 @@ fn counted(count: Int, body: Str) -> Text {
   "mov r15, {count}\nloop r3\nbge r3, r15, done\n{body}\nnext\ndone: exit\nld64 r4, [0]\nout r4\nhalt"
 }
 
+const set_most = "mov r9, -1\nshr r9, r9, 1"  // r9 is then the greatest total that fits
 const add_to_total = "ld64 r4, [0]\nadd r4, r4, r3+1\nst64 r4, [0]"
 
 test "independent iterations overlap, with timing worked by hand" {
@@ -87,7 +88,10 @@ test "iterations beyond the exit don't write, print or fault" {
     ("spin: jmp spin", 0),
     ("st8 r3, [8]\nst8 r3, [16]", 0),
     ("stadd r3, [8]\nstmax r3, [8]", 0),
+    ("{set_most}\nstaddc r9, [8]\nstaddc r9, [8]", 0),
+    ("{set_most}\nst64 r9, [8]\nstaddc r9, [8]", 0),
     ("stmin r3, [4]", 3),
+    ("staddc r3, [4]", 3),
     ("ld8 r4, [-1]", 3),
     ("st16 r4, [1]", 3),
     ("div r4, r4, 0", 3),
@@ -155,6 +159,7 @@ test warnings_of {
   "st8 r5, [r6+r4]"                       => [(4, 7), (5, 7), (6, 7)]
   "stadd r5, [r6+r4]"                     => [(4, 7), (5, 7), (6, 7)]
   "stmin r5, [0]\nstmax r4, [1]"          => [(5, 7), (4, 8)]
+  "staddc r5, [r6+r4]"                    => [(4, 7), (5, 7), (6, 7)]
   "ld8 r5, [r4]\nout r5"                  => [(4, 7)]
   "xor r4, r4, r4"                        => [(4, 7)]
   "div r4, r6, r5"                        => [(5, 7), (6, 7)]
@@ -199,6 +204,8 @@ test ending_of {
   "st32 r1, [2]"              => :faulted(0, :misaligned(2))
   "stadd r1, [4]"             => :faulted(0, :misaligned(4))
   "stmax r1, [32]"            => :faulted(0, :outside_memory(32))
+  "staddc r1, [4]"            => :faulted(0, :misaligned(4))
+  "staddc r1, [32]"           => :faulted(0, :outside_memory(32))
   "out 1\nout 2\nhalt"        => :halted
   "out 1\nout 2\nout 3\nhalt" => :out_of_cycles
   "jmp 0"                     => :out_of_cycles
@@ -235,9 +242,9 @@ test "an update that's redone counts once" {
 
 test "words that nobody loads cause no restart, however they're written" (seed: u64) {
   var rng = random.new(seed)
-  mnemonics = ["stadd", "stadd", "stmin", "stmax", "st8", "st64"]
+  mnemonics = ["stadd", "stadd", "stmin", "stmax", "staddc", "st8", "st64"]
   writes = List.filled_by(1 + rng.below(8), _ => {
-    "{mnemonics[rng.below(6)]} r4, [{8 * rng.below(4)}]\n"
+    "{mnemonics[rng.below(mnemonics.size)]} r4, [{8 * rng.below(4)}]\n"
   })
 
   source = counted(100, "ld8 r4, [r1+r3]\nsub r4, r4, 128\n{writes.join("")}")
@@ -246,6 +253,74 @@ test "words that nobody loads cause no restart, however they're written" (seed: 
   run = run_source(source, data, config)
   expect run.ending == :halted and run.statistics.restarts() == 0 and run.statistics.load_waits == 0
   expect run.memory == in_order.run(isa.encode(assemble(source)), data, config.data_address).memory
+}
+
+// The total at address 8 begins 1 short of its limit, with 1 in r7 and -1 in r8. The second
+// iteration runs all of its code, from instruction 9, before the first gets to its own.
+fn near_limit(first: Str, second: Str) -> Text {
+  """
+    {set_most}
+    sub r4, r9, 1
+    st64 r4, [8]
+    mov r7, 1
+    mov r8, -1
+    loop r3
+    beq r3, r0, first
+    bne r3, r7, done
+    {second}
+    next
+    first: {slow_work}
+    {first}
+    next
+    done: halt
+    """
+}
+
+fn Run.word_at(self, address: Size) -> Int { Int.wrap(@memory.load_le64(address)) }
+
+test "a sum that overflows faults, whatever would have become of the total" {
+  after = each(
+    "",
+    "staddc r8, [8]",
+    "st64 r0, [8]",
+    "stadd r8, [8]",
+    "out 1",
+    "halt",
+    "exit\nhalt",
+    "spin: jmp spin",
+    "div r4, r4, 0",
+  )
+  source = near_limit("staddc r7, [8]", "staddc r7, [8]\n{after}")
+  run = run_source(source, config: Config { ..small, cores: each(1, 2, 64) })
+  expect run.ending == :faulted(9, :overflow(8)) and run.word_at(8) == Int.max_value()
+  expect run.answer.is_empty() and run.statistics.restarts() == 0
+}
+
+test "an overflow comes after the writes and warnings before it, and none of those after it" {
+  second = "stadd r10, [0]\nstaddc r7, [8]\nst64 r7, [16]\nstaddc r7, [r11+8]\nst64 r8, [r12+16]"
+  source = near_limit("mov r10, 1\nmov r11, 1\nmov r12, 1", second)
+  run = run_source(source, config: Config { ..small, cores: each(1, 4) })
+  expect run.ending == :faulted(12, :overflow(8)) and run.warnings == [(10, 9), (11, 12)]
+  expect run.word_at(8) == Int.max_value() and run.word_at(16) == 1
+}
+
+test "a sum that only overflows out of order costs nothing" {
+  second = each(
+    "staddc r7, [8]\nstaddc r7, [8]",
+    "staddc r7, [8]\nstaddc r7, [8]\nld8 r4, [15]\nout r4",
+    "ld64 r4, [8]\nst64 r4, [0]\nstaddc r7, [0]\nstaddc r7, [0]",
+  )
+  source = near_limit(each("staddc r8, [8]", "st64 r0, [8]"), second)
+  run = run_source(source)
+  expect run.ending == :halted and run == run_source(source.replace("staddc", "stadd"))
+}
+
+test "finding the instruction that overflowed takes no cycles" {
+  // The first iteration runs from cycle 7 to 49, and the second has finished by then.
+  source = near_limit("staddc r7, [8]", "div r5, r5, 1\ndiv r5, r5, 1\nstaddc r7, [8]")
+  expect run_source(source, config: Config { ..small, max_cycles: 49 }).ending == :out_of_cycles
+  expect run_source(source, config: Config { ..small, max_cycles: 50 }).ending
+    == :faulted(11, :overflow(8))
 }
 
 test "a load isn't held up by an unrelated store, however far that is from its own" {
@@ -346,7 +421,7 @@ test "a waiting load goes on in the cycle after the last of its stores" {
 }
 
 test "an update takes effect in its first cycle, and ends a wait even if it changes nothing" {
-  body = store_midway.replace("st64", each("stadd", "stmin", "stmax"))
+  body = store_midway.replace("st64", each("stadd", "stmin", "stmax", "staddc"))
   expect cycle_of_load(:for_store(3), 1, body) == 2 + 12 + 1
 }
 

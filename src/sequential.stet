@@ -41,7 +41,7 @@ spec fn writes_of(instruction: Instruction) -> RegisterSet {
 
 // An update counts as a store.
 pub spec fn is_store(opcode: Opcode) -> Bool {
-  opcode is :st8 | :st16 | :st32 | :st64 | :stadd | :stmin | :stmax
+  opcode is :st8 | :st16 | :st32 | :st64 | :stadd | :stmin | :stmax | :staddc
 }
 
 pub spec fn Ledger.reading(self, operands: RegisterSet, pc: Int) -> Ledger {
@@ -78,8 +78,14 @@ pub spec fn State.ending(self, program: [Instruction]) -> Ending? {
   pc = @core.pc
   instruction = program.get(pc) else return :faulted(pc, :no_instruction)
   if width_of(instruction.opcode) is some(width) {
-    fault = access_fault(@memory_size, address(@core, instruction), width) else return none
-    return :faulted(pc, fault)
+    at = address(@core, instruction)
+    if access_fault(@memory_size, at, width) is some(fault) { return :faulted(pc, fault) }
+    if @words.get(at / 8) is some(word)
+        and overflows(instruction.opcode, @core.registers[instruction.d], word) {
+      return :faulted(pc, :overflow(at))
+    }
+
+    return none
   }
 
   match instruction.opcode {
@@ -131,10 +137,15 @@ spec fn State.performing(self, instruction: Instruction) -> State {
   }
 }
 
+// Whether this is a checked addition whose true sum doesn't fit in a signed word.
+pub spec fn overflows(opcode: Opcode, operand: Int, word: u64) -> Bool {
+  opcode == :staddc and not Int.min_value() <= Int.wrap(word) + operand <= Int.max_value()
+}
+
 // What a store or an update leaves in the word that it touches.
 pub spec fn word_after(opcode: Opcode, access: Access, operand: Int, word: u64) -> u64 {
   match opcode {
-    :stadd => u64.wrap(word + operand)
+    :stadd | :staddc => u64.wrap(word + operand)
     :stmin => if operand < Int.wrap(word) { u64.wrap(operand) } else { word }
     :stmax => if operand > Int.wrap(word) { u64.wrap(operand) } else { word }
     else => access.patch_for(Int.wrap(operand)).over(word)
@@ -203,7 +214,7 @@ pub spec fn width_of(opcode: Opcode) -> Width? {
     :ld8 | :st8 => :one
     :ld16 | :st16 => :two
     :ld32 | :st32 => :four
-    :ld64 | :st64 | :stadd | :stmin | :stmax => :eight
+    :ld64 | :st64 | :stadd | :stmin | :stmax | :staddc => :eight
     else => none
   }
 }

@@ -205,6 +205,11 @@ pub fn SpeculativeMemory.store(edit self, rank: Size, write: Write) -> StoreResu
   :corrected(early)
 }
 
+// Whether a checked sum of the second iteration overflows, if the oldest writes nothing more.
+pub fn SpeculativeMemory.successor_overflows(self) -> Bool {
+  @by_rank.size > 1 and not @by_rank[1].writes.fits(@committed)
+}
+
 // Ends the oldest iteration. The next takes its place, and a new one begins with the last rank.
 // Returns the number of words that were written to main memory.
 pub fn SpeculativeMemory.retire_oldest(edit self) -> Size {
