@@ -31,6 +31,8 @@ data Habit {
 data ByteRead { address: Int, value: u8, pc: Int }
 data Update { address: Int, opcode: Int, operand: Int }
 
+type Write = bytes(Int, List<u8>) | update(Update)
+
 data Iteration {
   machine: Machine,  // it's only given a memory for the length of a step
   ready_at: Int,
@@ -38,6 +40,7 @@ data Iteration {
   has_finished: Bool = false,
   stored: Map<Int, u8> = Map(),
   updates: List<Update> = [],  // in order, and only of words that it hasn't stored to
+  history: List<Write> = [],   // every write that it has buffered, even those that were replaced
   store_pcs: List<Int> = [],
   reads: List<ByteRead> = [],
   early_bytes: List<u8>? = none,
@@ -93,7 +96,12 @@ fn Model.run_cycle(edit self) {
 // Tries the iteration's next instruction on a copy of its machine, and keeps that if it may go on.
 fn Model.step(edit self, rank: Int) {
   before = @iterations[rank].machine
-  var after = Machine { ..before, outcome: Outcome { memory: @memory_for(rank) } }
+  var after = Machine {
+    ..before,
+    outcome: Outcome { memory: @memory_for(rank) },
+    checks_sums: rank == 0,
+  }
+
   _ = after.step(@code) catch _ {
     if rank == 0 { @has_ended = true } else { @iterations[rank].hold = :faulted }
     return
@@ -102,6 +110,7 @@ fn Model.step(edit self, rank: Int) {
   Outcome { memory, cycles, .. } = replace(edit after.outcome, Outcome { memory: [] })
   (first, end) = after.last_access
   opcode = @code[8 * before.pc]
+  update = Update { address: first, opcode, operand: before.registers[@code[8 * before.pc + 1]] }
   match opcode {
     0 | 1 | 3 | 4 if rank > 0 => {  // halt, out, next, exit
       @iterations[rank].hold = :until_oldest
@@ -116,16 +125,17 @@ fn Model.step(edit self, rank: Int) {
     4 => @drop_later_iterations()
     23..=26 => @load(rank, before.pc, first, memory[first..end])
     27..=30 => @store(rank, before.pc, first, memory[first..end])
-    31..=33 => {
-      operand = before.registers[@code[8 * before.pc + 1]]
-      @update(rank, before.pc, Update { address: first, opcode, operand }, memory[first..end])
-    }
+    31..=34 => @update(rank, before.pc, update, memory[first..end])
     else => {}
   }
 
   if @iterations[rank].hold is none {
     @iterations[rank].machine = after
     @iterations[rank].ready_at = @now + cycles
+    if rank > 0 and opcode >= 27 {
+      write: Write = if opcode <= 30 { :bytes(first, memory[first..end]) } else { :update(update) }
+      @iterations[rank].history.push(write)
+    }
   }
 }
 
@@ -155,6 +165,22 @@ fn Iteration.write_to(self, edit bytes: [u8], start: Int) {
   }
 }
 
+// Whether a staddc overflows, if the writes are made to this memory one at a time.
+fn Iteration.overflows(self, take memory: List<u8>) -> Bool {
+  for write in @history {
+    match write {
+      :bytes(first, bytes) => memory[first..first + bytes.size].copy_from(bytes)
+      :update(Update { address, opcode, operand }) => {
+        edit word = memory[address..address + 8]
+        if opcode == 34 and not in_order.sum_fits(word, operand) { return true }
+        in_order.update(edit word, opcode, operand)
+      }
+    }
+  }
+
+  false
+}
+
 fn Iteration.addresses(self) -> List<Int> { @stored.keys() + @updates.map(one => one.address) }
 
 fn Iteration.has_updated(self, address: Int) -> Bool {
@@ -172,6 +198,7 @@ fn Model.retire(edit self) {
   machine = @iterations[0].machine.iteration_after(@hardware.cores)
   @iterations.push(Iteration { machine, ready_at: @now + 1 })
   @iterations.remove(0)
+  if @iterations[0].overflows(@memory) { @has_ended = true }
 
   @memory = @memory_for(0)
   edit oldest = @iterations[0]

@@ -20,7 +20,8 @@ pub data Machine {
   marked: Loop? = none,
   last_access: (Int, Int) = (0, 0),  // where the latest access began and ended
   lost: [Bool; 16] = [false; 16],
-  carries: Bool = false,  // registers keep their values at `next`, as in an ordinary loop
+  carries: Bool = false,     // registers keep their values at `next`, as in an ordinary loop
+  checks_sums: Bool = true,  // otherwise staddc wraps
 }
 
 pub fn start(data: [u8], data_address: Size) -> Machine {
@@ -102,7 +103,9 @@ pub fn Machine.step(edit self, code: [u8]) -> Bool {
     }
     31..=34 => {
       (address, _) = @checked(a +% value, 8)
-      if opcode == 34 and not sum_fits(@outcome.memory[address..address + 8], @registers[d]) {
+      if opcode == 34
+          and @checks_sums
+          and not sum_fits(@outcome.memory[address..address + 8], @registers[d]) {
         fail Trap { message: "the total at address {address} overflows" }
       }
 

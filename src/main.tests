@@ -2,7 +2,7 @@
 import random
 import server/scenarios { CommandResult, read_file, read_file_bytes, run_command, write_file }
 import ./in_order
-import ./random_programs
+import ./random_programs { Updates }
 
 fn with_tool(scene: fn()) { scenarios.run(main, autostart: false, scene) }
 
@@ -583,14 +583,14 @@ fn expect_warnings_in_order(drawn: random_programs.Program, options: Str) {
 
 test "no lost value changes a run unless it warns, whatever the processor" (seed: u64)
     with scenarios {
-  has_updates = each(false, true)
+  updates = each(Updates.all)
   with_tool(() => {
     var rng = random.new(seed)
     short = List.filled_by(10, _ => {
-      random_programs.short_program(u64(rng.below(1 << 56)), has_updates)
+      random_programs.short_program(u64(rng.below(1 << 56)), updates)
     })
 
-    for drawn in short + [random_programs.program(seed, has_updates)] {
+    for drawn in short + [random_programs.program(seed, updates)] {
       (cores, entries) = ([1, 2, 4, 64][rng.below(4)], [1, 16][rng.below(2)])
       options = "--cores {cores} --read-buffer {entries} --write-buffer {entries}"
       expect_warnings_in_order(drawn, options)

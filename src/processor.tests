@@ -2,7 +2,7 @@ import random
 import ./assembly { assemble }
 import ./cycle_model { Counts, Hardware }
 import ./in_order
-import ./random_programs
+import ./random_programs { Updates }
 import ./statistics { Blame }
 
 data Run {
@@ -462,11 +462,11 @@ test "a load that has been woken doesn't wait again when the oldest retires" {
 
 data Case { source: Text, data: List<u8>, config: Config }
 
-fn random_cases(seed: u64, has_updates: Bool) -> List<Case> {
+fn random_cases(seed: u64, updates: Updates) -> List<Case> {
   var rng = random.new(seed)
   List.filled_by(10, _ => {
     random_programs.Program { source, memory_size } =
-      random_programs.program(u64(rng.below(1 << 56)), has_updates)
+      random_programs.program(u64(rng.below(1 << 56)), updates)
     Case {
       source,
       data: List.filled_by(memory_size - small.data_address, _ => u8(rng.below(256))),
@@ -482,7 +482,7 @@ fn random_cases(seed: u64, has_updates: Bool) -> List<Case> {
 }
 
 test "random programs do what they do in order" (seed: u64) {
-  for Case { source, data, config } in random_cases(seed, has_updates: each(false, true)) {
+  for Case { source, data, config } in random_cases(seed, each(Updates.all)) {
     expected = in_order.run(isa.encode(assemble(source)), data, config.data_address)
     run = run_source(source, data, config)
     expect run.answer == expected.answer
@@ -503,7 +503,7 @@ test "random programs do what they do in order" (seed: u64) {
 
 test "the cycles, waits and restarts are those of a model that visits every cycle" (seed: u64) {
   cycles = 2000
-  for Case { source, data, config } in random_cases(seed, has_updates: each(false, true)) {
+  for Case { source, data, config } in random_cases(seed, each(Updates.all)) {
     Config { cores, read_buffer, write_buffer, data_address, .. } = config
     hardware = Hardware { cores, read_buffer, write_buffer }
     expected = cycle_model.run(isa.encode(assemble(source)), data, data_address, hardware, cycles)
@@ -526,17 +526,29 @@ test "the cycles, waits and restarts are those of a model that visits every cycl
 }
 
 test "running ahead changes neither the timing nor the restarts" (seed: u64) {
-  for Case { source, data, config } in random_cases(seed, has_updates: each(false, true)) {
+  for Case { source, data, config } in random_cases(seed, each(Updates.all)) {
     expect run_source(source, data, config)
       == run_source(source, data, Config { ..config, run_ahead: 1 })
   }
 }
 
-test "the random programs run long, restart, wait and fault often enough to be a test" {
-  has_updates = each(false, true)
-  runs = [u64(1), 2, 3, 4, 5, 6, 7, 8, 9, 10]
-    .flat_map(seed => random_cases(seed, has_updates))
+test "where every sum fits, putting staddc for each stadd changes nothing" (seed: u64) {
+  for Case { source, data, config } in random_cases(seed, :checked) {
+    (checked, unchecked) = (source.replace("stadd ", "staddc "), source.replace("staddc", "stadd"))
+    expected = in_order.run(isa.encode(assemble(checked)), data, config.data_address)
+    if expected.fault is some((_, message)) and message.ends_with("overflows") { continue }
+    expect run_source(checked, data, config) == run_source(unchecked, data, config)
+  }
+}
+
+fn hundred_runs(updates: Updates) -> List<Run> {
+  [u64(1), 2, 3, 4, 5, 6, 7, 8, 9, 10]
+    .flat_map(seed => random_cases(seed, updates))
     .map(case => run_source(case.source, case.data, case.config))
+}
+
+test "the random programs run long, restart, wait and fault often enough to be a test" {
+  runs = hundred_runs(each(Updates.absent, Updates.unchecked))
   expect runs.count(run => run.ending == :halted) >= 70
   expect runs.count(run => run.ending is :faulted(_, _)) >= 5
   expect runs.count(run => run.statistics.kept_iterations > 400) >= 3
@@ -545,10 +557,17 @@ test "the random programs run long, restart, wait and fault often enough to be a
   expect runs.count(run => run.statistics.buffer_waits > 0) >= 20
 }
 
+test "the random programs with staddc overflow, and halt, often enough to be a test" {
+  runs = hundred_runs(:checked)
+  expect runs.count(run => run.ending == :halted) >= 30
+  expect runs.count(run => run.ending is :faulted(_, :overflow(_))) >= 20
+  expect runs.count(run => run.statistics.restarts() > 0) >= 20
+}
+
 test "the short programs warn, and keep quiet, often enough to be a test" {
-  has_updates = each(false, true)
+  updates = each(Updates.all)
   runs = List.filled_by(200, seed => {
-    run_source(random_programs.short_program(u64(seed), has_updates).source, "a".repeat(32))
+    run_source(random_programs.short_program(u64(seed), updates).source, "a".repeat(32))
   })
 
   (halts, warns) = (each(true, false), each(true, false))

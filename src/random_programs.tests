@@ -10,14 +10,17 @@ const subroutine_count = 2
 // The program seldom reaches beyond `memory_size`, which is a power of two.
 pub data Program { source: Text, memory_size: Size }
 
-data Writer { rng: random.Rng, memory_size: Size, has_updates: Bool, lines: List<Text> = [] }
+// Which updates a program may have. With `checked`, it may have all four.
+pub type Updates = absent | unchecked | checked
 
-pub fn program(seed: u64, has_updates: Bool) -> Program {
+data Writer { rng: random.Rng, memory_size: Size, updates: Updates, lines: List<Text> = [] }
+
+pub fn program(seed: u64, updates: Updates) -> Program {
   var rng = random.new(seed)
 
   // Iterations collide in a small memory, and fill their buffers in a large one.
   memory_size = if rng.below(4) == 0 { 8192 } else { 64 }
-  var writer = Writer { rng, memory_size, has_updates }
+  var writer = Writer { rng, memory_size, updates }
   writer.add_program()
   Program { source: writer.lines.join("\n"), memory_size }
 }
@@ -101,7 +104,7 @@ fn Writer.add_branch(edit self) {
 
 fn Writer.add_statement(edit self) {
   (result, input) = ("r{@rng.below(5)}", @input())
-  if @has_updates and @rng.below(3) == 0 { return @add_update(input) }
+  if @updates != :absent and @rng.below(3) == 0 { return @add_update(input) }
   operands = "{result}, {input}, {@input()}+{@rng.below(300)}"
   match @rng.below(24) {
     0 => @lines.push("out {input}")
@@ -129,9 +132,20 @@ fn Writer.add_increment(edit self, register: Str, input: Str) {
 }
 
 fn Writer.add_update(edit self, input: Str) {
+  if @updates == :checked and @rng.below(2) == 0 { return @add_checked_sums(input) }
   mnemonic = @one_of("stadd;stadd;stmin;stmax")
   address = if @rng.below(100) == 0 { @input() } else { @add_aligned_address(8) }  // a few fault
   @lines.push("{mnemonic} {input}, [{address}]")
+}
+
+// Some of the amounts are large enough to overflow, and what follows may hide that they did.
+fn Writer.add_checked_sums(edit self, input: Str) {
+  (address, shift) = (@add_aligned_address(8), @one_of("0;56;62"))
+  @lines.extend(["shl r10, {input}, {shift}", "staddc r10, [{address}]"])
+  for _ in 0..@rng.below(4) {
+    mnemonic = @one_of("staddc;staddc;staddc;st64")
+    @lines.extend(["sub r10, r0, r10", "{mnemonic} r10, [{address}]"])
+  }
 }
 
 // Returns a width in bits and an address that suits it, after adding any code that works it out.
@@ -155,8 +169,8 @@ fn Writer.one_of(edit self, choices: Str) -> Text {
 
 // A short program that uses r1 to r6 for everything, even as counters, and seldom reads them all.
 // So it may lose a register and then write it, read it once, or leave it alone.
-pub fn short_program(seed: u64, has_updates: Bool) -> Program {
-  var writer = Writer { rng: random.new(seed), memory_size: 64, has_updates }
+pub fn short_program(seed: u64, updates: Updates) -> Program {
+  var writer = Writer { rng: random.new(seed), memory_size: 64, updates }
   for _ in 0..1 + writer.rng.below(3) {
     (counter, exit) = ("r{1 + writer.rng.below(6)}", "exit{writer.lines.size}")
     count = writer.rng.below(5)
@@ -186,7 +200,8 @@ fn Writer.add_short_statements(edit self) {
       5..=8 => "out {a}"
       9..=16 => "{@one_of("ld;st")}{@one_of("8;8;8;16;32;64")} {d}, [{a}+{b}]"
       17..=26 => "{@one_of("add;sub;mul;div;rem;and;or;xor;shl;shr;sar")} {d}, {a}, {b}"
-      27..=32 if @has_updates => "{@one_of("stadd;stmin;stmax")} {d}, [{a}+{b}]"
+      27..=29 if @updates == :checked => "staddc {d}, [{a}+{b}]"
+      27..=32 if @updates != :absent => "{@one_of("stadd;stmin;stmax")} {d}, [{a}+{b}]"
       else => "mov {d}, {@rng.below(3)}"
     }
 

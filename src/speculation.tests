@@ -1,5 +1,6 @@
 import random
-import ./change { UpdateKind }
+import ./change { Change, UpdateKind }
+import ./checked_sum { CheckedSum }
 import ./in_order
 import ./memory { Width }
 
@@ -123,9 +124,10 @@ test "an update only corrects a reader if it changes the bytes that were read" {
   expect subject.update(0, :add, 1) == :corrected(EarlyRead { rank: 3, load_pc: 0 })
 }
 
-// The model keeps single bytes, and checks every read again after each store or update.
+// The model keeps single bytes, and checks every read again after each store or update. Its checked
+// sums wrap, since it's the processor that stops at an overflow.
 data ByteRead { address: Int, value: u8, pc: Size }
-data Update { start: Int, kind: UpdateKind, operand: Int }
+data Update { start: Int, opcode: Int, operand: Int }
 
 data ModelIteration {
   stored: Map<Int, u8> = Map(),
@@ -137,8 +139,8 @@ data Model { bytes: List<u8>, iterations: List<ModelIteration> }
 
 fn ModelIteration.write_to(self, edit bytes: [u8]) {
   for address, value in @stored { bytes[address] = value }
-  for Update { start, kind, operand } in @updates {
-    in_order.update(edit bytes[start..start + 8], 31 + Int(kind), operand)
+  for Update { start, opcode, operand } in @updates {
+    in_order.update(edit bytes[start..start + 8], opcode, operand)
   }
 }
 
@@ -179,10 +181,10 @@ fn Model.store(edit self, rank: Int, start: Int, bytes: [u8]) -> Bool {
 }
 
 fn Model.update(edit self, rank: Int, update: Update) -> Bool {
-  Update { start, kind, .. } = update
+  Update { start, opcode, .. } = update
   stored = @iterations[rank].stored.keys().count(address => address / 8 == start / 8)
   is_mixed = 0 < stored < 8
-    or @iterations[rank].updates.any(other => other.start == start and other.kind != kind)
+    or @iterations[rank].updates.any(other => other.start == start and other.opcode != opcode)
   if is_mixed { return false }
   @iterations[rank].updates.push(update)
   bytes = @bytes_for(rank)
@@ -205,7 +207,7 @@ fn Model.discard(edit self, first_rank: Int) {
 }
 
 test "it agrees with a model that works a byte at a time" (seed: u64) {
-  has_updates = each(false, true)
+  kinds_of_update = each(0, 3, 4)
   var rng = random.new(seed), subject = four_cores()
   var model = Model { bytes: List.filled(16, u8(0)), iterations: List.filled(4, ModelIteration {}) }
   for _ in 0..200 {
@@ -229,11 +231,16 @@ test "it agrees with a model that works a byte at a time" (seed: u64) {
         // With two values for a byte, a store often writes what was read.
         value = List.filled_by(8, _ => u8(rng.below(2) * 255))
         operand = Int.wrap(value.load_le64(0))
-        (fits, actual) = if has_updates and rng.below(2) == 0 {
-          (word, kind) = (address / 8, UpdateKind.all[rng.below(3)])
-          write = Write { word, change: :update(kind, operand) }
-          update = Update { start: 8 * word, kind, operand }
-          (model.update(rank, update), subject.store(rank, write))
+        (fits, actual) = if kinds_of_update > 0 and rng.below(2) == 0 {
+          (word, kind) = (address / 8, rng.below(kinds_of_update))
+          change: Change = if kind == 3 {
+            :checked_add(CheckedSum(operand))
+          } else {
+            :update(UpdateKind.all[kind], operand)
+          }
+
+          update = Update { start: 8 * word, opcode: 31 + kind, operand }
+          (model.update(rank, update), subject.store(rank, Write { word, change }))
         } else {
           bytes = value[..width.size]
           (model.store(rank, address, bytes), subject.put(rank, address, operand, width))
