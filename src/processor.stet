@@ -54,7 +54,6 @@ data Iteration {
   ready_at: Int = 0,
   hold: Hold? = none,
   has_finished: Bool = false,  // it has reached `next`, `exit` or `halt`
-  is_replay: Bool = false,  // it's being run again to find an overflow, which takes no cycles
   work: Int = 0,  // the cycles of the instructions that it has run since it last started
   stores: StoreHistory = StoreHistory(),
   early_value: Int? = none,  // what a load that's waiting would have read if it hadn't waited
@@ -236,7 +235,7 @@ fn Processor.execute(edit self, rank: Size) -> Event? {
     :begin_loop => @begin_loop(instruction)
     :next | :exit if @current_loop is none => fail Fault.no_loop
     :next => {
-      if @memory.successor_overflows() { @replay_successor(@now + instruction.opcode.cycles) }
+      if @memory.successor_overflows() { @replay_successor() }
       @retire_oldest(instruction)
     }
     :exit => {
@@ -388,10 +387,11 @@ fn Processor.begin_loop(edit self, instruction: Instruction) {
 
 // A write buffer shows that a sum overflows, but not at which instruction, or what had been written
 // by then. So the successor starts afresh as the oldest, and runs into the fault itself.
-fn Processor.replay_successor(edit self, ready_at: Int) {
+fn Processor.replay_successor(edit self) {
+  // It has already spent the cycles that this takes, so they mustn't count toward the limit again.
+  @now -= @at(1).work
   @memory.discard_speculation()
-  @start_from(1, ready_at)
-  @at(1).is_replay = true
+  @start_from(1, @now)
 }
 
 fn Processor.retire_oldest(edit self, instruction: Instruction) {
@@ -502,7 +502,7 @@ fn Processor.run_ahead(edit self, rank: Size, from_cycle: Int) {
   edit iteration = @ring[slot]
   cycles = iteration.core.run_private(@program, limit, edit @usages[slot])
   iteration.work += cycles
-  iteration.ready_at = if iteration.is_replay { @now } else { from_cycle + cycles }
+  iteration.ready_at = from_cycle + cycles
   proof runs_join(@program, @initial, (old self).kept_cycles(), cycles)
   proof sequential.private_run_applies(
     @program,

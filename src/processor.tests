@@ -316,10 +316,10 @@ test "a sum that only overflows out of order costs nothing" {
 }
 
 test "finding the instruction that overflowed takes no cycles" {
-  // The first iteration runs from cycle 7 to 49, and the second has finished by then.
+  // The first iteration reaches `next` in cycle 48, and the second has finished by then.
   source = near_limit("staddc r7, [8]", "div r5, r5, 1\ndiv r5, r5, 1\nstaddc r7, [8]")
-  expect run_source(source, config: Config { ..small, max_cycles: 49 }).ending == :out_of_cycles
-  expect run_source(source, config: Config { ..small, max_cycles: 50 }).ending
+  expect run_source(source, config: Config { ..small, max_cycles: 48 }).ending == :out_of_cycles
+  expect run_source(source, config: Config { ..small, max_cycles: 49 }).ending
     == :faulted(11, :overflow(8))
 }
 

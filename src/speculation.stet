@@ -72,7 +72,7 @@ pub fn SpeculativeMemory.new(take committed: Memory, sizes: Sizes) -> Speculativ
 }
 
 // Returns a word as an iteration would see it now, without recording a read.
-pub fn SpeculativeMemory.word_for(self, rank: Size, word: Size) -> u64 {
+pub inline fn SpeculativeMemory.word_for(self, rank: Size, word: Size) -> u64 {
   claim result == @view(rank, word)
 
   var value = @committed.words[word]
