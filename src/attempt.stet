@@ -1,6 +1,6 @@
 // What makes a speculative iteration's work safe to keep, and why each of its instructions
 // preserves that. This is only for proofs.
-import ./buffers { Read, Write, keeps_reads, change_in, reads_agree }
+import ./buffers { Read, Write, keeps_reads, change_in, reads_agree, writes_fit }
 import ./change { Change }
 import ./core { Core }
 import ./isa { Instruction }
@@ -24,8 +24,9 @@ pub spec data Attempt {
   writes: List<Write>,
 }
 
-// Whether running in order would have done the same, from any memory that agrees with the reads.
-// So it doesn't matter what the earlier iterations go on to store, unless they correct a read.
+// Whether running in order would have done the same, from any memory that agrees with the reads and
+// has room for the checked sums. So nothing else that the earlier iterations go on to store
+// matters.
 pub spec fn Attempt.is_faithful(self) -> Bool {
   opaque
 
@@ -39,6 +40,7 @@ pub spec fn Attempt.can_follow(self, state: State) -> Bool {
     and state.memory_size == @memory_size
     and @memory_size <= 8 * state.words.size
     and every word: Size { reads_agree(@reads, word, state.words.get(word) else 0) }
+    and writes_fit(@writes, state.words)
 }
 
 pub spec fn Attempt.replays(self, state: State) -> Bool {
@@ -170,6 +172,7 @@ pub proof fn store_is_faithful(
   require every word: u64 {
     operand = before.core.registers[instruction.d]
     change.over(word) == sequential.word_after(instruction.opcode, access, operand, word)
+      and change.fits(word) == not sequential.overflows(instruction.opcode, operand, word)
   }
 
   require after == Attempt { ..before.past(instruction), writes: after.writes }

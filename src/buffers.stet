@@ -28,6 +28,10 @@ pub spec fn change_in(entries: [Write], word: Size) -> Change {
   }
 }
 
+pub spec fn writes_fit(entries: [Write], words: [u64]) -> Bool {
+  every word: Size { change_in(entries, word).fits(words.get(word) else 0) }
+}
+
 pub fn WriteBuffer.new(capacity: Size) -> WriteBuffer { WriteBuffer { capacity } }
 
 pub fn WriteBuffer.change_of(self, word: Size) -> Change {
@@ -60,6 +64,9 @@ pub fn WriteBuffer.add(edit self, write: Write) -> Bool {
 
 // Whether every entry can be written to this memory without a checked sum overflowing.
 pub fn WriteBuffer.fits(self, target: Memory) -> Bool {
+  claim result == writes_fit(@entries, target.words)
+
+  prove every entry in @entries { change_in(@entries, entry.word) == entry.change }
   @entries.all(entry => entry.change.fits(target.words[entry.word]))
 }
 

@@ -177,7 +177,7 @@ fn Processor.usage(self, rank: Size) -> edit Usage { @usages[@slot(rank)] }
 
 fn Processor.take_turn(edit self, rank: Size) -> Event? {
   proved require @can_take_turn(rank)
-  claim @has_taken_turn(old self, rank, result)
+  claim @has_taken_turn(old self, rank, result) and @now <= old @now
 
   // An iteration that may yet be thrown away can't change memory, print, halt, fault or exit.
   claim if rank > 0 {
@@ -203,7 +203,7 @@ fn Processor.take_turn(edit self, rank: Size) -> Event? {
 
 fn Processor.execute(edit self, rank: Size) -> Event? {
   proved require @can_take_turn(rank)
-  claim if succeeds { @has_taken_turn(old self, rank, result) }
+  claim if succeeds { @has_taken_turn(old self, rank, result) and @now <= old @now }
   claim if fails fault { @is_stopped_by(fault, old self, rank) }
 
   instruction = @program.get(@at(rank).core.pc) else fail Fault.no_instruction
@@ -388,6 +388,10 @@ fn Processor.begin_loop(edit self, instruction: Instruction) {
 // A write buffer shows that a sum overflows, but not at which instruction, or what had been written
 // by then. So the successor starts afresh as the oldest, and runs into the fault itself.
 fn Processor.replay_successor(edit self) {
+  proved require @is_in_step() and @in_flight() > 1
+  claim @is_in_step() and @memory.is_empty_from(0) and @now <= old @now
+  claim @oldest_state() == (old self).oldest_state() and @at(0) == (old self).at(0)
+
   // It has already spent the cycles that this takes, so they mustn't count toward the limit again.
   @now -= @at(1).work
   @memory.discard_speculation()
@@ -397,6 +401,7 @@ fn Processor.replay_successor(edit self) {
 fn Processor.retire_oldest(edit self, instruction: Instruction) {
   proved require @is_about_to_run(0, instruction) and instruction.opcode == :next
   proved require @current_loop is not none and @is_judged()
+  proved require buffers.writes_fit(@memory.writes_of(1), @memory.committed.words)
   claim @follows(old self, 0)
 
   proof runs_join(@program, @initial, @kept_cycles(), 1)

@@ -115,6 +115,7 @@ proof fn successor_takes_over(before: Processor, instruction: Instruction, words
   spec successor = before.attempt(1)
   spec next = before.oldest_state().step(instruction)
 
+  require buffers.writes_fit(successor.writes, before.memory.committed.words)
   require words.size == next.words.size
   require every word in 0..words.size {
     words[word] == buffers.change_in(successor.writes, word).over(next.words[word])

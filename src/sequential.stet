@@ -249,6 +249,26 @@ pub spec fn runs_privately(
   }
 }
 
+// `staddc` leaves the exact sum, and at a good address it only faults if no word could hold that.
+pub proof fn checked_total_never_wraps(
+  program: [Instruction],
+  state: State,
+  instruction: Instruction,
+) {
+  spec at = address(state.core, instruction)
+
+  require program.get(state.core.pc) == instruction, instruction.opcode == :staddc
+  require state.memory_size <= 8 * state.words.size
+  require access_fault(state.memory_size, at, :eight) is none
+
+  spec sum = Int.wrap(state.words[at / 8]) + state.core.registers[instruction.d]
+  claim if state.ending(program) is some(ending) {
+    ending == :faulted(state.core.pc, :overflow(at)) and Int.wrap(sum) != sum
+  } else {
+    Int.wrap(state.step(instruction).words[at / 8]) == sum
+  }
+}
+
 pub proof fn runs_join(program: [Instruction], state: State, first: Int, second: Int) {
   require second >= 0
   claim if state.after(program, first) is some(middle) {

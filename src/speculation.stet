@@ -207,6 +207,8 @@ pub fn SpeculativeMemory.store(edit self, rank: Size, write: Write) -> StoreResu
 
 // Whether a checked sum of the second iteration overflows, if the oldest writes nothing more.
 pub fn SpeculativeMemory.successor_overflows(self) -> Bool {
+  claim result == not buffers.writes_fit(@writes_of(1), @committed.words)
+
   @by_rank.size > 1 and not @by_rank[1].writes.fits(@committed)
 }
 
