@@ -46,3 +46,37 @@ do
   grep -x 'restarts  *0' out
   tail -c $size memory | cmp - expected
 done
+
+# A checked total that the whole input takes exactly to its limit, so one more byte overflows it.
+cat > checked.s <<END
+        mov  r4, -1
+        shr  r4, r4, 1
+        sub  r4, r4, $((97 * size))
+        st64 r4, [0]
+        loop r3
+        bge  r3, r2, done
+        ld8  r4, [r1+r3]
+        staddc r4, [0]
+        next
+done:   exit
+        ld64 r4, [0]
+        out  r4
+        halt
+END
+sed s/staddc/stadd/ checked.s > unchecked.s
+"$PROGRAM" asm checked.s -o checked.slp
+"$PROGRAM" asm unchecked.s -o unchecked.slp
+echo | cat input - > longer
+for cores in 1 64; do
+  echo "checked, with --cores $cores"
+  "$PROGRAM" run checked.slp input --cores $cores > out
+  grep -x 'answer  *9223372036854775807' out
+  "$PROGRAM" run unchecked.slp input --cores $cores | cmp - out
+
+  code=0
+  "$PROGRAM" run checked.slp longer --cores $cores --dump memory > out 2> err || code=$?
+  test $code = 1
+  test ! -s out
+  grep -Fx 'slp: fault at instruction 7: staddc r4, [0]: the total at address 0 overflows' err
+  test "$(od -An -tx1 -N8 memory)" = ' ff ff ff ff ff ff ff 7f'
+done
