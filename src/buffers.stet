@@ -66,7 +66,6 @@ pub fn WriteBuffer.add(edit self, write: Write) -> Bool {
 pub fn WriteBuffer.fits(self, target: Memory) -> Bool {
   claim result == writes_fit(@entries, target.words)
 
-  prove every entry in @entries { change_in(@entries, entry.word) == entry.change }
   @entries.all(entry => entry.change.fits(target.words[entry.word]))
 }
 

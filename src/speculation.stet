@@ -268,6 +268,8 @@ fn find_early_read(words: [u64], by_rank: [Buffers], writer: Size, word: Size) -
   var value = words[word], applied: Size = 0
   for rank in writer + 1..by_rank.size {
     invariant applied < rank and value == in_order(words, by_rank, applied, word)
+
+    // No reader so far is out of date, so the one that's found is the earliest.
     invariant every passed in writer + 1..rank {
       reads_agree(by_rank[passed].reads.entries, word, in_order(words, by_rank, passed - 1, word))
     }
