@@ -1,7 +1,9 @@
 # Notes
 
 ## Open questions
-None.
+- Should an overflow beyond an exit count among the iterations that "faulted"? It doesn't, since
+  "where every sum fits" is taken to mean the sums of the run in order, and then the report has to be
+  that of `stadd`.
 
 ## Rules that must always hold
 1. My program's answer, its final memory and its fault, if it has one, are those of running the
@@ -35,9 +37,8 @@ None.
   replaces them.
 - Each `staddc` is judged by its own sum in the run in order. It faults even if a later one would
   bring the total back, or `st64` would replace it, and never for a sum that only speculation saw.
-- In a speculative iteration, `staddc` acts as `stadd` does, so a load there may see a wrapped total,
-  in work that's never kept unless the load was right. An overflow beyond an exit isn't counted among
-  the iterations that faulted.
+- In a speculative iteration, `staddc` acts as `stadd` does, so a load there may see a wrapped total.
+  That work is only kept if the load got what it would in order.
 - An overflow in a speculative iteration is raised as soon as that iteration is the oldest. Finding
   the instruction uses none of `--max-cycles`.
 - The answer is the numbers that the program gives to `out`, in order.

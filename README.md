@@ -56,6 +56,7 @@ data. A program starts at instruction 0, with the data's address in r1 and its s
 | `ld8 d, [address]`, and `ld16` `ld32` `ld64` | Load, lowest byte first, and fill the rest with zeros. | 2 |
 | `st8 d, [address]`, and `st16` `st32` `st64` | Store the low bits of d. | 1 |
 | `stadd d, [address]` | Adds d to the 64-bit word. The result wraps. | 4 |
+| `staddc d, [address]` | Adds d to the 64-bit word, or faults if the signed sum doesn't fit. | 4 |
 | `stmin d, [address]`, and `stmax` | The 64-bit word becomes the lesser, or the greater, of itself and d, signed. | 4 |
 
 A value `v` is a register, a signed 32-bit constant or their sum, as in `r3+8`. An address may add a
@@ -67,12 +68,13 @@ anything else that one iteration hands to the next, in memory. For a sum, a coun
 maximum, use an [update](#updates). Marked loops don't nest, so use plain branches for inner loops.
 
 These are faults: an access that's outside memory or not aligned to its size, division by zero,
-running outside the program, `loop` inside a loop, and `next` or `exit` outside one.
+a `staddc` that overflows, running outside the program, `loop` inside a loop, and `next` or `exit`
+outside one.
 
 ## Updates
-`stadd`, `stmin` and `stmax` are *updates*. They change a word without reading it, so iterations that
-feed the same total don't depend on each other. A word that no iteration loads never causes a
-restart. Their operands, faults and warnings are those of `st64`, and they work outside a loop too.
+`stadd`, `staddc`, `stmin` and `stmax` are *updates*. They change a word without reading it, so
+iterations that feed the same total don't depend on each other. A word that no iteration loads never
+causes a restart. They have the operands, faults and warnings of `st64`, and work outside a loop too.
 
 examples/sum.s adds up the data's bytes, 16 to an iteration:
 
@@ -101,6 +103,21 @@ stored before the loop. Without the first two lines here, the least byte would a
 
 You can load a total inside the loop, or mix stores and updates of one word. The answer is still that
 of running in order, but it may cost restarts or waits, as [How it runs](#how-it-runs) explains.
+
+### Checked totals
+`stadd` wraps silently, so a total that's too large can still look plausible. **Choose `staddc` for a
+sum or a count that has to be the true number.** Keep `stadd` for a total that's meant to wrap, such
+as a checksum, or for an unsigned one that may pass 2^63 - 1.
+
+If the true sum of the word and d, both signed, is below -2^63 or above 2^63 - 1, `staddc` leaves the
+word as it was, and faults. Reaching either limit exactly is fine, and a bad address gives its usual
+fault instead.
+
+    slp: fault at instruction 5: staddc r4, [0]: the total at address 0 overflows
+
+Every sum of the run in order is checked, and not just the last. Checking costs no cycles: where all
+of those fit, putting `staddc` for each `stadd` changes no number in the report. They're different
+kinds of update, though, so an iteration that uses both on one word may have to wait.
 
 ## Warnings
 The program on the left tries to add up 0 to 9 in a register. Its answer is 0, and `run` says why on
@@ -145,6 +162,9 @@ If each iteration is meant to start afresh, say so with a `mov` at its top, and 
 - A store or an update restarts a later reader and its successors if it changes the bytes that were
   read, once the stores and updates of the iterations between them are applied. So adding 0 corrects
   nobody, and nor does a `stmax` that's outdone by one in between.
+- A speculative `staddc` is buffered as `stadd` is, and its entry also keeps the starting values for
+  which every sum fits, even after a `st64`. That's checked as the iteration becomes the oldest. If a
+  sum overflows, the iteration is run again as far as the fault, which takes no cycles.
 - For blame and for learning to wait, an update counts as a store.
 - An iteration that finishes, prints, faults or overflows a buffer waits until it's the oldest.
 - After its second restart, a load waits until every earlier iteration has run the store that
@@ -170,7 +190,8 @@ If each iteration is meant to start afresh, say so with a `mov` at its top, and 
 Proved of a whole run, for any program, number of cores and size of buffers:
 - If it halts or faults, then running in order from the same start halts or faults in the same way,
   with the same answer, memory and warnings. So work that's redone, or is beyond an exit, leaves no
-  trace in any of those, and an update that's redone counts once.
+  trace in any of those, an update that's redone counts once, and `staddc` faults just where it
+  would in order, and never leaves a wrapped total in memory.
 - If it halts or faults with no warning, its answer, memory and fault are what they would be if
   every register but the counter kept its value at `next`.
 - If `--max-cycles` stops it, its answer, memory and warnings are ones that running in order passes
@@ -183,8 +204,11 @@ src/processor_lemmas.stet says why it holds, and src/carrying.stet has the claim
 
 Proved of each step:
 - A load gets what memory would hold if the stores and updates so far, by earlier iterations and its
-  own, had been made in order. Each of those touches just the bytes at its address, or faults.
+  own, had been made in order. Each of those touches just the bytes at its address, or faults. A
+  `staddc` that's still speculative counts as a `stadd` here.
 - Each early read is recorded, and a read buffer never holds a value that's out of date.
+- `staddc` leaves the exact sum in memory, and at a good address it only faults if that doesn't fit.
+  Sharing an entry in the write buffer neither hides an overflow nor makes one up.
 - A correction empties the buffers of a reader and its successors, and no others, and names a load
   whose record of that word is now out of date. A store or an update records no read, and a load
   records none of any other word, so a word that nobody loads corrects nobody.
@@ -207,6 +231,7 @@ The proofs stop there, and these are only tested:
 - That a run which never ends still prints its warnings, and that they don't change its timing.
 - The cycles that a run takes on its cores, which are the other half of the speedup. That includes
   when a load waits and goes on, and that one core takes just the cycles "in order".
+- That checking a total costs no cycles, and changes no number in the report.
 - That nobody restarts needlessly, that loads learn to wait, and which pairs the report blames and
   how often.
 - Which mixes of stores and updates share an entry, and which bytes of its word a load counts as
@@ -214,11 +239,11 @@ The proofs stop there, and these are only tested:
 - The assembler, the rest of the report, and that instructions have the costs and widths that the
   table above gives.
 
-The tests compare random programs, with and without updates, with a separate, plain interpreter.
-Those programs have inner loops, calls, exits that depend on a load, and loops of up to 1,100
-iterations. The timing, waits and blame in their first 2,000 cycles are compared with a separate
-model that visits every cycle. Short programs, which often get no warning, are also compared with a
-run that loses no register.
+The tests compare random programs, with and without updates and overflows, with a separate, plain
+interpreter. Those programs have inner loops, calls, exits that depend on a load, and loops of up to
+1,100 iterations. The timing, waits and blame in their first 2,000 cycles are compared with a
+separate model that visits every cycle. Short programs, which often get no warning, are also compared
+with a run that loses no register.
 
 Outside the decoder, indexes and sums that the compiler can't prove safe are checked at run time.
 So are two assumptions: that some iteration can always go on, and that iterations only start in a
