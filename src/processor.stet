@@ -234,10 +234,8 @@ fn Processor.execute(edit self, rank: Size) -> Event? {
     :begin_loop if @current_loop is not none => fail Fault.nested_loop
     :begin_loop => @begin_loop(instruction)
     :next | :exit if @current_loop is none => fail Fault.no_loop
-    :next => {
-      if @memory.successor_overflows() { @replay_successor() }
-      @retire_oldest(instruction)
-    }
+    :next if @memory.successor_overflows() => @retire_and_replay(instruction)
+    :next => @retire_oldest(instruction)
     :exit => {
       proof runs_join(@program, @initial, @kept_cycles(), 1)
       @end_loop()
@@ -387,15 +385,23 @@ fn Processor.begin_loop(edit self, instruction: Instruction) {
 
 // A write buffer shows that a sum overflows, but not at which instruction, or what had been written
 // by then. So the successor starts afresh as the oldest, and runs into the fault itself.
-fn Processor.replay_successor(edit self) {
-  proved require @is_in_step() and @in_flight() > 1
-  claim @is_in_step() and @memory.is_empty_from(0) and @now <= old @now
-  claim @oldest_state() == (old self).oldest_state() and @at(0) == (old self).at(0)
+fn Processor.retire_and_replay(edit self, instruction: Instruction) {
+  proved require @is_about_to_run(0, instruction) and instruction.opcode == :next
+  proved require @in_flight() > 1 and @is_judged()
+  claim @follows(old self, 0) and @now <= old @now
 
-  // It has already spent the cycles that this takes, so they mustn't count toward the limit again.
-  @now -= @at(1).work
+  spent = @at(1).work
   @memory.discard_speculation()
-  @start_from(1, @now)
+  @start_from(1, @now + 1)
+  @retire_oldest(instruction)
+
+  // It runs alone, in the cycles that it has already spent, so they don't count toward the limit
+  // twice.
+  spec retired = self
+  @now -= spent
+  @at(0).ready_at = @now
+  prove every rank in 1..@config.cores { @attempt(rank) == retired.attempt(rank) }
+  prove @oldest_state() == retired.oldest_state()
 }
 
 fn Processor.retire_oldest(edit self, instruction: Instruction) {
