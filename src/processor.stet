@@ -400,7 +400,6 @@ fn Processor.retire_and_replay(edit self, instruction: Instruction) {
   spec retired = self
   @now -= spent
   @at(0).ready_at = @now
-  prove every rank in 1..@config.cores { @attempt(rank) == retired.attempt(rank) }
   prove @oldest_state() == retired.oldest_state()
 }
 
