@@ -190,41 +190,47 @@ If each iteration is meant to start afresh, say so with a `mov` at its top, and 
 Proved of a whole run, for any program, number of cores and size of buffers:
 - If it halts or faults, then running in order from the same start halts or faults in the same way,
   with the same answer, memory and warnings. So work that's redone, or is beyond an exit, leaves no
-  trace in any of those, an update that's redone counts once, and `staddc` faults just where it
-  would in order, and never leaves a wrapped total in memory.
+  trace in any of those, and an update that's redone counts once.
+- `staddc` never leaves a wrapped total in memory. At a good address it faults only if its sum in
+  order doesn't fit. It checks just that sum: the number that it adds may already have wrapped, as
+  in a `mul`.
 - If it halts or faults with no warning, its answer, memory and fault are what they would be if
   every register but the counter kept its value at `next`.
-- If `--max-cycles` stops it, its answer, memory and warnings are ones that running in order passes
-  through.
+- If `--max-cycles` stops it, its answer, memory and warnings are those of a run in order that's
+  stopped partway.
 - The cycles "in order", which the speedup is measured against, are exactly what the instructions
   of that run cost.
 
 src/sequential.stet defines running in order, and the claim is on `Processor.run`.
 src/processor_lemmas.stet says why it holds, and src/carrying.stet has the claim about no warning.
 
-Proved of each step:
+Proved of each operation on the buffers:
 - A load gets what memory would hold if the stores and updates so far, by earlier iterations and its
-  own, had been made in order. Each of those touches just the bytes at its address, or faults. A
-  `staddc` that's still speculative counts as a `stadd` here.
-- Each early read is recorded, and a read buffer never holds a value that's out of date.
-- `staddc` leaves the exact sum in memory, and at a good address it only faults if that doesn't fit.
-  Sharing an entry in the write buffer neither hides an overflow nor makes one up.
-- A correction empties the buffers of a reader and its successors, and no others, and names a load
-  whose record of that word is now out of date. A store or an update records no read, and a load
-  records none of any other word, so a word that nobody loads corrects nobody.
-- Apart from that, no load, store, update or retirement loses the reads or writes of an iteration
-  that's still speculative. Retiring an iteration doesn't change what the others see.
+  own, had been made in order. A `staddc` that's still speculative counts as a `stadd` here.
+- Each speculative read is recorded, and a read buffer never holds a value that's out of date.
+- Only a load records a read, and only of its own word. So a word that nobody loads corrects nobody.
+- A correction names a load whose read is now out of date, and empties the buffers of that reader
+  and its successors. Otherwise no load, store or update loses any iteration's reads or writes.
+- Moving an iteration's writes to memory, as it becomes the oldest, changes neither the later ones'
+  buffers nor what they see. That leaves out an iteration whose `staddc` overflows, since its work
+  and theirs is dropped instead.
+- Sharing an entry in the write buffer neither hides an overflow nor makes one up.
+
+Also proved:
+- Each load, store and update touches just the bytes at its address, or faults.
 - Only the oldest iteration can change memory, print, halt, raise a fault or end a loop.
 - Whenever no loop is running, every buffer is empty.
 - Each buffer has the size that its own option asks for, and never holds more entries than that.
 - No full buffer, waiting load or update ever holds up the oldest iteration. Each of its turns runs
   an instruction or ends the program.
-- An iteration's record of the stores that it has run never takes one store for another.
+- The record of which stores an iteration has run, which waiting loads go by, never takes one store
+  for another.
 - No bytes can crash the decoder or get an invalid instruction past it, and each valid instruction
   decodes as it was encoded.
 
 The proofs stop there, and these are only tested:
 - That a run ends if it would in order. That needs the oldest iteration to keep getting turns.
+- That `--max-cycles` stops a run, and how far the run has got by then.
 - Passing on the options other than the buffers' sizes, splitting the program's bytes into
   instructions, putting the data in memory and setting r1 and r2 at the start.
 - Writing out the answer, the fault, the warnings and `--dump`, and which files `--dump` refuses.
@@ -232,8 +238,8 @@ The proofs stop there, and these are only tested:
 - The cycles that a run takes on its cores, which are the other half of the speedup. That includes
   when a load waits and goes on, and that one core takes just the cycles "in order".
 - That checking a total costs no cycles, and changes no number in the report.
-- That nobody restarts needlessly, that loads learn to wait, and which pairs the report blames and
-  how often.
+- That nobody restarts needlessly: work is only dropped for a correction, an overflow or an exit.
+- That loads learn to wait, and which pairs the report blames and how often.
 - Which mixes of stores and updates share an entry, and which bytes of its word a load counts as
   reading.
 - The assembler, the rest of the report, and that instructions have the costs and widths that the
