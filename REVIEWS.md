@@ -62,3 +62,68 @@ None of these breaks a stated rule, but each could hurt a user.
 
 The other named gaps only affect the report: a wait that keeps being unlearned, blame beyond an
 exit, and an overflow beyond an exit that isn't counted as "faulted".
+
+## 2027-01-08, a second review, at 6a81caa
+One minor bug, in speed. No wrong answer, memory, fault or report was found. The code hasn't changed
+since the review above, so its bug and its questions still stand.
+
+### What was tried
+- Real algorithms with known answers: a word count, Adler-32, an insertion sort, a sieve, a longest
+  common subsequence, and recursion on a stack in memory. Each ran on 18 settings of cores and
+  buffers, with the right answer, and the same memory and cycles "in order" as on one core.
+- About 1,200 random programs that fault, 970 of them by overflow, at every `--max-cycles` up to the
+  fault. Until then, each had the answers and memory that it has with `stadd` for `staddc`. No larger
+  limit lost an answer, a warning or the fault.
+- 4.4 GB of data, from a pipe, and from a file with its dump. A report of 100,000 pairs. A busy loop
+  at each end of a long program.
+- Data that's replaced, cut short or rewritten while it's read. Non-blocking pipes, sockets, a reset
+  connection and a terminal. Eight dumps to one file at once, and a dump that fails partway.
+- File names that aren't UTF-8, are 255 bytes long or go through a link and `..`. Dumps to other
+  descriptors and to a dangling link. Repeated options, and names that resemble registers.
+
+### Bugs
+**1. A loop is emulated far more slowly if it comes late in a long program.** This is minor, since
+only a generated program is likely to be long enough.
+
+    seq 1500000 > data
+    { echo 'jmp 1000001'; yes halt | head -1000000; cat examples/histogram.s; } > late.s
+    { echo 'jmp 1'; cat examples/histogram.s; yes halt | head -1000000; } > early.s
+
+- Input: late.s, assembled and run on that data, which is 11 MB, with the default options.
+- Right answer: a result in about the 2 s that early.s takes. The two are the same size, and run the
+  same instructions in the same 35455438 cycles.
+- What it did: it took 117 s to give the same answer and counts. With 100,000 instructions before
+  the loop, it took 10 s.
+
+### For the owner to decide
+None of these breaks a stated rule, but each could mislead or hurt a user.
+- **One odd iteration can cost the rest of a loop its speedup.** NOTES.md says that a load which has
+  learned to wait for the finish keeps to that until it unlearns it, and a running total never does.
+  Here only iteration 20 of 10,000 stores twice, and the speedup is 1.03x. With -1 in r14, so that
+  none does, it's 3.91x. Should the load try the shorter wait again?
+
+             mov  r15, 10000
+             mov  r14, 20
+             loop r3
+             bge  r3, r15, done
+      again: ld64 r4, [0]
+             add  r4, r4, 1
+             st64 r4, [0]
+             bne  r3, r14, work
+             mov  r3, 0
+             jmp  again
+      work:  div  r5, r3, 7
+             div  r5, r5, 7
+             div  r5, r5, 7
+             next
+      done:  halt
+
+- **A load keeps unlearning its wait if each iteration changes the word and then puts it back,** as
+  with a depth counter. 10,000 such iterations had 2,222 restarts, against 2 if the word isn't put
+  back, in the same cycles. README.md's limits don't name this case.
+- **Piped data is silently ignored if the `-` is left out.** `seq 20000 | slp run sum.slp` prints
+  the answer 0 and exits with 0. Should it warn?
+- **Data too large for the machine isn't refused.** A run needs twice the data's size in memory, or
+  three times with `--dump`. With a sparse 100 GiB file as its data, it took all of 23 GiB and was
+  killed, with no message. With that file as its program, it stopped at once with the runtime's "ran
+  out of memory" and exit code 102, which README.md doesn't list.
