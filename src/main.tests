@@ -560,6 +560,82 @@ test "checked additions share an entry with each other, but not with stadd" with
   })
 }
 
+const count_digits = """
+    mov r15, 48
+    loop r3
+    bge r3, r2, done
+    ld8 r6, [r1+r3]
+  again: ld64 r4, [0]
+    add r4, r4, 1
+    st64 r4, [0]
+    sub r6, r6, 1
+    blt r15, r6, again
+    div r5, r3, 7
+    div r5, r5, 7
+    div r5, r5, 7
+    next
+  done: exit
+    ld64 r4, [0]
+    out r4
+    halt
+  """
+
+test "one iteration that stores twice doesn't ruin the speedup" with scenarios {
+  stdout = """
+    answer      1001
+    speedup     3.80x on 4 cores
+    cycles      12103, against 46014 in order
+    iterations  1001 kept, 3 beyond an exit (0 of them faulted)
+    waits       13 by loads that learned to, 0 for a full buffer
+    restarts    3
+
+    restarts  redone  early load       correcting store
+    3         4       4: ld64 r4, [0]  6: st64 r4, [0]
+
+    """
+  with_program(count_digits, () => {
+    input = "1".repeat(20) + "2" + "1".repeat(979)
+    expect run_command("run p - --cores 4", input: input) == CommandResult { stdout }
+  })
+}
+
+test "a load goes back to the shorter wait after each odd iteration" with scenarios {
+  stdout = """
+    answer      186
+    speedup     2.88x on 8 cores
+    cycles      2886, against 8324 in order
+    iterations  181 kept, 7 beyond an exit (0 of them faulted)
+    waits       73 by loads that learned to, 0 for a full buffer
+    restarts    5
+
+    restarts  redone  early load       correcting store
+    5         18      4: ld64 r4, [0]  6: st64 r4, [0]
+
+    """
+  with_program(count_digits, () => {
+    input = ("1".repeat(20) + "3" + "1".repeat(39)).repeat(3)
+    expect run_command("run p - --cores 8", input: input) == CommandResult { stdout }
+  })
+}
+
+test "a load keeps waiting for the finish while it needs to" with scenarios {
+  stdout = """
+    answer      150
+    speedup     1.06x on 4 cores
+    cycles      3130, against 3308 in order
+    iterations  61 kept, 3 beyond an exit (0 of them faulted)
+    waits       59 by loads that learned to, 0 for a full buffer
+    restarts    2
+
+    restarts  redone  early load       correcting store
+    2         5       4: ld64 r4, [0]  6: st64 r4, [0]
+
+    """
+  with_program(count_digits, () => {
+    expect run_command("run p - --cores 4", input: "23".repeat(30)) == CommandResult { stdout }
+  })
+}
+
 // Runs the program with these options, and checks all that it says but the report.
 fn expect_warnings_in_order(drawn: random_programs.Program, options: Str) {
   program = assembly.assemble(drawn.source)
