@@ -1,6 +1,6 @@
 // A slow model of the rules under "How it runs" in README.md. It visits every cycle, runs one
-// instruction at a time and keeps single bytes. It looks at every waiting load after each cycle,
-// and at every read after each store or update.
+// instruction at a time and keeps single bytes. It looks at every waiting load after each
+// instruction and each cycle, and at every read after each store or update.
 //
 // It shares nothing with the emulator, so keep it from importing any of that.
 import ./in_order { Machine, Outcome }
@@ -14,6 +14,7 @@ pub data Counts {
   discarded: Int = 0,
   hidden_faults: Int = 0,
   restarts: List<Restart> = [],
+  shortened_waits: Int = 0,  // how often a load stopped waiting for the finish
 }
 
 pub data Hardware { cores: Int, read_buffer: Int, write_buffer: Int }
@@ -26,7 +27,12 @@ data Habit {
   wait: Wait? = none,
   needless_waits: Int = 0,
   failed_waits: List<Wait> = [],
+  correcting_stores: List<Int> = [],
+  long_waits: Int = 0,
 }
+
+// What a load that's held for the finish would have got by waiting for a store.
+data Note { store_pc: Int, first: Int, size: Int, bytes: List<u8>? = none }
 
 data ByteRead { address: Int, value: u8, pc: Int }
 data Update { address: Int, opcode: Int, operand: Int }
@@ -44,6 +50,7 @@ data Iteration {
   store_pcs: List<Int> = [],
   reads: List<ByteRead> = [],
   early_bytes: List<u8>? = none,
+  note: Note? = none,
 }
 
 data Model {
@@ -82,6 +89,7 @@ fn Model.run_cycle(edit self) {
   while not @has_ended
       and @iterations.find_where(one => one.hold is none and one.ready_at <= @now) is some(rank) {
     @step(rank)
+    @fill_in_notes()
   }
 
   @now += 1
@@ -89,6 +97,16 @@ fn Model.run_cycle(edit self) {
     if @iterations[rank].hold is some(:load(wait)) and @is_over(rank, wait) {
       @iterations[rank].hold = none
       @iterations[rank].ready_at = @now
+    }
+  }
+}
+
+fn Model.fill_in_notes(edit self) {
+  for rank in 0..@iterations.size {
+    Note { store_pc, first, size, bytes } = @iterations[rank].note else continue
+    if bytes is none and @is_over(rank, :for_store(store_pc)) {
+      seen = List.filled_by(size, i => @byte_for(rank, first + i))
+      @iterations[rank].note = Note { store_pc, first, size, bytes: seen }
     }
   }
 }
@@ -219,6 +237,10 @@ fn Model.load(edit self, rank: Int, pc: Int, first: Int, bytes: [u8]) {
     @counts.load_waits += 1
     @iterations[rank].early_bytes = copy bytes
     @iterations[rank].hold = :load(wait)
+    if wait == :for_finish and @habits.get(pc)?.correcting_stores.last() is some(store_pc) {
+      @iterations[rank].note = Note { store_pc, first, size: bytes.size }
+    }
+
     return
   }
 
@@ -240,10 +262,18 @@ fn Model.load(edit self, rank: Int, pc: Int, first: Int, bytes: [u8]) {
   }
 
   early_bytes = @iterations[rank].early_bytes.take() else return
+  note = @iterations[rank].note.take()
   edit habit = @habits.get_or_insert(pc, Habit {})
   if habit.wait is none { return }
   habit.needless_waits = if early_bytes == bytes { habit.needless_waits + 1 } else { 0 }
-  if habit.needless_waits == 8 { habit = Habit {} }
+  habit.long_waits = if note?.bytes == bytes { habit.long_waits + 1 } else { 0 }
+  if habit.needless_waits == 8 {
+    habit = Habit {}
+  } else if habit.long_waits == 8 and habit.wait == :for_finish and note is some(last) {
+    habit.wait = :for_store(last.store_pc)
+    habit.failed_waits = []
+    @counts.shortened_waits += 1
+  }
 }
 
 fn Model.store(edit self, rank: Int, pc: Int, first: Int, bytes: [u8]) {
@@ -300,6 +330,8 @@ fn Model.learn(edit self, load_pc: Int, store_pc: Int, earlier_stores: [Int]) {
   edit habit = @habits.get_or_insert(load_pc, Habit {})
   habit.restarts += 1
   habit.needless_waits = 0
+  habit.long_waits = 0
+  habit.correcting_stores.push(store_pc)
   if habit.restarts < 2 or habit.wait == :for_finish { return }
   if habit.wait is some(:for_store(pc)) and earlier_stores.has(pc) {
     habit.failed_waits.push(:for_store(pc))

@@ -501,28 +501,72 @@ test "random programs do what they do in order" (seed: u64) {
   }
 }
 
-test "the cycles, waits and restarts are those of a model that visits every cycle" (seed: u64) {
-  cycles = 2000
-  for Case { source, data, config } in random_cases(seed, each(Updates.all)) {
-    Config { cores, read_buffer, write_buffer, data_address, .. } = config
-    hardware = Hardware { cores, read_buffer, write_buffer }
-    expected = cycle_model.run(isa.encode(assemble(source)), data, data_address, hardware, cycles)
-    Run { ending, statistics, .. } =
-      run_source(source, data, Config { ..config, max_cycles: cycles })
+const modeled_cycles = 2000
 
-    expect expected.halted_after == if ending == :halted { statistics.cycles } else { none }
-    expect statistics.load_waits == expected.load_waits
-    expect statistics.buffer_waits == expected.buffer_waits
-    expect statistics.discarded_iterations == expected.discarded
-    expect statistics.hidden_faults == expected.hidden_faults
-    expect statistics.restarts() == expected.restarts.size
-    for pair, blame in statistics.blame {
-      same = expected.restarts.filter(
-        restart => restart.load_pc == pair.load_pc and restart.store_pc == pair.store_pc
-      )
-      expect blame == Blame { restarts: same.size, iterations: same.sum(restart => restart.redone) }
-    }
+fn Case.modeled(self) -> Counts {
+  Config { cores, read_buffer, write_buffer, data_address, .. } = @config
+  hardware = Hardware { cores, read_buffer, write_buffer }
+  cycle_model.run(isa.encode(assemble(@source)), @data, data_address, hardware, modeled_cycles)
+}
+
+fn expect_modeled_counts(case: Case) {
+  expected = case.modeled()
+  Run { ending, statistics, .. } =
+    run_source(case.source, case.data, Config { ..case.config, max_cycles: modeled_cycles })
+
+  expect expected.halted_after == if ending == :halted { statistics.cycles } else { none }
+  expect statistics.load_waits == expected.load_waits
+  expect statistics.buffer_waits == expected.buffer_waits
+  expect statistics.discarded_iterations == expected.discarded
+  expect statistics.hidden_faults == expected.hidden_faults
+  expect statistics.restarts() == expected.restarts.size
+  for pair, blame in statistics.blame {
+    same = expected.restarts.filter(
+      restart => restart.load_pc == pair.load_pc and restart.store_pc == pair.store_pc
+    )
+    expect blame == Blame { restarts: same.size, iterations: same.sum(restart => restart.redone) }
   }
+}
+
+test "the cycles, waits and restarts are those of a model that visits every cycle" (seed: u64) {
+  for case in random_cases(seed, each(Updates.all)) { expect_modeled_counts(case) }
+}
+
+fn steered_cases(seed: u64) -> List<Case> {
+  var rng = random.new(seed)
+  List.filled_by(10, _ => Case {
+    source: random_programs.steered_loop(u64(rng.below(1 << 56))),
+    data: random_programs.steady_data(u64(rng.below(1 << 56))),
+    config: Config {
+      ..small,
+      cores: [2, 3, 4, 8, 16][rng.below(5)],
+      read_buffer: [1, 32, 32][rng.below(3)],
+    },
+  })
+}
+
+test "loops with a few odd iterations learn and unlearn waits as the model does" (seed: u64) {
+  for case in steered_cases(seed) { expect_modeled_counts(case) }
+}
+
+test "those loops go back to a shorter wait often enough to be a test" {
+  counts = [u64(1), 2, 3, 4, 5].flat_map(seed => steered_cases(seed)).map(case => case.modeled())
+  expect counts.count(one => one.shortened_waits > 0) >= 15
+  expect counts.count(one => one.shortened_waits > 1) >= 5
+}
+
+test "an odd iteration only slows the next few, wherever it comes" (seed: u64) {
+  var rng = random.new(seed)
+  (odd, times) = (rng.below(500), 2 + rng.below(3))
+  config = Config { ..small, cores: 2 + rng.below(15) }
+  body = "ld8 r6, [r1+r3]\nagain: {add_to_total}\nsub r6, r6, 1\nbne r6, r0, again\n{slow_work}"
+  var data = List.filled(500, u8(1))
+  steady = run_source(counted(500, body), data, config).statistics.cycles
+  data[odd] = u8(times)
+
+  // Those in flight and eight more may run one at a time, and each takes under 60 cycles.
+  expect run_source(counted(500, body), data, config).statistics.cycles
+    < steady + 60 * (config.cores + 8 + times)
 }
 
 test "running ahead changes neither the timing nor the restarts" (seed: u64) {

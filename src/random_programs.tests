@@ -210,3 +210,41 @@ fn Writer.add_short_statements(edit self) {
 }
 
 fn Writer.low_register(edit self) -> Text { "r{@rng.below(7)}" }
+
+// A loop that loads and stores one word. Bits of each iteration's byte of data choose what it skips
+// and repeats, so it's steady for as long as the data is. It never faults.
+pub fn steered_loop(seed: u64) -> Text {
+  var writer = Writer { rng: random.new(seed), memory_size: 64, updates: :unchecked }
+  writer.lines.extend(["loop r13", "bge r13, r2, done", "ld8 r9, [r1+r13]", "and r12, r9, 1"])
+  var parts = [writer.one_of("ld64;ld64;ld8") + " r4, [0]", "add r4, r4, 1\nst64 r4, [0]"]
+    + List.filled_by(writer.rng.below(4), _ => writer.one_of(steered_parts))
+  if writer.rng.below(4) == 0 { writer.rng.shuffle(edit parts) }
+
+  again = writer.rng.below(2)
+  for number, part in parts {
+    if number == again { writer.lines.push("again:") }
+    if writer.rng.below(4) == 0 {
+      writer.lines.extend(["and r14, r9, {2 << writer.rng.below(2)}", "bne r14, r0, skip{number}"])
+    }
+
+    writer.lines.extend([part, "skip{number}:"])
+  }
+
+  writer.lines.extend(["sub r12, r12, 1", "bge r12, r0, again"])
+  writer.lines.extend(List.filled(writer.rng.below(3), "div r5, r5, 1"))
+  writer.lines.extend(["next", "done: halt"])
+  writer.lines.join("\n")
+}
+
+const steered_parts =
+  "ld64 r4, [0];st64 r4, [0];st8 r13, [0];st8 r13, [1];stadd r13, [0];mul r5, r5, 1;div r5, r5, 1"
+
+// Data for that loop, which repeats a byte except now and then.
+pub fn steady_data(seed: u64) -> List<u8> {
+  var rng = random.new(seed), usual = u8(2 * rng.below(4))
+  rarity = 4 + rng.below(12)
+  List.filled_by(160, _ => {
+    if rng.below(50) == 0 { usual = u8(rng.below(8)) }
+    if rng.below(rarity) == 0 { u8(rng.below(8)) } else { usual }
+  })
+}
