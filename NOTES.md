@@ -26,7 +26,10 @@
 9. Warnings change nothing else: not standard output, memory, cycles or the exit code.
 10. A word that no iteration loads never causes a restart, however many iterations update it.
 11. `staddc` never leaves a wrapped total in memory.
-12. Programs without `staddc` keep the bytes and the whole output that they had before it was added.
+12. Programs without `staddc` keep the bytes that they had before it was added, and `staddc` changes
+    none of their output.
+13. Waiting never changes my answer, memory or fault, and a run in which no load waits for the finish
+    keeps the whole report that it had before such waits could be shortened.
 
 ## Other rules
 - A store of the value that was already read corrects nobody.
@@ -48,9 +51,14 @@
 - Every pair is listed, with the most restarts first, and in the program's order if they tie.
 - If a store corrects several loads, the blame goes to the earliest reader, and to the first such
   entry in its read buffer.
-- A load waits for the store that corrected it last, but one that has learned to wait for the finish
-  keeps to that until it unlearns it. A wait for a store has proved too short if an iteration runs
-  that store and then corrects the load.
+- A load waits for the store that corrected it last, but a correction never shortens a wait for the
+  finish. A wait for a store has proved too short if an iteration runs that store and then corrects
+  the load.
+- The value that shows whether a wait was longer than needed is noted straight after the instruction
+  that would have ended the shorter wait, and not at the end of that cycle.
+- Any other wait by that load, even one for a store, ends a row of waits that were longer than
+  needed. After the eighth, it waits for the store that was taken when that one began. Such waits
+  change nothing once the load no longer waits for the finish.
 - If a load learns a new wait while it's held, it may wait, and be counted, a second time.
 - After a fault or `--max-cycles`, the answers so far are printed and `--dump` is written, but
   there's no speedup or list of pairs.

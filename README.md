@@ -173,6 +173,11 @@ If each iteration is meant to start afresh, say so with a `mov` at its top, and 
   once it reaches `next`, `exit` or `halt`, even if its writes are still buffered.
 - The load goes on in the cycle after its wait ends. It unlearns this after eight waits in a row
   that made no difference to the value that it was held for.
+- A wait for the finish was *longer than needed* if the load goes on with the value that it would
+  have got at the first moment when every earlier iteration had run the store that corrected it
+  last, or had finished. After eight of those in a row, with no correction between them, it waits
+  for that store instead, and forgets which waits proved too short. Loads that are already held keep
+  their waits. Unlearning has its own count, and wins a tie.
 - Starting the other cores at `loop`, or after a restart, takes 4 cycles. An iteration that becomes
   the oldest spends a cycle on each word in its write buffer. There are no caches, and cores don't
   compete for memory, so real hardware would usually gain less.

@@ -49,3 +49,54 @@ test "eight needless waits in a row end the habit" {
   predictor.note_wait(0, was_needed: false)
   expect predictor == Predictor(2)
 }
+
+// Each of these waits was needed, but one for the store would have been enough.
+fn Predictor.wait_too_long(edit self, times: Int, store_pc: Size) {
+  for _ in 0..times { @note_wait(0, was_needed: true, enough: store_pc) }
+}
+
+test "eight waits in a row that were longer than needed shorten the wait" {
+  var predictor = trained([5])
+  predictor.wait_too_long(7, 5)
+  if each(true, false) {
+    predictor.note_wait(0, was_needed: true)
+  } else {
+    predictor.note_restart(0, 5, after([]))
+  }
+
+  predictor.wait_too_long(7, 5)
+  expect predictor.wait_for(0) == :for_finish
+  predictor.wait_too_long(1, 5)
+  expect predictor.wait_for(0) == :for_store(5) and predictor.alternative_for(0) is none
+}
+
+test "the shorter wait is for the store that corrected the load last" {
+  var predictor = trained([5])
+  expect predictor.alternative_for(0) == 5
+  predictor.note_restart(0, 6, after([]))
+  expect predictor.alternative_for(0) == 6
+}
+
+test "shortening a wait forgets which waits proved too short" {
+  var predictor = trained([])
+  predictor.note_restart(0, 3, after([5]))
+  predictor.note_restart(0, 5, after([3]))
+  predictor.wait_too_long(8, 5)
+  predictor.note_restart(0, 3, after([]))
+  expect predictor.wait_for(0) == :for_store(3)
+}
+
+test "loads that were already held for the finish don't undo a later lesson" {
+  var predictor = trained([5])
+  predictor.wait_too_long(8, 5)
+  predictor.note_restart(0, 6, after([]))
+  predictor.wait_too_long(8, 5)
+  expect predictor.wait_for(0) == :for_store(6)
+}
+
+test "unlearning keeps its own count, and wins a tie" {
+  var predictor = trained([5])
+  predictor.wait_too_long(each(0, 3), 5)
+  for _ in 0..8 { predictor.note_wait(0, was_needed: false, enough: 5) }
+  expect predictor == Predictor(2)
+}

@@ -12,7 +12,7 @@ import ./core { Core }
 import ./fault { Fault }
 import ./isa { Instruction, Register }
 import ./losses { Losses, Reading, Usage }
-import ./memory { Memory, Width }
+import ./memory { Access, Memory, Width }
 import ./predictor { Predictor, StoreHistory, Wait }
 import ./sequential { State, first_core, past_instruction, runs_join, with_register }
 import ./speculation { EarlyRead, Sizes, SpeculativeMemory }
@@ -57,7 +57,12 @@ data Iteration {
   work: Int = 0,  // the cycles of the instructions that it has run since it last started
   stores: StoreHistory = StoreHistory(),
   early_value: Int? = none,  // what a load that's waiting would have read if it hadn't waited
+  trial: Trial? = none,
 }
+
+// Finds out whether a load that's held for the finish could have waited for this store instead.
+// `value` is what it would have got by that shorter wait, and is noted as soon as that's over.
+data Trial { store_pc: Size, access: Access, value: Int? = none }
 
 // Every iteration starts as a copy of `entry`, with its own number in `counter`.
 pub data Loop { entry: Core, counter: Register }
@@ -265,12 +270,15 @@ fn Processor.load(edit self, rank: Size, instruction: Instruction, width: Width)
   if @predictor.wait_for(pc) is some(wait) and not @is_wait_over(rank, wait) {
     @statistics.load_waits += 1
     @at(rank).early_value = access.value_in(@memory.word_for(rank, access.word))
+    @at(rank).trial = @predictor.alternative_for(pc).map(store_pc => Trial { store_pc, access })
+    @note_trial_value(rank)
     return @hold(rank, :load(wait))
   }
 
   value = @memory.load(rank, access, pc) else return @hold(rank, :buffer_full)
   if @at(rank).early_value.take() is some(early_value) {
-    @predictor.note_wait(pc, was_needed: value != early_value)
+    enough = if @at(rank).trial.take() is some(trial) { trial.store_giving(value) } else { none }
+    @predictor.note_wait(pc, was_needed: value != early_value, enough: enough)
   }
 
   @at(rank).core.set(instruction.d, value)
@@ -357,10 +365,25 @@ fn Processor.release_loads_after(edit self, rank: Size) {
   }
 
   for later in rank + 1..@in_flight() {
-    if @at(later).hold is some(:load(wait)) and @is_wait_over(later, wait) {
-      @at(later).release(@now + 1)
+    if @at(later).hold is some(:load(wait)) {
+      @note_trial_value(later)
+      if @is_wait_over(later, wait) { @at(later).release(@now + 1) }
     }
   }
+}
+
+fn Processor.note_trial_value(edit self, rank: Size) {
+  trial = @at(rank).trial else return
+  if trial.value is none and @is_wait_over(rank, :for_store(trial.store_pc)) {
+    value = trial.access.value_in(@memory.word_for(rank, trial.access.word))
+    @at(rank).trial = Trial { ..trial, value }
+  }
+}
+
+// Returns the store, if waiting for it would have given the load this value. No value is noted if
+// both waits ended together, as the load's iteration became the oldest.
+fn Trial.store_giving(self, value: Int) -> Size? {
+  if @value is none or @value == value { @store_pc } else { none }
 }
 
 fn Processor.restart(edit self, early: EarlyRead, store_pc: Size) {

@@ -351,7 +351,7 @@ test "a load waits for the finish if its two stores come in either order" {
   expect run.answer == [200] and run.statistics.restarts() <= 4
 }
 
-test "a load whose value always changes stops restarting, whatever its stores' order" (seed: u64) {
+test "a load whose value always changes seldom restarts, whatever its stores' order" (seed: u64) {
   var rng = random.new(seed)
   stores = 1 + rng.below(6)
 
@@ -360,14 +360,18 @@ test "a load whose value always changes stops restarting, whatever its stores' o
   routines = List.filled_by(stores, number => u8(4 * number))
   orders = List.filled_by(100, _ => rng.sample(routines, calls))
   body = List.filled_by(calls, call => "ld8 r7, [r1+r6+{call}]\ncall r10, r7+routines\n").join("")
-  run = run_source(
-    "{counted(100, "mul r6, r3, {calls}\nld64 r4, [0]\n{body}")}\n{counting_routines(stores)}",
-    orders.join([]),
-    Config { ..small, cores: 2 + rng.below(63) },
-  )
+  case = Case {
+    source: "{counted(100, "mul r6, r3, {calls}\nld64 r4, [0]\n{body}")}\n{counting_routines(stores)}",
+    data: orders.join([]),
+    config: Config { ..small, cores: 2 + rng.below(63) },
+  }
 
-  // It takes two restarts to begin waiting, and then at most one to learn of each store.
-  expect run.answer == [100 * calls] and run.statistics.restarts() <= 2 + stores
+  run = run_source(case.source, case.data, case.config)
+
+  // It takes two restarts to begin waiting, and then at most one to learn of each store. It may
+  // have to learn of them again each time that its wait is shortened.
+  lessons = 1 + case.modeled(run.statistics.cycles).shortened_waits
+  expect run.answer == [100 * calls] and run.statistics.restarts() <= 2 + stores * lessons
 }
 
 // Subroutines of four instructions each, which add 1 to r4, store it and return through r10.
@@ -503,10 +507,10 @@ test "random programs do what they do in order" (seed: u64) {
 
 const modeled_cycles = 2000
 
-fn Case.modeled(self) -> Counts {
+fn Case.modeled(self, cycles: Int = modeled_cycles) -> Counts {
   Config { cores, read_buffer, write_buffer, data_address, .. } = @config
   hardware = Hardware { cores, read_buffer, write_buffer }
-  cycle_model.run(isa.encode(assemble(@source)), @data, data_address, hardware, modeled_cycles)
+  cycle_model.run(isa.encode(assemble(@source)), @data, data_address, hardware, cycles)
 }
 
 fn expect_modeled_counts(case: Case) {
