@@ -30,6 +30,7 @@
     none of their output.
 13. Waiting never changes my answer, memory or fault, and a run in which no load waits for the finish
     keeps the whole report that it had before such waits could be shortened.
+14. A run that I interrupt has written every answer that it gave over a second earlier.
 
 ## Other rules
 - A store of the value that was already read corrects nobody.
@@ -64,6 +65,8 @@
   there's no speedup or list of pairs.
 - A run that `--max-cycles` stops only warns of reads that it reached, in iterations that were no
   longer speculative. So its warnings can depend on the cores.
+- Writing to a pipe that its reader has closed, as with `| head -1`, ends the run quietly with 141,
+  and `--dump` isn't written.
 - `-o` and `--dump` refuse a file that's also an input, even through a link or as in `- < FILE`.
 - `--dump` refuses an ordinary file that standard output or standard error goes to, even through a
   link, before it runs anything. The streams' own names, such as `/dev/stdout` and `/dev/fd/2`, are

@@ -37,6 +37,8 @@ Any file can be a program's data, and `-` is standard input:
 It exits with 1 if the program faults or runs out of cycles, 2 for a bad option or input, and 3 if a
 file or standard output can't be written, even after a fault.
 
+Each answer reaches a file or a pipe within a second, so you can interrupt a run that never ends.
+
 ## Writing a program
 There are 16 registers of 64 bits, and r0 is always zero. Memory is the scratch bytes and then the
 data. A program starts at instruction 0, with the data's address in r1 and its size in r2.
@@ -239,7 +241,8 @@ The proofs stop there, and these are only tested:
 - Passing on the options other than the buffers' sizes, splitting the program's bytes into
   instructions, putting the data in memory and setting r1 and r2 at the start.
 - Writing out the answer, the fault, the warnings and `--dump`, and which files `--dump` refuses.
-- That a run which never ends still prints its warnings, and that they don't change its timing.
+- That a run which never ends still writes its answers within a second and prints its warnings, and
+  that warnings don't change its timing.
 - The cycles that a run takes on its cores, which are the other half of the speedup. That includes
   when a load waits and goes on, and that one core takes just the cycles "in order".
 - That checking a total costs no cycles, and changes no number in the report.

@@ -10,6 +10,12 @@ import ./report
 
 const defaults = Config {}
 
+// Each answer has to be written within a second, but a write for each would be slow.
+const flush_interval = 100ms
+
+// A report with more pairs than this may take about that long to lay out.
+const many_pairs = 10_000
+
 // A dump to one of these is added to the stream, and replaces nothing.
 const stream_names: List<Text> = [
   "/dev/stdout", "/dev/fd/1", "/proc/self/fd/1", "/dev/stderr", "/dev/fd/2", "/proc/self/fd/2",
@@ -91,6 +97,16 @@ fn save(file: cli.File, bytes: [u8]) {
   }
 }
 
+// If this fails, so will `finish_printing`.
+fn flush() { _ = Stdout.flush() }
+
+fn flush_if_due(edit flushed_at: MonotonicTime) {
+  now = Clock.monotonic()
+  if now - flushed_at < flush_interval { return }
+  flush()
+  flushed_at = now
+}
+
 // Printing can't fail, so this is where any of it that was lost comes to light.
 fn finish_printing() {
   if Stdout.flush() is :failed(_) {
@@ -132,11 +148,20 @@ fn run_program(options: RunOptions) -> Exit {
   bytes = io.read(options.program.path()) catch e { fail bad_input("{e}") }
   program = isa.decode(bytes) catch e { fail bad_input("{options.program.text()}: {e}") }
   var machine = Processor(program, read_data(options), options.config())
-  ending =
-    machine.run(number => Console.print("answer      {number}"), reading => warn(reading, program))
+  var flushed_at = Clock.monotonic()
+  ending = machine.run(
+    number => Console.print("answer      {number}"),
+    reading => warn(reading, program),
+    () => flush_if_due(edit flushed_at),
+  )
+
+  // The last answers don't wait for a long report. They do go out with a short one, or `| head -1`
+  // could close the pipe in between.
+  if machine.statistics.blame.size > many_pairs { flush() }
 
   // The dump comes last, so that if it fails, the rest has already been said.
   show_ending(ending, machine, program, options.cores)
+  flush()  // A large dump takes seconds to prepare.
   if options.dump is some(dump) { save(dump, machine.memory.committed.bytes()) }
   finish_printing()
   if ending == :halted { :done } else { :did_not_halt }

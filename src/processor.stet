@@ -23,6 +23,9 @@ const max_cores = 64
 // The cycles that it takes to send a core the loop's registers, at first and after a restart.
 const start_delay = 4
 
+// Even the slowest turns take only microseconds to emulate.
+const turns_per_tick = 1024
+
 const never_ready = Int.max_value()
 
 pub type CoreCount = Int where 1 <= it <= max_cores
@@ -115,13 +118,15 @@ pub fn Processor.new(program: [Instruction], data: [u8], config: Config) -> Proc
 }
 
 // Runs the program to its end, and passes `print` each number of the answer. It passes `warn` the
-// first read of each register while it's lost.
-pub fn Processor.run(edit self, print: fn(Int), warn: fn(Reading)) -> Ending {
+// first read of each register while it's lost. It calls `tick` many times a second, whatever the
+// program does.
+pub fn Processor.run(edit self, print: fn(Int), warn: fn(Reading), tick: fn()) -> Ending {
   proved require @is_in_step() and @is_judged()
   claim @has_ended_in_order(result) and @is_judged()
   claim @initial == old @initial and @program == old @program and @config == old @config
   claim if result == :out_of_cycles { @config.max_cycles is some(limit) and @now >= limit }
 
+  var turns = 0
   loop {
     if @config.max_cycles is some(limit) and @now >= limit { return :out_of_cycles }
 
@@ -140,6 +145,9 @@ pub fn Processor.run(edit self, print: fn(Int), warn: fn(Reading)) -> Ending {
           some(:ends(ending)) => return ending
           none => {}
         }
+
+        turns += 1
+        if turns % turns_per_tick == 0 { tick() }
       }
 
       next_cycle = min(next_cycle, @at(rank).ready_at)

@@ -24,6 +24,7 @@ fn run_source(source: Str, data: [u8] = [], config: Config = small) -> Run {
     reading => {
       for register in losses.members(reading.registers) { warnings.push((register, reading.pc)) }
     },
+    () => {},
   )
 
   Run {
@@ -410,7 +411,8 @@ fn cycle_of_load(wait: Wait, earlier: u8, body: Str) -> Int {
   config = Config { ..small, cores: earlier + 1 }
   var processor = Processor(program, List.filled(earlier, u8(0)), config)
   teach(edit processor.predictor, program.size - 5, wait)
-  expect processor.run(_ => {}, _ => {}) == :halted and processor.statistics.load_waits <= 1
+  expect processor.run(_ => {}, _ => {}, () => {}) == :halted
+    and processor.statistics.load_waits <= 1
 
   // The load, three divisions and the halt come last.
   processor.statistics.cycles - (2 + 3 * 12 + 1)
