@@ -2,6 +2,8 @@
 # Tests when the built program, $PROGRAM, warns that standard input isn't read. A simulated machine
 # has no /dev/stdin, and a shell can't make a socket or a terminal.
 import os
+import pty
+import socket
 import subprocess
 from pathlib import Path
 
@@ -45,3 +47,71 @@ done:   exit
 """)
 expect("asm", slp("asm", "count.s", "-o", "count", input=b"123"), (0, b"", b""))
 expect("piped data", slp("run", "count", input=b"123"), (0, REPORT, WARNING))
+
+
+def new_file(flags, read_already=0, is_removed=False):
+    Path("data").write_bytes(b"123")
+    file = os.open("data", flags)
+    os.lseek(file, read_already, os.SEEK_SET)
+    if is_removed:
+        os.remove("data")
+    return file
+
+
+def new_pipe(contents):
+    reader, writer = os.pipe()
+    os.write(writer, contents)
+    return reader  # The writer stays open, so waiting for the end would never finish.
+
+
+def abandoned_named_pipe():
+    os.mkfifo("named")
+    reader = os.open("named", os.O_RDONLY | os.O_NONBLOCK)
+    Path("named").write_bytes(b"123")
+    return reader
+
+
+def new_socket():
+    ours, theirs = socket.socketpair()
+    ours.sendall(b"123")
+    ours.detach()
+    return theirs.detach()
+
+
+# Every input that can bring data gets the warning, unless there's DATA, and is left unread.
+for case, make_input, unread in [
+    ("a pipe", lambda: new_pipe(b"123"), b"123"),
+    ("an empty pipe", lambda: new_pipe(b""), None),
+    ("a named pipe", abandoned_named_pipe, b"123"),
+    ("a socket", new_socket, b"123"),
+    ("a file", lambda: new_file(os.O_RDONLY), b"123"),
+    ("a file that's open for writing too", lambda: new_file(os.O_RDWR), b"123"),
+    ("a file that's partly read", lambda: new_file(os.O_RDONLY, read_already=1), b"23"),
+    ("a file that's been removed", lambda: new_file(os.O_RDONLY, is_removed=True), b"123"),
+]:
+    stdin = make_input()
+    expect(case, slp("run", "count", stdin=stdin), (0, REPORT, WARNING))
+    expect(f"{case}, with DATA", slp("run", "count", "/dev/null", stdin=stdin), (0, REPORT, b""))
+    if unread:
+        expect(f"what's left of {case}", os.read(stdin, 10), unread)
+
+for case, options in [
+    ("a terminal", {"stdin": pty.openpty()[1]}),
+    ("/dev/null", {"stdin": subprocess.DEVNULL}),
+    ("a folder", {"stdin": os.open(".", os.O_RDONLY)}),
+    ("a closed input", {"preexec_fn": lambda: os.close(0)}),
+]:
+    expect(case, slp("run", "count", **options), (0, REPORT, b""))
+
+# An input that is read gets none, whatever it's called.
+for name in ["/dev/stdin", "/dev/fd/0", "/proc/self/fd/0"]:
+    expect(f"{name}, piped", slp("run", name, input=Path("count").read_bytes()), (0, REPORT, b""))
+    expect(f"{name}, from a file", slp("run", name, stdin=open("count")), (0, REPORT, b""))
+
+expect("PROGRAM's own file", slp("run", "count", stdin=open("count")), (0, REPORT, b""))
+expect("-", slp("run", "count", "-", input=b""), (0, REPORT, b""))
+
+# It comes before anything that the run says, and a run that's refused gets none.
+stopped = b"slp: the program didn't halt within --max-cycles\n"
+expect("stopped", slp("run", "count", "--max-cycles", "0", input=b""), (1, b"", WARNING + stopped))
+expect("refused", slp("run", "count.s", input=b""), slp("run", "count.s", stdin=subprocess.DEVNULL))
