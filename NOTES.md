@@ -19,8 +19,8 @@
 5. A buffer never holds more than its size, and if my program ends when it's run in order, no full
    buffer, waiting load or update keeps it from ending here.
 6. The speedup is honest: it's measured against the cycles that one core really takes.
-7. If my program halts or faults with no warning, its answer, memory and fault are what they would
-   be if every register but the counter kept its value at `next`.
+7. If my program halts or faults with no warning about a register, its answer, memory and fault are
+   what they would be if every register but the counter kept its value at `next`.
 8. A program that halts or faults gets the same warnings whatever the cores and buffers. Work that's
    redone, or is beyond an exit, never adds one.
 9. Warnings change nothing else: not standard output, memory, cycles or the exit code.
@@ -67,6 +67,8 @@
   longer speculative. So its warnings can depend on the cores.
 - Writing to a pipe that its reader has closed, as with `| head -1`, ends the run quietly with 141,
   and `--dump` isn't written.
+- PROGRAM counts as standard input by any name, even as in `slp run p < p`, so that gets no warning
+  about unread input. Nor does a run that's refused.
 - `-o` and `--dump` refuse a file that's also an input, even through a link or as in `- < FILE`.
 - `--dump` refuses an ordinary file that standard output or standard error goes to, even through a
   link, before it runs anything. The streams' own names, such as `/dev/stdout` and `/dev/fd/2`, are

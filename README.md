@@ -26,6 +26,12 @@ Any file can be a program's data, and `-` is standard input:
     $ tmp/slp asm examples/histogram.s -o tmp/histogram.slp
     $ tmp/slp run tmp/histogram.slp SPEC.md --cores 8
 
+With no DATA, `run` warns if standard input is a pipe, a socket or an ordinary file, unless that's
+where PROGRAM comes from. It doesn't read it or wait for it, so an empty pipe gets the warning too.
+To keep it quiet in a script, add `< /dev/null`.
+
+    slp: warning: standard input isn't read, since no DATA was given; use - to read it
+
 | Option of `run` | Meaning | Default |
 |-|-|-|
 | `--cores N` | 1 to 64 | 4 |
@@ -241,6 +247,7 @@ The proofs stop there, and these are only tested:
 - Passing on the options other than the buffers' sizes, splitting the program's bytes into
   instructions, putting the data in memory and setting r1 and r2 at the start.
 - Writing out the answer, the fault, the warnings and `--dump`, and which files `--dump` refuses.
+- The warning that standard input isn't read.
 - That a run which never ends still writes its answers within a second and prints its warnings, and
   that warnings don't change its timing.
 - The cycles that a run takes on its cores, which are the other half of the speedup. That includes

@@ -126,6 +126,16 @@ fn read_data(options: RunOptions) -> List<u8> {
   io.reader_or_stdin(file.path()).read_all() catch e { fail bad_input("{e}") }
 }
 
+// Whether data may have been sent to standard input, and nothing will read it.
+fn ignores_input(options: RunOptions) -> Bool {
+  if options.data is not none { return false }
+
+  // A warning is no reason to refuse a run, so an input that can't be looked at gets none.
+  input = io.stat("/dev/stdin") catch _ { return false }
+  is_program = io.is_same_file("/dev/stdin", options.program.path()) catch _ { return false }
+  input?.kind is some(:pipe | :socket | :file) and not is_program
+}
+
 fn RunOptions.config(self) -> Config {
   claim result.read_buffer == @read_buffer and result.write_buffer == @write_buffer
 
@@ -148,6 +158,10 @@ fn run_program(options: RunOptions) -> Exit {
   bytes = io.read(options.program.path()) catch e { fail bad_input("{e}") }
   program = isa.decode(bytes) catch e { fail bad_input("{options.program.text()}: {e}") }
   var machine = Processor(program, read_data(options), options.config())
+  if ignores_input(options) {
+    complain("warning: standard input isn't read, since no DATA was given; use - to read it")
+  }
+
   var flushed_at = Clock.monotonic()
   ending = machine.run(
     number => Console.print("answer      {number}"),
