@@ -30,3 +30,29 @@ def compare(case, source, *options):
 
 Path("data").write_text("".join(f"{number + 1}\n" for number in range(300_000)))
 compare("histogram.s", (Path(__file__).parent.parent / "examples/histogram.s").read_text())
+
+
+def loop_over_data(body):
+    return f"loop r3\nbge r3, r2, done\n{body}\nnext\ndone: halt\n"
+
+
+# The same goes for each thing that an iteration can do, and that the processor keeps a record of.
+os.truncate("data", 200_000)
+total = "ld64 r4, [0]\nadd r4, r4, 1\nst64 r4, [0]"
+for case, body in [
+    ("loads", "ld8 r4, [r1+r3]"),
+    ("stores", "st8 r3, [r1+r3]"),
+    ("updates", "stadd r3, [0]\nstmax r3, [8]\nstaddc r3, [16]"),
+    ("waits for a store", total),
+    ("waits for the finish", f"mov r5, 2\nagain: {total}\nsub r5, r5, 1\nbne r5, r0, again"),
+    ("restarts", f"{total}\nsub r4, r4, 1\nst64 r4, [0]"),
+]:
+    for cores in ["1", "8"]:
+        compare(f"{case}, with --cores {cores}", loop_over_data(body), "--cores", cores)
+
+# Nor does a store cost more for all the others that its iteration has run, or an earlier one.
+_, few = run(loop_over_data("st8 r3, [0]"), [])
+many_stores = "st8 r3, [0]\n" * 200_000
+_, many = run(loop_over_data(f"bne r3, r0, last\n{many_stores}last: st8 r3, [0]"), [])
+print(f"one long iteration: {many:.2f} s with it, and {few:.2f} s without")
+assert many < 4 * few + 0.3
