@@ -78,20 +78,35 @@ fn Lesson.shorten(edit self, enough: Size?) {
   }
 }
 
-// The stores and updates that an iteration has run.
-pub type StoreHistory { pcs: BitSet }
+// The stores and updates that an iteration has run. The set is as large as the program, so clear it
+// for the next iteration, which only visits its members, and don't make a new one.
+pub type StoreHistory { pcs: BitSet, members: List<Size> }
+  claim every store_pc: Size {
+    if @pcs.has(store_pc) { @members.has(store_pc) }
+  }
+
+pub spec fn StoreHistory.is_clear(self) -> Bool {
+  every store_pc: Size { not @has(store_pc) }
+}
 
 pub fn StoreHistory.new() -> StoreHistory {
-  claim every store_pc: Size { not result.has(store_pc) }
+  claim result.is_clear()
 
-  StoreHistory { pcs: BitSet() }
+  StoreHistory { pcs: BitSet(), members: [] }
+}
+
+pub fn StoreHistory.clear(edit self) {
+  claim @is_clear()
+
+  for store_pc in @members { @pcs.remove(store_pc) }
+  @members.clear()
 }
 
 pub fn StoreHistory.add(edit self, store_pc: Size) {
   // One store is never taken for another.
   claim every other: Size { @has(other) == (other == store_pc or (old self).has(other)) }
 
-  @pcs.add(store_pc)
+  if @pcs.add(store_pc) { @members.push(store_pc) }
 }
 
 pub fn StoreHistory.has(self, store_pc: Size) -> Bool { @pcs.has(store_pc) }

@@ -1,4 +1,6 @@
-fn after(store_pcs: [Size]) -> StoreHistory { StoreHistory { pcs: BitSet.of(store_pcs) } }
+fn after(store_pcs: [Size]) -> StoreHistory {
+  StoreHistory { pcs: BitSet.of(store_pcs), members: store_pcs }
+}
 
 // The load at 0 has twice been corrected by the store at 5, which came after these.
 fn trained(earlier: [Size]) -> Predictor {

@@ -58,7 +58,6 @@ data Iteration {
   hold: Hold? = none,
   has_finished: Bool = false,  // it has reached `next`, `exit` or `halt`
   work: Int = 0,  // the cycles of the instructions that it has run since it last started
-  stores: StoreHistory = StoreHistory(),
   early_value: Int? = none,  // what a load that's waiting would have read if it hadn't waited
   trial: Trial? = none,
 }
@@ -80,7 +79,8 @@ pub type Processor {
   current_loop: Loop? = none,
   oldest: Size = 0,  // the number of the oldest iteration in flight
   ring: [Iteration; max_cores] = [Iteration {}; max_cores],
-  usages: [Usage; max_cores] = [Usage(); max_cores],  // one for each of those
+  usages: [Usage; max_cores] = [Usage(); max_cores],                   // one for each of those
+  histories: [StoreHistory; max_cores] = [StoreHistory(); max_cores],  // likewise
   losses: Losses = Losses(),
   initial: ProofOnly<State>,                      // where a run in order begins
   answer: ProofOnly<List<Int>> = proof_only([]),  // what has been printed
@@ -187,6 +187,8 @@ fn Processor.slot(self, rank: Size) -> Size { (@oldest + rank) % max_cores }
 fn Processor.at(self, rank: Size) -> edit Iteration { @ring[@slot(rank)] }
 
 fn Processor.usage(self, rank: Size) -> edit Usage { @usages[@slot(rank)] }
+
+fn Processor.stores(self, rank: Size) -> edit StoreHistory { @histories[@slot(rank)] }
 
 fn Processor.take_turn(edit self, rank: Size) -> Event? {
   proved require @can_take_turn(rank)
@@ -325,7 +327,7 @@ fn Processor.store(edit self, rank: Size, instruction: Instruction, width: Width
   match @memory.store(rank, Write { word: access.word, change }) {
     :stored => {}
     :corrected(early) => {
-      @predictor.note_restart(early.load_pc, pc, @at(rank).stores)
+      @predictor.note_restart(early.load_pc, pc, @stores(rank))
       @restart(early, pc)
     }
     :full => return @hold(rank, :buffer_full)
@@ -352,7 +354,7 @@ fn Processor.store(edit self, rank: Size, instruction: Instruction, width: Width
   // A store only restarts later iterations.
   prove @usage(0) == (old self).usage(0) and @usage(rank) == (old self).usage(rank)
   prove @is_in_step_once_past(rank, instruction)
-  @at(rank).stores.add(pc)
+  @stores(rank).add(pc)
   @release_loads_after(rank)
   @complete(rank, instruction)
 }
@@ -360,7 +362,7 @@ fn Processor.store(edit self, rank: Size, instruction: Instruction, width: Width
 fn Processor.is_wait_over(self, rank: Size, wait: Wait) -> Bool {
   // The nearest iteration is the likeliest to be behind.
   for earlier in reverse 0..rank {
-    if not @at(earlier).satisfies(wait) { return false }
+    if not @satisfies(earlier, wait) { return false }
   }
 
   true
@@ -490,15 +492,25 @@ fn Processor.keep_oldest_work(edit self, last: Instruction) -> Int {
 
 // Starts the iteration of this rank afresh, and all its successors.
 fn Processor.start_from(edit self, first_rank: Size, ready_at: Int) {
-  claim identical(self, Processor { ..old self, ring: @ring, usages: @usages })
+  claim identical(self, Processor {
+    ..old self,
+    ring: @ring,
+    usages: @usages,
+    histories: @histories,
+  })
+
   claim every rank in 0..first_rank {
     if rank < @config.cores {
-      @at(rank) == (old self).at(rank) and @usage(rank) == (old self).usage(rank)
+      @at(rank) == (old self).at(rank)
+        and @usage(rank) == (old self).usage(rank)
+        and identical(@stores(rank), (old self).stores(rank))
     }
   }
 
   claim every rank in first_rank..@config.cores {
-    @at(rank) == Iteration { core: @first_core_of(rank), ready_at } and @usage(rank).is_clear()
+    @at(rank) == Iteration { core: @first_core_of(rank), ready_at }
+      and @usage(rank).is_clear()
+      and @stores(rank).is_clear()
   }
 
   for rank in first_rank..@config.cores { @start(rank, ready_at) }
@@ -511,6 +523,7 @@ fn Processor.start(edit self, rank: Size, ready_at: Int) {
   iteration = Iteration { core: entry, ready_at }
   iteration.core.set(counter, number)
   @usage(rank).clear()
+  @stores(rank).clear()
 }
 
 fn Processor.complete(edit self, rank: Size, instruction: Instruction) {
@@ -571,8 +584,8 @@ fn Processor.hold(edit self, rank: Size, reason: Hold) {
   @at(rank).ready_at = never_ready
 }
 
-fn Iteration.satisfies(self, wait: Wait) -> Bool {
-  @has_finished or (wait is :for_store(store_pc) and @stores.has(store_pc))
+fn Processor.satisfies(self, rank: Size, wait: Wait) -> Bool {
+  @at(rank).has_finished or (wait is :for_store(store_pc) and @stores(rank).has(store_pc))
 }
 
 // If the iteration is held, lets it try the same instruction again.
