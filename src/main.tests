@@ -636,6 +636,37 @@ test "a load keeps waiting for the finish while it needs to" with scenarios {
   })
 }
 
+const late_read = """
+    mov r14, 1600
+    loop r3
+    bne r3, r0, later
+    mov r5, 1
+    mov r9, 310
+  spin: sub r9, r9, 1
+    bne r9, r0, spin
+    next
+  later: mov r9, 0
+  fill: st64 r3, [r9]
+    add r9, r9, 8
+    blt r9, r14, fill
+    div r6, r3, 1
+    div r6, r3, 1
+    div r6, r3, 1
+    mov r6, r5
+    out r6
+    halt
+  """
+
+test "a read that's put off by writing a buffer only warns once it's reached" with scenarios {
+  limit = each(667, 700, 844, 845)
+  stderr = (if limit < 845 { "" } else { warning(5, "15: mov r6, r5") })
+    + "slp: the program didn't halt within --max-cycles\n"
+  with_program(late_read, () => {
+    expect run_command("run p - --cores 2 --write-buffer 256 --max-cycles {limit}")
+      == CommandResult { exit_code: 1, stderr }
+  })
+}
+
 // Runs the program with these options, and checks all that it says but the report.
 fn expect_warnings_in_order(drawn: random_programs.Program, options: Str) {
   program = assembly.assemble(drawn.source)
