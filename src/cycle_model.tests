@@ -15,6 +15,9 @@ pub data Counts {
   hidden_faults: Int = 0,
   restarts: List<Restart> = [],
   shortened_waits: Int = 0,  // how often a load stopped waiting for the finish
+
+  // After each cycle, how many instructions had begun in iterations that were no longer speculative.
+  reached: List<Int> = [],
 }
 
 pub data Hardware { cores: Int, read_buffer: Int, write_buffer: Int }
@@ -51,6 +54,7 @@ data Iteration {
   reads: List<ByteRead> = [],
   early_bytes: List<u8>? = none,
   note: Note? = none,
+  speculative_steps: Int = 0,
 }
 
 data Model {
@@ -61,6 +65,7 @@ data Model {
   habits: Map<Int, Habit> = Map(),
   counts: Counts = Counts {},
   now: Int = 0,
+  reached: Int = 0,
   has_ended: Bool = false,
 }
 
@@ -92,6 +97,7 @@ fn Model.run_cycle(edit self) {
     @fill_in_notes()
   }
 
+  if not @has_ended { @counts.reached.push(@reached) }
   @now += 1
   for rank in 0..@iterations.size {
     if @iterations[rank].hold is some(:load(wait)) and @is_over(rank, wait) {
@@ -129,6 +135,7 @@ fn Model.step(edit self, rank: Int) {
   (first, end) = after.last_access
   opcode = @code[8 * before.pc]
   update = Update { address: first, opcode, operand: before.registers[@code[8 * before.pc + 1]] }
+  if rank == 0 { @reached += 1 }
   match opcode {
     0 | 1 | 3 | 4 if rank > 0 => {  // halt, out, next, exit
       @iterations[rank].hold = :until_oldest
@@ -150,6 +157,7 @@ fn Model.step(edit self, rank: Int) {
   if @iterations[rank].hold is none {
     @iterations[rank].machine = after
     @iterations[rank].ready_at = @now + cycles
+    if rank > 0 { @iterations[rank].speculative_steps += 1 }
     if rank > 0 and opcode >= 27 {
       write: Write = if opcode <= 30 { :bytes(first, memory[first..end]) } else { :update(update) }
       @iterations[rank].history.push(write)
@@ -220,6 +228,7 @@ fn Model.retire(edit self) {
 
   @memory = @memory_for(0)
   edit oldest = @iterations[0]
+  @reached += oldest.speculative_steps
   if oldest.hold.take() is not none { oldest.ready_at = @now + 1 }
   oldest.ready_at += word_count(oldest.addresses())
   oldest.stored = Map()

@@ -575,6 +575,37 @@ test "an odd iteration only slows the next few, wherever it comes" (seed: u64) {
     < steady + 60 * (config.cores + 8 + times)
 }
 
+// Stops the run after each of its first cycles, and compares it with as many instructions in order
+// as the model has reached by then.
+fn expect_to_stop_as_modeled(case: Case, cycles: Int) {
+  code = isa.encode(assemble(case.source))
+  var machine = in_order.start(case.data, case.config.data_address), steps = 0
+  for cycle, reached in case.modeled(cycles).reached {
+    for _ in steps..reached { expect machine.step(code[4..]) }
+    steps = reached
+    run = run_source(case.source, case.data, Config { ..case.config, max_cycles: cycle + 1 })
+    expect run.ending == :out_of_cycles and run.warnings == machine.outcome.warnings
+    expect run.answer == machine.outcome.answer and run.memory == machine.outcome.memory
+  }
+}
+
+test "a stopped run warns of just the reads that it reached, whatever held them up" (seed: u64) {
+  var rng = random.new(seed)
+  config = Config { ..small, cores: 1 + rng.below(4), write_buffer: 1 + rng.below(4) }
+  statements = [
+    "st64 r3, [0]", "st64 r3, [8]", "stadd r3, [16]", "st8 r3, [24]", "ld64 r7, [0]", "out r3",
+    "mov r7, 0", "mul r7, r7, 1", "div r7, r7, 1", "mov r7, r4", "mov r7, r5", "st64 r6, [8]",
+  ]
+
+  body = List.filled_by(1 + rng.below(12), _ => "{statements[rng.below(statements.size)]}\n")
+  source = after_losing(body.join("") + each("next", "exit\nout r6"))
+  expect_to_stop_as_modeled(Case { source, data: [], config }, 60)
+}
+
+test "a random program that's stopped has done just what the model has" (seed: u64) {
+  for case in random_cases(seed, each(Updates.all))[..2] { expect_to_stop_as_modeled(case, 60) }
+}
+
 test "running ahead changes neither the timing nor the restarts" (seed: u64) {
   for Case { source, data, config } in random_cases(seed, each(Updates.all)) {
     expect run_source(source, data, config)
