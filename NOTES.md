@@ -31,6 +31,7 @@
 13. Waiting never changes my answer, memory or fault, and a run in which no load waits for the finish
     keeps the whole report that it had before such waits could be shortened.
 14. A run that I interrupt has written every answer that it gave over a second earlier.
+15. A run that `--max-cycles` stops only warns of reads that it reached.
 
 ## Other rules
 - A store of the value that was already read corrects nobody.
@@ -63,8 +64,8 @@
 - If a load learns a new wait while it's held, it may wait, and be counted, a second time.
 - After a fault or `--max-cycles`, the answers so far are printed and `--dump` is written, but
   there's no speedup or list of pairs.
-- A run that `--max-cycles` stops only warns of reads that it reached, in iterations that were no
-  longer speculative. So its warnings can depend on the cores.
+- A run that `--max-cycles` stops doesn't warn of reads in iterations that were still speculative.
+  So its warnings can depend on the cores.
 - Writing to a pipe that its reader has closed, as with `| head -1`, ends the run quietly with 141,
   and `--dump` isn't written.
 - PROGRAM counts as standard input by any name, even as in `slp run p < p`, so that gets no warning

@@ -243,7 +243,8 @@ Also proved:
 
 The proofs stop there, and these are only tested:
 - That a run ends if it would in order. That needs the oldest iteration to keep getting turns.
-- That `--max-cycles` stops a run, and how far the run has got by then.
+- That `--max-cycles` stops a run, and how far the run has got by then. That includes warning only
+  of the reads that it reached.
 - Passing on the options other than the buffers' sizes, splitting the program's bytes into
   instructions, putting the data in memory and setting r1 and r2 at the start.
 - Writing out the answer, the fault, the warnings and `--dump`, and which files `--dump` refuses.

@@ -16,7 +16,8 @@ pub data Counts {
   restarts: List<Restart> = [],
   shortened_waits: Int = 0,  // how often a load stopped waiting for the finish
 
-  // After each cycle, how many instructions had begun in iterations that were no longer speculative.
+  // After each cycle, how many instructions had begun in iterations that were no longer
+  // speculative.
   reached: List<Int> = [],
 }
 

@@ -546,13 +546,14 @@ fn Processor.run_ahead(edit self, rank: Size, from_cycle: Int) {
   proved require rank < @in_flight() and @is_in_step()
   claim @is_in_step() and @at(rank).work >= (old self).at(rank).work
   claim if sequential.can_compute(@program, (old self).at(rank).core)
-      and @config.reaches(from_cycle) {
+      and @config.reaches(from_cycle)
+      and (rank == 0 or from_cycle == @now) {
     @at(rank).work > (old self).at(rank).work
   }
 
   claim identical(self, Processor { ..old self, ring: @ring, usages: @usages })
 
-  (slot, limit) = (@slot(rank), @config.run_ahead_from(from_cycle))
+  (slot, limit) = (@slot(rank), @run_ahead_limit(rank, from_cycle))
   edit iteration = @ring[slot]
   cycles = iteration.core.run_private(@program, limit, edit @usages[slot])
   iteration.work += cycles
@@ -568,6 +569,14 @@ fn Processor.run_ahead(edit self, rank: Size, from_cycle: Int) {
   proof if rank > 0 {
     attempt.private_run_is_faithful((old self).attempt(rank), @attempt(rank))
   }
+}
+
+// If a speculative iteration becomes the oldest, writing its buffer to memory puts off whatever it
+// has run ahead. An instruction that begins in this cycle can't be put off any more.
+fn Processor.run_ahead_limit(self, rank: Size, from_cycle: Int) -> u16 {
+  delay = if rank == 0 { 0 } else { @config.write_buffer }
+  limit = @config.run_ahead_from(from_cycle + delay)
+  if from_cycle == @now { max(limit, 1) } else { limit }
 }
 
 // How many instructions a core may run ahead. None begins after the last cycle, or it could warn of
