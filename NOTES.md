@@ -1,9 +1,9 @@
 # Notes
 
 ## Open questions
-- Should an overflow beyond an exit count among the iterations that "faulted"? It doesn't, since
-  "where every sum fits" is taken to mean the sums of the run in order, and then the report has to be
-  that of `stadd`.
+- If another store corrects a load while eight of its waits for the finish are still to end, which
+  store should it then wait for? It takes the one that the eighth wait was judged by, and not the
+  newer one, since that's how "that store" reads.
 
 ## Rules that must always hold
 1. My program's answer, its final memory and its fault, if it has one, are those of running the
@@ -28,8 +28,8 @@
 11. `staddc` never leaves a wrapped total in memory.
 12. Programs without `staddc` keep the bytes that they had before it was added, and `staddc` changes
     none of their output.
-13. Waiting never changes my answer, memory or fault, and a run in which no load waits for the finish
-    keeps the whole report that it had before such waits could be shortened.
+13. Waiting never changes my answer, memory or fault, and a run in which no load waits for the
+    finish keeps the whole report that it had before such waits could be shortened.
 14. A run that I interrupt has written every answer that it gave over a second earlier.
 15. A run that `--max-cycles` stops only warns of reads that it reached.
 
@@ -44,6 +44,7 @@
   bring the total back, or `st64` would replace it, and never for a sum that only speculation saw.
 - In a speculative iteration, `staddc` acts as `stadd` does, so a load there may see a wrapped total.
   That work is only kept if the load got what it would in order.
+- An overflow beyond an exit isn't counted among the iterations that "faulted".
 - An overflow in a speculative iteration is raised as soon as that iteration is the oldest. Finding
   the instruction uses none of `--max-cycles`.
 - The answer is the numbers that the program gives to `out`, in order.
@@ -59,8 +60,7 @@
 - The value that shows whether a wait was longer than needed is noted straight after the instruction
   that would have ended the shorter wait, and not at the end of that cycle.
 - Any other wait by that load, even one for a store, ends a row of waits that were longer than
-  needed. After the eighth, it waits for the store that was taken when that one began. Such waits
-  change nothing once the load no longer waits for the finish.
+  needed. Such waits change nothing once the load no longer waits for the finish.
 - If a load learns a new wait while it's held, it may wait, and be counted, a second time.
 - After a fault or `--max-cycles`, the answers so far are printed and `--dump` is written, but
   there's no speedup or list of pairs.

@@ -123,6 +123,9 @@ fault instead.
 
     slp: fault at instruction 5: staddc r4, [0]: the total at address 0 overflows
 
+Only the addition is checked. There's no checked `mul`, so in a sum of squares, a square can wrap
+before `staddc` adds it. That happens to any number above 3037000499, or below its negative.
+
 Every sum of the run in order is checked, and not just the last. Checking costs no cycles: where all
 of those fit, putting `staddc` for each `stadd` changes no number in the report. They're different
 kinds of update, though, so an iteration that uses both on one word may have to wait.
@@ -194,21 +197,30 @@ If each iteration is meant to start afresh, say so with a `mov` at its top, and 
 - A wait is judged by the one value that the load was held for, so a load in an inner loop may keep
   unlearning a wait that helps its later reads, and restarting to learn it again. So may a narrow
   load of a word that its iteration has only updated, if it's the other bytes that keep changing.
+- If each iteration changes a word and then puts it back, as with a depth counter, a load's waits
+  seem to make no difference. So it keeps unlearning its wait and restarting to learn it again, and
+  the report may show thousands of restarts where it would otherwise show two.
 - Restarts beyond the exit are counted and blamed, since they happened. So the report can name a
   pair that a run in order never reaches.
 - `--dump` refuses a file that's an input or is being printed to, but a pipe's source isn't
   protected: `cat f | slp run p - --dump f` replaces f.
+- Many cores take longer to emulate. On 2.7 MB, histogram.s takes about 0.3 s with one core and 3 s
+  with 64. If large buffers hold the same words, 64 cores can take 40 times as long as one, or more.
+- A run needs about twice the data's size in memory, or three times with `--dump`, and data that's
+  too large isn't refused. If memory runs out, the run either says so and exits with 102, or uses
+  all of the machine's and is killed by the system, with no message.
 
 ## What's proved, and what's tested
-Proved of a whole run, for any program, number of cores and size of buffers:
+Proved of a whole run, for any program, number of cores and size of buffers, and however loads wait.
+The warnings here are those about lost registers.
 - If it halts or faults, then running in order from the same start halts or faults in the same way,
   with the same answer, memory and warnings. So work that's redone, or is beyond an exit, leaves no
   trace in any of those, and an update that's redone counts once.
 - `staddc` never leaves a wrapped total in memory. At a good address it faults only if its sum in
   order doesn't fit. It checks just that sum: the number that it adds may already have wrapped, as
   in a `mul`.
-- If it halts or faults with no warning, its answer, memory and fault are what they would be if
-  every register but the counter kept its value at `next`.
+- If it halts or faults with no warning about a register, its answer, memory and fault are what they
+  would be if every register but the counter kept its value at `next`.
 - If `--max-cycles` stops it, its answer, memory and warnings are those of a run in order that's
   stopped partway.
 - The cycles "in order", which the speedup is measured against, are exactly what the instructions
@@ -255,7 +267,8 @@ The proofs stop there, and these are only tested:
   when a load waits and goes on, and that one core takes just the cycles "in order".
 - That checking a total costs no cycles, and changes no number in the report.
 - That nobody restarts needlessly: work is only dropped for a correction, an overflow or an exit.
-- That loads learn to wait, and which pairs the report blames and how often.
+- That loads learn, shorten and unlearn waits, and which pairs the report blames and how often.
+- That a loop is emulated as quickly wherever it is in a program.
 - Which mixes of stores and updates share an entry, and which bytes of its word a load counts as
   reading.
 - The assembler, the rest of the report, and that instructions have the costs and widths that the
@@ -264,8 +277,9 @@ The proofs stop there, and these are only tested:
 The tests compare random programs, with and without updates and overflows, with a separate, plain
 interpreter. Those programs have inner loops, calls, exits that depend on a load, and loops of up to
 1,100 iterations. The timing, waits and blame in their first 2,000 cycles are compared with a
-separate model that visits every cycle. Short programs, which often get no warning, are also compared
-with a run that loses no register.
+separate model that visits every cycle. So are those of loops with a few odd iterations, and what a
+run has done if it's stopped in any of its first 60 cycles. Short programs, which often get no
+warning, are also compared with a run that loses no register.
 
 Outside the decoder, indexes and sums that the compiler can't prove safe are checked at run time.
 So are two assumptions: that some iteration can always go on, and that iterations only start in a

@@ -18,7 +18,8 @@ restarts    0
 
 
 def slp(*args, **options):
-    done = subprocess.run([os.environ["PROGRAM"], *args], capture_output=True, timeout=20, **options)
+    command = [os.environ["PROGRAM"], *args]
+    done = subprocess.run(command, capture_output=True, timeout=20, **options)
     return done.returncode, done.stdout, done.stderr
 
 
