@@ -1,59 +1,48 @@
 # Notes
 
 ## Open questions
-- If another store corrects a load while eight of its waits for the finish are still to end, which
-  store should it then wait for? It takes the one that the eighth wait was judged by, and not the
-  newer one, since that's how "that store" reads.
+- Should `--dump FILE` also refuse FILE when the data is `-`, and standard input is FILE but has been
+  partly read or is open for writing too, as in `- <> FILE`? Today it replaces FILE.
 
 ## Rules that must always hold
 1. My program's answer, its final memory and its fault, if it has one, are those of running the
-   iterations in order, whatever the number of cores and the size of the buffers. An update that's
-   redone counts once.
+   iterations in order, whatever the number of cores and the size of the buffers, and however loads
+   wait. An update that's redone counts once.
 2. A load of any width gets what memory would hold if the stores and updates so far, by earlier
    iterations and its own, had been made in order. It never sees those of a later iteration.
 3. When a store or an update changes bytes that a later iteration has already read, once those of
    the iterations between them are applied, that reader and all its successors start again. The
-   report blames that load and that store or update.
+   report blames that load and that store or update. A word that no iteration loads never causes a
+   restart, however many iterations update it.
 4. An iteration beyond the loop's exit never stores to memory or updates it, prints or raises a
    fault that I see.
 5. A buffer never holds more than its size, and if my program ends when it's run in order, no full
    buffer, waiting load or update keeps it from ending here.
 6. The speedup is honest: it's measured against the cycles that one core really takes.
-7. If my program halts or faults with no warning about a register, its answer, memory and fault are
+7. `staddc` never leaves a wrapped total in memory. Each one is judged by its own sum in the run in
+   order, so it faults even if a later one would bring the total back, or `st64` would replace it,
+   and never for a sum that only speculation saw.
+8. If my program halts or faults with no warning about a register, its answer, memory and fault are
    what they would be if every register but the counter kept its value at `next`.
-8. A program that halts or faults gets the same warnings whatever the cores and buffers. Work that's
+9. A program that halts or faults gets the same warnings whatever the cores and buffers. Work that's
    redone, or is beyond an exit, never adds one.
-9. Warnings change nothing else: not standard output, memory, cycles or the exit code.
-10. A word that no iteration loads never causes a restart, however many iterations update it.
-11. `staddc` never leaves a wrapped total in memory.
-12. Programs without `staddc` keep the bytes that they had before it was added, and `staddc` changes
-    none of their output.
-13. Waiting never changes my answer, memory or fault, and a run in which no load waits for the
-    finish keeps the whole report that it had before such waits could be shortened.
-14. A run that I interrupt has written every answer that it gave over a second earlier.
-15. A run that `--max-cycles` stops only warns of reads that it reached.
+10. A run that `--max-cycles` stops only warns of reads that it reached, in iterations that were no
+    longer speculative. So its warnings can depend on the cores.
+11. Warnings change nothing else: not standard output, memory, cycles or the exit code.
+12. A run that I interrupt has written every answer that it gave over a second earlier.
 
 ## Other rules
-- A store of the value that was already read corrects nobody.
+
+### Buffers
 - An update that changes nothing, such as adding 0, still takes its entry in the write buffer, and
   still ends the wait of a load that's waiting for it.
 - Narrower stores that cover a word between them count as storing all eight bytes.
 - A load that follows its own iteration's updates stays in the read buffer even if `st64` then
   replaces them.
-- Each `staddc` is judged by its own sum in the run in order. It faults even if a later one would
-  bring the total back, or `st64` would replace it, and never for a sum that only speculation saw.
 - In a speculative iteration, `staddc` acts as `stadd` does, so a load there may see a wrapped total.
   That work is only kept if the load got what it would in order.
-- An overflow beyond an exit isn't counted among the iterations that "faulted".
-- An overflow in a speculative iteration is raised as soon as that iteration is the oldest. Finding
-  the instruction uses none of `--max-cycles`.
-- The answer is the numbers that the program gives to `out`, in order.
-- The iteration that runs `exit` or `halt` counts as kept, so a loop that tests for its end first
-  shows one more iteration than it has items.
-- Restarts and waits are counted even in iterations that are later redone or dropped.
-- Every pair is listed, with the most restarts first, and in the program's order if they tie.
-- If a store corrects several loads, the blame goes to the earliest reader, and to the first such
-  entry in its read buffer.
+
+### Waiting
 - A load waits for the store that corrected it last, but a correction never shortens a wait for the
   finish. A wait for a store has proved too short if an iteration runs that store and then corrects
   the load.
@@ -61,11 +50,23 @@
   that would have ended the shorter wait, and not at the end of that cycle.
 - Any other wait by that load, even one for a store, ends a row of waits that were longer than
   needed. Such waits change nothing once the load no longer waits for the finish.
+- After eight of them, the load waits for the store that its eighth wait was judged by, even if
+  another store has corrected it since that wait began.
 - If a load learns a new wait while it's held, it may wait, and be counted, a second time.
+
+### The report
+- The answer is the numbers that the program gives to `out`, in order.
+- The iteration that runs `exit` or `halt` counts as kept, so a loop that tests for its end first
+  shows one more iteration than it has items.
+- An overflow beyond an exit isn't counted among the iterations that "faulted".
+- Restarts and waits are counted even in iterations that are later redone or dropped.
+- Every pair is listed, with the most restarts first, and in the program's order if they tie.
+- If a store corrects several loads, the blame goes to the earliest reader, and to the first such
+  entry in its read buffer.
 - After a fault or `--max-cycles`, the answers so far are printed and `--dump` is written, but
   there's no speedup or list of pairs.
-- A run that `--max-cycles` stops doesn't warn of reads in iterations that were still speculative.
-  So its warnings can depend on the cores.
+
+### Files and streams
 - Writing to a pipe that its reader has closed, as with `| head -1`, ends the run quietly with 141,
   and `--dump` isn't written.
 - PROGRAM counts as standard input by any name, even as in `slp run p < p`, so that gets no warning
