@@ -1,15 +1,31 @@
 // Learns which loads should wait. It only affects speed: if it lets a load go too early, the read
 // buffer still catches that.
 import bitset { BitSet }
+import ./memory { Access }
 
 // A load is trusted again after this many waits in a row that made no difference to its value.
 const needless_wait_limit = 8
 
-// A load stops waiting for the finish after this many waits in a row that were longer than needed.
-const long_wait_limit = 8
+// A load takes the shorter wait after this many waits in a row for which it would have done.
+const shorter_wait_limit = 8
 
 // What every earlier iteration has to do, unless it has finished, before a load goes ahead.
 pub type Wait = for_store(Size) | for_finish
+
+// What a load would have got by waiting less. It's kept from when the load is held until it goes
+// on, and then `Predictor.judge_wait` compares it with what the load did get.
+pub data HeldLoad {
+  access: Access,
+  early_value: Int,  // what it would have got by not waiting at all
+  shorter_wait: ShorterWait,
+}
+
+// A load that's held for the finish could have waited for the store that corrected it last. That
+// shorter wait is followed alongside the real one, to see what value it would have given.
+pub type ShorterWait =
+  | absent  // the load is only held for a store as it is
+  | under_way(store_pc: Size)
+  | over(store_pc: Size, value: Int)
 
 type Habit = trusted | suspected | waits(Lesson)
 
@@ -17,7 +33,7 @@ data Lesson {
   wait: Wait,
   last_store: Size,            // the one that corrected the load last
   needless: Int = 0,           // the latest waits in a row that made no difference
-  too_long: Int = 0,           // the latest waits in a row that were longer than needed
+  shorter_would_do: Int = 0,   // the latest waits in a row whose shorter wait gave the same value
   too_short: List<Size> = [],  // stores that were waited for, and then followed by a correction
 }
 
@@ -31,10 +47,10 @@ pub fn Predictor.wait_for(self, load_pc: Size) -> Wait? {
   if @by_pc[load_pc] is :waits(lesson) { lesson.wait } else { none }
 }
 
-// If the load waits for the finish, returns the store that it might wait for instead.
-pub fn Predictor.alternative_for(self, load_pc: Size) -> Size? {
-  :waits(lesson) = @by_pc[load_pc] else return none
-  if lesson.wait == :for_finish { lesson.last_store } else { none }
+// Returns the shorter wait to follow, for a load that's being held now.
+pub fn Predictor.shorter_wait_for(self, load_pc: Size) -> ShorterWait {
+  :waits(lesson) = @by_pc[load_pc] else return :absent
+  if lesson.wait == :for_finish { :under_way(lesson.last_store) } else { :absent }
 }
 
 // Records that a store corrected a load, after its iteration had run the `earlier` stores. The
@@ -53,26 +69,30 @@ pub fn Predictor.note_restart(edit self, load_pc: Size, store_pc: Size, earlier:
 fn Lesson.revise(edit self, store_pc: Size, earlier: StoreHistory) {
   @last_store = store_pc
   @needless = 0
-  @too_long = 0
+  @shorter_would_do = 0
   :for_store(awaited) = @wait else return
   if earlier.has(awaited) { @too_short.push(awaited) }
   @wait = if @too_short.has(store_pc) { :for_finish } else { earlier.remedy_for(store_pc) }
 }
 
-// Records that a load has gone on after a wait. If that was longer than needed, `enough` is the
-// store that would have given it the same value.
-pub fn Predictor.note_wait(edit self, load_pc: Size, was_needed: Bool, enough: Size? = none) {
+// Learns from a load that was held, and has now gone on with this value.
+pub fn Predictor.judge_wait(edit self, load_pc: Size, held: HeldLoad, value: Int) {
   edit habit = @by_pc[load_pc]
   if edit habit is :waits(lesson) {
-    lesson.shorten(enough)
-    lesson.needless = if was_needed { 0 } else { lesson.needless + 1 }
+    match held.shorter_wait {
+      :over(store_pc, shorter_value) if shorter_value == value => lesson.favor_shorter(store_pc)
+      else => lesson.shorter_would_do = 0
+    }
+
+    lesson.needless = if held.early_value == value { lesson.needless + 1 } else { 0 }
     if lesson.needless >= needless_wait_limit { habit = :trusted }
   }
 }
 
-fn Lesson.shorten(edit self, enough: Size?) {
-  @too_long = if enough is none { 0 } else { @too_long + 1 }
-  if @wait == :for_finish and @too_long >= long_wait_limit and enough is some(store_pc) {
+// Counts a wait for the finish that gave the same value as waiting for this store would have.
+fn Lesson.favor_shorter(edit self, store_pc: Size) {
+  @shorter_would_do += 1
+  if @wait == :for_finish and @shorter_would_do >= shorter_wait_limit {
     @wait = :for_store(store_pc)
     @too_short.clear()
   }

@@ -13,7 +13,7 @@ import ./fault { Fault }
 import ./isa { Instruction, Register }
 import ./losses { Losses, Reading, Usage }
 import ./memory { Access, Memory, Width }
-import ./predictor { Predictor, StoreHistory, Wait }
+import ./predictor { HeldLoad, Predictor, ShorterWait, StoreHistory, Wait }
 import ./sequential { State, first_core, past_instruction, runs_join, with_register }
 import ./speculation { EarlyRead, Sizes, SpeculativeMemory }
 import ./statistics { Pair, Statistics }
@@ -58,13 +58,8 @@ data Iteration {
   hold: Hold? = none,
   has_finished: Bool = false,  // it has reached `next`, `exit` or `halt`
   work: Int = 0,  // the cycles of the instructions that it has run since it last started
-  early_value: Int? = none,  // what a load that's waiting would have read if it hadn't waited
-  trial: Trial? = none,
+  held_load: HeldLoad? = none,  // it outlasts the hold, until the load has its value
 }
-
-// Finds out whether a load that's held for the finish could have waited for this store instead.
-// `value` is what it would have got by that shorter wait, and is noted as soon as that's over.
-data Trial { store_pc: Size, access: Access, value: Int? = none }
 
 // Every iteration starts as a copy of `entry`, with its own number in `counter`.
 pub data Loop { entry: Core, counter: Register }
@@ -278,18 +273,11 @@ fn Processor.load(edit self, rank: Size, instruction: Instruction, width: Width)
   access = @memory.committed.locate(@at(rank).core.address(instruction), width)
   pc = @at(rank).core.pc
   if @predictor.wait_for(pc) is some(wait) and not @is_wait_over(rank, wait) {
-    @statistics.load_waits += 1
-    @at(rank).early_value = access.value_in(@memory.word_for(rank, access.word))
-    @at(rank).trial = @predictor.alternative_for(pc).map(store_pc => Trial { store_pc, access })
-    @note_trial_value(rank)
-    return @hold(rank, :load(wait))
+    return @hold_load(rank, access, wait)
   }
 
   value = @memory.load(rank, access, pc) else return @hold(rank, :buffer_full)
-  if @at(rank).early_value.take() is some(early_value) {
-    enough = if @at(rank).trial.take() is some(trial) { trial.store_giving(value) } else { none }
-    @predictor.note_wait(pc, was_needed: value != early_value, enough: enough)
-  }
+  if @at(rank).held_load.take() is some(held) { @predictor.judge_wait(pc, held, value) }
 
   @at(rank).core.set(instruction.d, value)
   proof runs_join(@program, @initial, @kept_cycles(), instruction.opcode.cycles)
@@ -359,6 +347,23 @@ fn Processor.store(edit self, rank: Size, instruction: Instruction, width: Width
   @complete(rank, instruction)
 }
 
+fn Processor.hold_load(edit self, rank: Size, access: Access, wait: Wait) {
+  @statistics.load_waits += 1
+  @at(rank).held_load = HeldLoad {
+    access,
+    early_value: @peek(rank, access),
+    shorter_wait: @predictor.shorter_wait_for(@at(rank).core.pc),
+  }
+
+  @follow_shorter_wait(rank)
+  @hold(rank, :load(wait))
+}
+
+// Returns what a load would get now, and records no read.
+fn Processor.peek(self, rank: Size, access: Access) -> Int {
+  access.value_in(@memory.word_for(rank, access.word))
+}
+
 fn Processor.is_wait_over(self, rank: Size, wait: Wait) -> Bool {
   // The nearest iteration is the likeliest to be behind.
   for earlier in reverse 0..rank {
@@ -376,24 +381,21 @@ fn Processor.release_loads_after(edit self, rank: Size) {
 
   for later in rank + 1..@in_flight() {
     if @at(later).hold is some(:load(wait)) {
-      @note_trial_value(later)
+      @follow_shorter_wait(later)
       if @is_wait_over(later, wait) { @at(later).release(@now + 1) }
     }
   }
 }
 
-fn Processor.note_trial_value(edit self, rank: Size) {
-  trial = @at(rank).trial else return
-  if trial.value is none and @is_wait_over(rank, :for_store(trial.store_pc)) {
-    value = trial.access.value_in(@memory.word_for(rank, trial.access.word))
-    @at(rank).trial = Trial { ..trial, value }
+// Notes a held load's value if its shorter wait has just ended. Call this whenever a wait could
+// end.
+fn Processor.follow_shorter_wait(edit self, rank: Size) {
+  if @at(rank).held_load is some(held)
+      and held.shorter_wait is :under_way(store_pc)
+      and @is_wait_over(rank, :for_store(store_pc)) {
+    shorter_wait = ShorterWait.over(store_pc, @peek(rank, held.access))
+    @at(rank).held_load = HeldLoad { ..held, shorter_wait }
   }
-}
-
-// Returns the store, if waiting for it would have given the load this value. No value is noted if
-// both waits ended together, as the load's iteration became the oldest.
-fn Trial.store_giving(self, value: Int) -> Size? {
-  if @value is none or @value == value { @store_pc } else { none }
 }
 
 fn Processor.restart(edit self, early: EarlyRead, store_pc: Size) {
@@ -461,6 +463,7 @@ fn Processor.retire_oldest(edit self, instruction: Instruction) {
   prove every rank in 1..@config.cores { @attempt(rank).is_faithful() }
 
   spec retired = self
+  @follow_shorter_wait(0)
   @at(0).release(done_at)
   @at(0).ready_at += words
   @release_loads_after(0)
