@@ -11,9 +11,10 @@ import ./change { Change }
 import ./core { Core }
 import ./fault { Fault }
 import ./isa { Instruction, Register }
-import ./losses { Losses, Reading, Usage }
+import ./iteration { Hold, Iteration, Loop }
+import ./losses { Losses, Reading }
 import ./memory { Access, Memory, Width }
-import ./predictor { HeldLoad, Predictor, ShorterWait, StoreHistory, Wait }
+import ./predictor { HeldLoad, Predictor, ShorterWait, Wait }
 import ./sequential { State, first_core, past_instruction, runs_join, with_register }
 import ./speculation { EarlyRead, Sizes, SpeculativeMemory }
 import ./statistics { Pair, Statistics }
@@ -47,23 +48,6 @@ pub type Ending = halted | faulted(pc: Int, Fault) | out_of_cycles
 // What a turn shows the outside world. Only `run` acts on it, so that claims on a turn cover it.
 type Event = prints(Int) | ends(Ending)
 
-// Why an iteration can't go on. Every hold ends when it becomes the oldest, and a load's may end
-// sooner.
-type Hold = cannot_undo | faulted | buffer_full | load(Wait)
-
-// An iteration in flight. Outside a loop, the program runs as the only one.
-data Iteration {
-  core: Core = Core {},
-  ready_at: Int = 0,
-  hold: Hold? = none,
-  has_finished: Bool = false,  // it has reached `next`, `exit` or `halt`
-  work: Int = 0,  // the cycles of the instructions that it has run since it last started
-  held_load: HeldLoad? = none,  // it outlasts the hold, until the load has its value
-}
-
-// Every iteration starts as a copy of `entry`, with its own number in `counter`.
-pub data Loop { entry: Core, counter: Register }
-
 pub type Processor {
   pub readonly memory: SpeculativeMemory,
   pub readonly statistics: Statistics = Statistics {},
@@ -74,8 +58,6 @@ pub type Processor {
   current_loop: Loop? = none,
   oldest: Size = 0,  // the number of the oldest iteration in flight
   ring: [Iteration; max_cores] = [Iteration {}; max_cores],
-  usages: [Usage; max_cores] = [Usage(); max_cores],                   // one for each of those
-  histories: [StoreHistory; max_cores] = [StoreHistory(); max_cores],  // likewise
   losses: Losses = Losses(),
   initial: ProofOnly<State>,                      // where a run in order begins
   answer: ProofOnly<List<Int>> = proof_only([]),  // what has been printed
@@ -134,7 +116,7 @@ pub fn Processor.run(edit self, print: fn(Int), warn: fn(Reading), tick: fn()) -
         invariant @can_take_turn(rank)
 
         event = @take_turn(rank)
-        if rank == 0 { @losses.judge(edit @usages[@slot(0)], warn) }
+        if rank == 0 { @losses.judge(edit @at(0).usage, warn) }
         match event {
           some(:prints(number)) => print(number)
           some(:ends(ending)) => return ending
@@ -181,10 +163,6 @@ fn Processor.slot(self, rank: Size) -> Size { (@oldest + rank) % max_cores }
 
 fn Processor.at(self, rank: Size) -> edit Iteration { @ring[@slot(rank)] }
 
-fn Processor.usage(self, rank: Size) -> edit Usage { @usages[@slot(rank)] }
-
-fn Processor.stores(self, rank: Size) -> edit StoreHistory { @histories[@slot(rank)] }
-
 fn Processor.take_turn(edit self, rank: Size) -> Event? {
   proved require @can_take_turn(rank)
   claim @has_taken_turn(old self, rank, result) and @now <= old @now
@@ -200,7 +178,7 @@ fn Processor.take_turn(edit self, rank: Size) -> Event? {
     if rank == 0 {
       // An instruction reads its registers even if it faults.
       pc = @at(0).core.pc
-      if @program.get(pc) is some(instruction) { @usage(0).note(instruction, pc) }
+      if @program.get(pc) is some(instruction) { @at(0).usage.note(instruction, pc) }
       return :ends(:faulted(pc, fault))
     }
 
@@ -315,7 +293,7 @@ fn Processor.store(edit self, rank: Size, instruction: Instruction, width: Width
   match @memory.store(rank, Write { word: access.word, change }) {
     :stored => {}
     :corrected(early) => {
-      @predictor.note_restart(early.load_pc, pc, @stores(rank))
+      @predictor.note_restart(early.load_pc, pc, @at(rank).stores)
       @restart(early, pc)
     }
     :full => return @hold(rank, :buffer_full)
@@ -340,9 +318,9 @@ fn Processor.store(edit self, rank: Size, instruction: Instruction, width: Width
   }
 
   // A store only restarts later iterations.
-  prove @usage(0) == (old self).usage(0) and @usage(rank) == (old self).usage(rank)
+  prove @at(0).usage == (old self).at(0).usage and @at(rank).usage == (old self).at(rank).usage
   prove @is_in_step_once_past(rank, instruction)
-  @stores(rank).add(pc)
+  @at(rank).stores.add(pc)
   @release_loads_after(rank)
   @complete(rank, instruction)
 }
@@ -367,17 +345,16 @@ fn Processor.peek(self, rank: Size, access: Access) -> Int {
 fn Processor.is_wait_over(self, rank: Size, wait: Wait) -> Bool {
   // The nearest iteration is the likeliest to be behind.
   for earlier in reverse 0..rank {
-    if not @satisfies(earlier, wait) { return false }
+    if not @at(earlier).satisfies(wait) { return false }
   }
 
   true
 }
 
 fn Processor.release_loads_after(edit self, rank: Size) {
-  claim identical(self, Processor { ..old self, ring: @ring }) and @at(0) == (old self).at(0)
-  claim every slot in 0..max_cores {
-    @ring[slot].core == (old @ring)[slot].core and @ring[slot].work == (old @ring)[slot].work
-  }
+  claim identical(self, Processor { ..old self, ring: @ring })
+  claim identical(@at(0), (old self).at(0))
+  claim every slot in 0..max_cores { @ring[slot].has_done_the_same((old @ring)[slot]) }
 
   for later in rank + 1..@in_flight() {
     if @at(later).hold is some(:load(wait)) {
@@ -495,47 +472,31 @@ fn Processor.keep_oldest_work(edit self, last: Instruction) -> Int {
 
 // Starts the iteration of this rank afresh, and all its successors.
 fn Processor.start_from(edit self, first_rank: Size, ready_at: Int) {
-  claim identical(self, Processor {
-    ..old self,
-    ring: @ring,
-    usages: @usages,
-    histories: @histories,
-  })
-
+  claim identical(self, Processor { ..old self, ring: @ring })
   claim every rank in 0..first_rank {
-    if rank < @config.cores {
-      @at(rank) == (old self).at(rank)
-        and @usage(rank) == (old self).usage(rank)
-        and identical(@stores(rank), (old self).stores(rank))
-    }
+    if rank < @config.cores { identical(@at(rank), (old self).at(rank)) }
   }
 
   claim every rank in first_rank..@config.cores {
-    @at(rank) == Iteration { core: @first_core_of(rank), ready_at }
-      and @usage(rank).is_clear()
-      and @stores(rank).is_clear()
+    @at(rank).has_just_started(@first_core_of(rank), ready_at)
   }
 
   for rank in first_rank..@config.cores { @start(rank, ready_at) }
 }
 
 fn Processor.start(edit self, rank: Size, ready_at: Int) {
-  Loop { entry, counter } = @current_loop else panic("iterations only start in a loop")
-  number = @oldest + rank
-  edit iteration = @at(rank)
-  iteration = Iteration { core: entry, ready_at }
-  iteration.core.set(counter, number)
-  @usage(rank).clear()
-  @stores(rank).clear()
+  marked = @current_loop else panic("iterations only start in a loop")
+  (slot, number) = (@slot(rank), @oldest + rank)
+  @ring[slot].start(marked, number, ready_at)
 }
 
 fn Processor.complete(edit self, rank: Size, instruction: Instruction) {
   proved require @is_in_step_once_past(rank, instruction)
   claim @is_in_step() and @at(rank).work > (old self).at(rank).work
-  claim rank == 0 or @usage(0) == (old self).usage(0)
-  claim identical(self, Processor { ..old self, ring: @ring, usages: @usages })
+  claim rank == 0 or @at(0).usage == (old self).at(0).usage
+  claim identical(self, Processor { ..old self, ring: @ring })
 
-  @usage(rank).note(instruction, @at(rank).core.pc)
+  @at(rank).usage.note(instruction, @at(rank).core.pc)
   @at(rank).core.pc += 1
   @at(rank).work += instruction.opcode.cycles
   proof if rank > 0 {
@@ -554,11 +515,11 @@ fn Processor.run_ahead(edit self, rank: Size, from_cycle: Int) {
     @at(rank).work > (old self).at(rank).work
   }
 
-  claim identical(self, Processor { ..old self, ring: @ring, usages: @usages })
+  claim identical(self, Processor { ..old self, ring: @ring })
 
   (slot, limit) = (@slot(rank), @run_ahead_limit(rank, from_cycle))
   edit iteration = @ring[slot]
-  cycles = iteration.core.run_private(@program, limit, edit @usages[slot])
+  cycles = iteration.core.run_private(@program, limit, edit iteration.usage)
   iteration.work += cycles
   iteration.ready_at = from_cycle + cycles
   proof runs_join(@program, @initial, (old self).kept_cycles(), cycles)
@@ -594,13 +555,4 @@ fn Processor.hold(edit self, rank: Size, reason: Hold) {
   if reason == :buffer_full { @statistics.buffer_waits += 1 }
   @at(rank).hold = reason
   @at(rank).ready_at = never_ready
-}
-
-fn Processor.satisfies(self, rank: Size, wait: Wait) -> Bool {
-  @at(rank).has_finished or (wait is :for_store(store_pc) and @stores(rank).has(store_pc))
-}
-
-// If the iteration is held, lets it try the same instruction again.
-fn Iteration.release(edit self, ready_at: Int) {
-  if @hold.take() is not none { @ready_at = ready_at }
 }

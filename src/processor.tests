@@ -2,6 +2,7 @@ import random
 import ./assembly { assemble }
 import ./cycle_model { Counts, Hardware }
 import ./in_order
+import ./predictor { StoreHistory }
 import ./random_programs { Updates }
 import ./statistics { Blame }
 

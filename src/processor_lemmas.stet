@@ -49,7 +49,7 @@ spec fn Processor.oldest_state(self) -> State {
     current_loop: @current_loop,
     iteration: @oldest,
     answer: @answer,
-    ledger: @usage(0).applied_to(@losses.ledger()),
+    ledger: @at(0).usage.applied_to(@losses.ledger()),
   }
 }
 
@@ -59,7 +59,7 @@ spec fn Processor.attempt(self, rank: Size) -> Attempt {
     memory_size: @memory.committed.size,
     start: @first_core_of(rank),
     core: @at(rank).core,
-    usage: @usage(rank),
+    usage: @at(rank).usage,
     work: @at(rank).work,
     reads: @memory.reads_of(rank),
     writes: @memory.writes_of(rank),
@@ -82,7 +82,7 @@ spec fn Processor.follows(self, before: Processor, rank: Size) -> Bool {
     } else {
       @memory.committed == before.memory.committed
         and @current_loop == before.current_loop
-        and @usage(0) == before.usage(0)
+        and @at(0).usage == before.at(0).usage
         and @losses.ledger() == before.losses.ledger()
     }
 }

@@ -2,9 +2,10 @@
 // claims, and is never built. Keep it apart from the code that it judges.
 import ./core { Core }
 import ./isa { Instruction, Opcode, Register }
+import ./iteration { Loop }
 import ./losses { Reading, RegisterSet, Usage, differing, only }
 import ./memory { Access, Width, access_at, access_fault }
-import ./processor { Ending, Loop }
+import ./processor { Ending }
 
 pub spec data State {
   core: Core,
