@@ -15,7 +15,7 @@ pub type Hold = cannot_undo | faulted | buffer_full | load(Wait)
 // Outside a loop, the program runs as the only iteration.
 pub data Iteration {
   core: Core = Core {},
-  ready_at: Int = 0,
+  ready_at: Int = 0,  // the cycle in which its next instruction begins
   hold: Hold? = none,
   has_finished: Bool = false,   // it has reached `next`, `exit` or `halt`
   work: Int = 0,                // the cycles of the instructions that it has run
@@ -53,6 +53,12 @@ pub spec fn Iteration.has_done_the_same(self, other: Iteration) -> Bool {
     and @work == other.work
     and @usage == other.usage
     and identical(@stores, other.stores)
+}
+
+// Counts the cycles of instructions that it has just run.
+pub fn Iteration.spend(edit self, cycles: Int) {
+  @work += cycles
+  @ready_at += cycles
 }
 
 // Whether a later iteration's load has no more need to wait for this one.

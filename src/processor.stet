@@ -54,7 +54,7 @@ pub type Processor {
   program: [Instruction],
   config: Config,
   predictor: Predictor,
-  now: Int = 0,
+  now: Int = 0,  // the cycle that's being emulated, which only `run` advances
   current_loop: Loop? = none,
   oldest: Size = 0,  // the number of the oldest iteration in flight
   ring: [Iteration; max_cores] = [Iteration {}; max_cores],
@@ -164,8 +164,8 @@ fn Processor.slot(self, rank: Size) -> Size { (@oldest + rank) % max_cores }
 fn Processor.at(self, rank: Size) -> edit Iteration { @ring[@slot(rank)] }
 
 fn Processor.take_turn(edit self, rank: Size) -> Event? {
-  proved require @can_take_turn(rank)
-  claim @has_taken_turn(old self, rank, result) and @now <= old @now
+  proved require @can_take_turn(rank) and @at(rank).ready_at <= @now
+  claim @has_taken_turn(old self, rank, result) and @now == old @now
 
   // An iteration that may yet be thrown away can't change memory, print, halt, fault or exit.
   claim if rank > 0 {
@@ -190,8 +190,8 @@ fn Processor.take_turn(edit self, rank: Size) -> Event? {
 }
 
 fn Processor.execute(edit self, rank: Size) -> Event? {
-  proved require @can_take_turn(rank)
-  claim if succeeds { @has_taken_turn(old self, rank, result) and @now <= old @now }
+  proved require @can_take_turn(rank) and @at(rank).ready_at <= @now
+  claim if succeeds { @has_taken_turn(old self, rank, result) and @now == old @now }
   claim if fails fault { @is_stopped_by(fault, old self, rank) }
 
   instruction = @program.get(@at(rank).core.pc) else fail Fault.no_instruction
@@ -235,7 +235,7 @@ fn Processor.execute(edit self, rank: Size) -> Event? {
       return :ends(:halted)
     }
     :div | :rem if @at(rank).core.value(instruction) == 0 => fail Fault.division_by_zero
-    else => @run_ahead(rank, @now)
+    else => @run_ahead(rank)
   }
 
   none
@@ -400,19 +400,14 @@ fn Processor.begin_loop(edit self, instruction: Instruction) {
 fn Processor.retire_and_replay(edit self, instruction: Instruction) {
   proved require @is_about_to_run(0, instruction) and instruction.opcode == :next
   proved require @in_flight() > 1 and @is_judged()
-  claim @follows(old self, 0) and @now <= old @now
+  claim @follows(old self, 0) and @now == old @now
 
-  spent = @at(1).work
+  // It's given back the cycles that it had spent. So it catches up, and faults, before anyone else
+  // has a turn, and its work doesn't count toward `max_cycles` twice.
   @memory.discard_speculation()
-  @start_from(1, @now + 1)
+  @start(1, @now - @at(1).work)
+  @start_from(2, @now + 1)
   @retire_oldest(instruction)
-
-  // It runs alone, in the cycles that it has already spent, so they don't count toward the limit
-  // twice.
-  spec retired = self
-  @now -= spent
-  @at(0).ready_at = @now
-  prove @oldest_state() == retired.oldest_state()
 }
 
 fn Processor.retire_oldest(edit self, instruction: Instruction) {
@@ -498,30 +493,29 @@ fn Processor.complete(edit self, rank: Size, instruction: Instruction) {
 
   @at(rank).usage.note(instruction, @at(rank).core.pc)
   @at(rank).core.pc += 1
-  @at(rank).work += instruction.opcode.cycles
+  @at(rank).spend(instruction.opcode.cycles)
   proof if rank > 0 {
     attempt.note_is_faithful((old self).attempt(rank).past(instruction), @attempt(rank))
   }
 
-  @run_ahead(rank, @now + instruction.opcode.cycles)
+  @run_ahead(rank)
 }
 
-fn Processor.run_ahead(edit self, rank: Size, from_cycle: Int) {
+fn Processor.run_ahead(edit self, rank: Size) {
   proved require rank < @in_flight() and @is_in_step()
   claim @is_in_step() and @at(rank).work >= (old self).at(rank).work
   claim if sequential.can_compute(@program, (old self).at(rank).core)
-      and @config.reaches(from_cycle)
-      and (rank == 0 or from_cycle == @now) {
+      and @config.reaches((old self).at(rank).ready_at)
+      and (rank == 0 or (old self).at(rank).ready_at <= @now) {
     @at(rank).work > (old self).at(rank).work
   }
 
   claim identical(self, Processor { ..old self, ring: @ring })
 
-  (slot, limit) = (@slot(rank), @run_ahead_limit(rank, from_cycle))
+  (slot, limit) = (@slot(rank), @run_ahead_limit(rank))
   edit iteration = @ring[slot]
   cycles = iteration.core.run_private(@program, limit, edit iteration.usage)
-  iteration.work += cycles
-  iteration.ready_at = from_cycle + cycles
+  iteration.spend(cycles)
   proof runs_join(@program, @initial, (old self).kept_cycles(), cycles)
   proof sequential.private_run_applies(
     @program,
@@ -537,10 +531,11 @@ fn Processor.run_ahead(edit self, rank: Size, from_cycle: Int) {
 
 // If a speculative iteration becomes the oldest, writing its buffer to memory puts off whatever it
 // has run ahead. An instruction that begins in this cycle can't be put off any more.
-fn Processor.run_ahead_limit(self, rank: Size, from_cycle: Int) -> u16 {
+fn Processor.run_ahead_limit(self, rank: Size) -> u16 {
+  from_cycle = @at(rank).ready_at
   delay = if rank == 0 { 0 } else { @config.write_buffer }
   limit = @config.run_ahead_from(from_cycle + delay)
-  if from_cycle == @now { max(limit, 1) } else { limit }
+  if from_cycle <= @now { max(limit, 1) } else { limit }
 }
 
 // How many instructions a core may run ahead. None begins after the last cycle, or it could warn of
