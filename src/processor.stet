@@ -529,21 +529,17 @@ fn Processor.run_ahead(edit self, rank: Size) {
   }
 }
 
-// If a speculative iteration becomes the oldest, writing its buffer to memory puts off whatever it
-// has run ahead. An instruction that begins in this cycle can't be put off any more.
+// How many instructions the iteration may run in this turn. Each has to be sure to begin before
+// `max_cycles`, or it could warn of a read that the run never reaches.
 fn Processor.run_ahead_limit(self, rank: Size) -> u16 {
-  from_cycle = @at(rank).ready_at
-  delay = if rank == 0 { 0 } else { @config.write_buffer }
-  limit = @config.run_ahead_from(from_cycle + delay)
-  if from_cycle <= @now { max(limit, 1) } else { limit }
-}
+  max_cycles = @config.max_cycles else return @config.run_ahead
 
-// How many instructions a core may run ahead. None begins after the last cycle, or it could warn of
-// a read that the run never reaches.
-fn Config.run_ahead_from(self, cycle: Int) -> u16 {
-  limit = @max_cycles else return @run_ahead
-  if cycle >= limit { return 0 }
-  u16(min((limit - cycle).ceil_div(isa.most_cycles), @run_ahead))
+  // When a speculative iteration becomes the oldest, writing its buffer to memory puts off any
+  // instruction that's still to begin. One that begins in this cycle is past being put off.
+  longest_delay = if rank == 0 { 0 } else { @config.write_buffer }
+  deadline = max(max_cycles - longest_delay, @now + 1)
+  cycles_left = max(deadline - @at(rank).ready_at, 0)
+  u16(min(cycles_left.ceil_div(isa.most_cycles), @config.run_ahead))
 }
 
 fn Processor.hold(edit self, rank: Size, reason: Hold) {
