@@ -3,7 +3,10 @@
 // In each cycle the iterations in flight take turns, oldest first. After its turn, a core runs
 // ahead through the instructions that no other core could notice, and then sleeps for the cycles
 // that they take. That gives the same timing as one instruction a turn, with far fewer turns.
-part processor_lemmas
+//
+// This file has the turns. Its parts have loads and stores, waiting, the start and end of
+// iterations, and why the result is that of a run in order.
+part processor_accesses, processor_waits, processor_loops, processor_lemmas
 
 import ./attempt { Attempt }
 import ./buffers { Write }
@@ -20,9 +23,6 @@ import ./speculation { EarlyRead, Sizes, SpeculativeMemory }
 import ./statistics { Pair, Statistics }
 
 const max_cores = 64
-
-// The cycles that it takes to send a core the loop's registers, at first and after a restart.
-const start_delay = 4
 
 // Even the slowest turns take only microseconds to emulate.
 const turns_per_tick = 1024
@@ -57,7 +57,7 @@ pub type Processor {
   now: Int = 0,  // the cycle that's being emulated, which only `run` advances
   current_loop: Loop? = none,
   oldest: Size = 0,  // the number of the oldest iteration in flight
-  ring: [Iteration; max_cores] = [Iteration {}; max_cores],
+  ring: [Iteration; max_cores] = [Iteration {}; max_cores],  // by number, wrapping around
   losses: Losses = Losses(),
   initial: ProofOnly<State>,                      // where a run in order begins
   answer: ProofOnly<List<Int>> = proof_only([]),  // what has been printed
@@ -161,6 +161,7 @@ fn Processor.in_flight(self) -> CoreCount {
 
 fn Processor.slot(self, rank: Size) -> Size { (@oldest + rank) % max_cores }
 
+// An iteration's rank is the number of earlier ones that are still in flight.
 fn Processor.at(self, rank: Size) -> edit Iteration { @ring[@slot(rank)] }
 
 fn Processor.take_turn(edit self, rank: Size) -> Event? {
@@ -241,250 +242,7 @@ fn Processor.execute(edit self, rank: Size) -> Event? {
   none
 }
 
-fn Processor.load(edit self, rank: Size, instruction: Instruction, width: Width) {
-  proved require @is_about_to_run(rank, instruction)
-  proved require instruction.opcode is :ld8 | :ld16 | :ld32 | :ld64
-    and sequential.width_of(instruction.opcode) == width
-  claim if succeeds { @follows(old self, rank) }
-  claim if fails fault { @is_stopped_by(fault, old self, rank) }
-
-  access = @memory.committed.locate(@at(rank).core.address(instruction), width)
-  pc = @at(rank).core.pc
-  if @predictor.wait_for(pc) is some(wait) and not @is_wait_over(rank, wait) {
-    return @hold_load(rank, access, wait)
-  }
-
-  value = @memory.load(rank, access, pc) else return @hold(rank, :buffer_full)
-  if @at(rank).held_load.take() is some(held) { @predictor.judge_wait(pc, held, value) }
-
-  @at(rank).core.set(instruction.d, value)
-  proof runs_join(@program, @initial, @kept_cycles(), instruction.opcode.cycles)
-  proof if rank > 0 {
-    attempt.load_is_faithful(
-      (old self).attempt(rank),
-      @attempt(rank).past(instruction),
-      instruction,
-      access,
-      value,
-    )
-  }
-
-  @complete(rank, instruction)
-}
-
-// Runs a store or an update.
-fn Processor.store(edit self, rank: Size, instruction: Instruction, width: Width) {
-  proved require @is_about_to_run(rank, instruction)
-  proved require sequential.is_store(instruction.opcode)
-    and sequential.width_of(instruction.opcode) == width
-  claim if succeeds { @follows(old self, rank) }
-  claim if fails fault { @is_stopped_by(fault, old self, rank) }
-
-  address = @at(rank).core.address(instruction)
-  access = @memory.committed.locate(address, width)
-  change = Change(instruction.opcode, access, @at(rank).core.registers[instruction.d])
-
-  // Only the oldest iteration knows the true total. The others are checked as they take its place.
-  if rank == 0 and not change.fits(@memory.committed.words[access.word]) {
-    fail Fault.overflow(address)
-  }
-
-  pc = @at(rank).core.pc
-  match @memory.store(rank, Write { word: access.word, change }) {
-    :stored => {}
-    :corrected(early) => {
-      @predictor.note_restart(early.load_pc, pc, @at(rank).stores)
-      @restart(early, pc)
-    }
-    :full => return @hold(rank, :buffer_full)
-  }
-
-  proof runs_join(@program, @initial, @kept_cycles(), instruction.opcode.cycles)
-  proof if rank > 0 {
-    attempt.store_is_faithful(
-      (old self).attempt(rank),
-      @attempt(rank).past(instruction),
-      instruction,
-      access,
-      change,
-    )
-  }
-
-  // Each of the other iterations is either untouched or restarted.
-  prove every other in 1..@in_flight() { other == rank or @attempt(other).is_faithful() } by {
-    prove other == rank
-      or @attempt(other) == (old self).attempt(other)
-      or @attempt(other).is_fresh()
-  }
-
-  // A store only restarts later iterations.
-  prove @at(0).usage == (old self).at(0).usage and @at(rank).usage == (old self).at(rank).usage
-  prove @is_in_step_once_past(rank, instruction)
-  @at(rank).stores.add(pc)
-  @release_loads_after(rank)
-  @complete(rank, instruction)
-}
-
-fn Processor.hold_load(edit self, rank: Size, access: Access, wait: Wait) {
-  @statistics.load_waits += 1
-  @at(rank).held_load = HeldLoad {
-    access,
-    early_value: @peek(rank, access),
-    shorter_wait: @predictor.shorter_wait_for(@at(rank).core.pc),
-  }
-
-  @follow_shorter_wait(rank)
-  @hold(rank, :load(wait))
-}
-
-// Returns what a load would get now, and records no read.
-fn Processor.peek(self, rank: Size, access: Access) -> Int {
-  access.value_in(@memory.word_for(rank, access.word))
-}
-
-fn Processor.is_wait_over(self, rank: Size, wait: Wait) -> Bool {
-  // The nearest iteration is the likeliest to be behind.
-  for earlier in reverse 0..rank {
-    if not @at(earlier).satisfies(wait) { return false }
-  }
-
-  true
-}
-
-fn Processor.release_loads_after(edit self, rank: Size) {
-  claim identical(self, Processor { ..old self, ring: @ring })
-  claim identical(@at(0), (old self).at(0))
-  claim every slot in 0..max_cores { @ring[slot].has_done_the_same((old @ring)[slot]) }
-
-  for later in rank + 1..@in_flight() {
-    if @at(later).hold is some(:load(wait)) {
-      @follow_shorter_wait(later)
-      if @is_wait_over(later, wait) { @at(later).release(@now + 1) }
-    }
-  }
-}
-
-// Notes a held load's value if its shorter wait has just ended. Call this whenever a wait could
-// end.
-fn Processor.follow_shorter_wait(edit self, rank: Size) {
-  if @at(rank).held_load is some(held)
-      and held.shorter_wait is :under_way(store_pc)
-      and @is_wait_over(rank, :for_store(store_pc)) {
-    shorter_wait = ShorterWait.over(store_pc, @peek(rank, held.access))
-    @at(rank).held_load = HeldLoad { ..held, shorter_wait }
-  }
-}
-
-fn Processor.restart(edit self, early: EarlyRead, store_pc: Size) {
-  @statistics.count_restart(Pair { load_pc: early.load_pc, store_pc }, @config.cores - early.rank)
-  @start_from(early.rank, @now + 1 + start_delay)
-}
-
-fn Processor.begin_loop(edit self, instruction: Instruction) {
-  proved require @is_about_to_run(0, instruction) and instruction.opcode == :begin_loop
-  proved require @current_loop is none and @is_judged()
-  claim @follows(old self, 0)
-
-  proof runs_join(@program, @initial, @kept_cycles(), 1)
-  done_at = @keep_oldest_work(instruction)
-  entry = Core { ..@at(0).core, pc: @at(0).core.pc + 1 }
-  @current_loop = Loop { entry, counter: instruction.d }
-  @losses.begin_iteration(instruction.d, changed: 0)
-  @oldest = 0
-  @start(0, done_at)
-  @start_from(1, done_at + start_delay)
-}
-
-// A write buffer shows that a sum overflows, but not at which instruction, or what had been written
-// by then. So the successor starts afresh as the oldest, and runs into the fault itself.
-fn Processor.retire_and_replay(edit self, instruction: Instruction) {
-  proved require @is_about_to_run(0, instruction) and instruction.opcode == :next
-  proved require @in_flight() > 1 and @is_judged()
-  claim @follows(old self, 0) and @now == old @now
-
-  // It's given back the cycles that it had spent. So it catches up, and faults, before anyone else
-  // has a turn, and its work doesn't count toward `max_cycles` twice.
-  @memory.discard_speculation()
-  @start(1, @now - @at(1).work)
-  @start_from(2, @now + 1)
-  @retire_oldest(instruction)
-}
-
-fn Processor.retire_oldest(edit self, instruction: Instruction) {
-  proved require @is_about_to_run(0, instruction) and instruction.opcode == :next
-  proved require @current_loop is not none and @is_judged()
-  proved require buffers.writes_fit(@memory.writes_of(1), @memory.committed.words)
-  claim @follows(old self, 0)
-
-  proof runs_join(@program, @initial, @kept_cycles(), 1)
-  done_at = @keep_oldest_work(instruction)
-  @statistics.kept_iterations += 1
-  Loop { entry, counter } = @current_loop else panic("iterations only start in a loop")
-  @losses.begin_iteration(counter, losses.differing(entry.registers, @at(0).core.registers))
-  @oldest += 1
-  @start(@config.cores - 1, done_at)
-
-  // The successor spends a cycle on each word that it moves from its buffer to memory.
-  words = @memory.retire_oldest()
-  proof if @config.cores > 1 {
-    successor_takes_over(old self, instruction, @memory.committed.words)
-  }
-
-  prove @state_in_order(@kept_cycles()) == @oldest_state()
-  prove every rank in 1..@config.cores - 1 { @attempt(rank) == (old self).attempt(rank + 1) }
-  prove every rank in 1..@config.cores { @attempt(rank).is_faithful() }
-
-  spec retired = self
-  @follow_shorter_wait(0)
-  @at(0).release(done_at)
-  @at(0).ready_at += words
-  @release_loads_after(0)
-
-  // Waking an iteration doesn't change what it has done.
-  prove every rank in 1..@config.cores { @attempt(rank) == retired.attempt(rank) }
-  prove @oldest_state() == retired.oldest_state()
-}
-
-// The oldest iteration carries on as the program, and the others are dropped.
-fn Processor.end_loop(edit self) {
-  claim @current_loop is none and @memory.committed == old @memory.committed
-
-  @statistics.kept_iterations += 1
-  for rank in 1..@config.cores {
-    @statistics.discarded_iterations += 1
-    if @at(rank).hold == :faulted { @statistics.hidden_faults += 1 }
-  }
-
-  @memory.discard_speculation()
-  @current_loop = none
-}
-
-// Counts the oldest iteration's work, which ends with this instruction, and returns when it ends.
-fn Processor.keep_oldest_work(edit self, last: Instruction) -> Int {
-  @statistics.in_order_cycles += @at(0).work + last.opcode.cycles
-  @now + last.opcode.cycles
-}
-
-// Starts the iteration of this rank afresh, and all its successors.
-fn Processor.start_from(edit self, first_rank: Size, ready_at: Int) {
-  claim identical(self, Processor { ..old self, ring: @ring })
-  claim every rank in 0..first_rank {
-    if rank < @config.cores { identical(@at(rank), (old self).at(rank)) }
-  }
-
-  claim every rank in first_rank..@config.cores {
-    @at(rank).has_just_started(@first_core_of(rank), ready_at)
-  }
-
-  for rank in first_rank..@config.cores { @start(rank, ready_at) }
-}
-
-fn Processor.start(edit self, rank: Size, ready_at: Int) {
-  marked = @current_loop else panic("iterations only start in a loop")
-  (slot, number) = (@slot(rank), @oldest + rank)
-  @ring[slot].start(marked, number, ready_at)
-}
-
+// Moves past an instruction that has been carried out, and runs ahead from there.
 fn Processor.complete(edit self, rank: Size, instruction: Instruction) {
   proved require @is_in_step_once_past(rank, instruction)
   claim @is_in_step() and @at(rank).work > (old self).at(rank).work
@@ -540,10 +298,4 @@ fn Processor.run_ahead_limit(self, rank: Size) -> u16 {
   deadline = max(max_cycles - longest_delay, @now + 1)
   cycles_left = max(deadline - @at(rank).ready_at, 0)
   u16(min(cycles_left.ceil_div(isa.most_cycles), @config.run_ahead))
-}
-
-fn Processor.hold(edit self, rank: Size, reason: Hold) {
-  if reason == :buffer_full { @statistics.buffer_waits += 1 }
-  @at(rank).hold = reason
-  @at(rank).ready_at = never_ready
 }
