@@ -62,9 +62,7 @@ pub fn Core.run_private(edit self, program: [Instruction], limit: u16, edit usag
         @set(instruction.d, next)
         next = value
       }
-      :ld8 | :ld16 | :ld32 | :ld64 | :st8 | :st16 | :st32 | :st64 | :stadd | :stmin | :stmax
-        | :staddc => break
-      :halt | :out | :begin_loop | :next | :exit => break
+      else => break
     }
 
     usage.note(instruction, pc)

@@ -10,6 +10,8 @@
 
 must not panic
 
+import ./memory { Width }
+
 pub const register_count = 16
 const magic = "SLP1"
 const instruction_size = 8
@@ -28,8 +30,11 @@ pub table Form | uses_d: Bool | uses_a: Bool | uses_b_and_constant: Bool | opera
   access       | true         | true         | true                      | "a register and an address in brackets"
 }
 
+// What an instruction does with memory. An update counts as a store.
+pub type Transfer = absent | load(Width) | store(Width)
+
 // The order is part of the format, so add new opcodes at the end.
-pub table Opcode | mnemonic: Str | form: Form | cycles: u8 {
+pub table Opcode | mnemonic: Str | form: Form | cycles: u8 | transfer: Transfer = :absent {
   halt           | "halt"        | :bare      | 1
   out            | "out"         | :value     | 1
   begin_loop     | "loop"        | :register  | 1
@@ -53,18 +58,18 @@ pub table Opcode | mnemonic: Str | form: Form | cycles: u8 {
   bge            | "bge"         | :branch    | 1
   jmp            | "jmp"         | :value     | 1
   call           | "call"        | :unary     | 1
-  ld8            | "ld8"         | :access    | 2
-  ld16           | "ld16"        | :access    | 2
-  ld32           | "ld32"        | :access    | 2
-  ld64           | "ld64"        | :access    | 2
-  st8            | "st8"         | :access    | 1
-  st16           | "st16"        | :access    | 1
-  st32           | "st32"        | :access    | 1
-  st64           | "st64"        | :access    | 1
-  stadd          | "stadd"       | :access    | 4
-  stmin          | "stmin"       | :access    | 4
-  stmax          | "stmax"       | :access    | 4
-  staddc         | "staddc"      | :access    | 4
+  ld8            | "ld8"         | :access    | 2          | :load(:one)
+  ld16           | "ld16"        | :access    | 2          | :load(:two)
+  ld32           | "ld32"        | :access    | 2          | :load(:four)
+  ld64           | "ld64"        | :access    | 2          | :load(:eight)
+  st8            | "st8"         | :access    | 1          | :store(:one)
+  st16           | "st16"        | :access    | 1          | :store(:two)
+  st32           | "st32"        | :access    | 1          | :store(:four)
+  st64           | "st64"        | :access    | 1          | :store(:eight)
+  stadd          | "stadd"       | :access    | 4          | :store(:eight)
+  stmin          | "stmin"       | :access    | 4          | :store(:eight)
+  stmax          | "stmax"       | :access    | 4          | :store(:eight)
+  staddc         | "staddc"      | :access    | 4          | :store(:eight)
 }
 
 // What the slowest instruction takes.

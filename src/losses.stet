@@ -83,8 +83,7 @@ pub inline fn Usage.note(edit self, instruction: Instruction, pc: Int) {
     return
   }
 
-  reads_d = opcode is :st8 | :st16 | :st32 | :st64 | :stadd | :stmin | :stmax | :staddc
-  stored = if reads_d { only(d) } else { 0 }
+  stored = if opcode.transfer is :store(_) { only(d) } else { 0 }
   registers = (only(a) | only(b) | stored) & ~@used
   prove registers == (reads_of(instruction) & ~@used)
   if registers != 0 { @add_first_read(Reading { pc, registers }) }

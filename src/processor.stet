@@ -197,15 +197,6 @@ fn Processor.execute(edit self, rank: Size) -> Event? {
 
   instruction = @program.get(@at(rank).core.pc) else fail Fault.no_instruction
   match instruction.opcode {
-    :ld8 => @load(rank, instruction, :one)
-    :ld16 => @load(rank, instruction, :two)
-    :ld32 => @load(rank, instruction, :four)
-    :ld64 => @load(rank, instruction, :eight)
-    :st8 => @store(rank, instruction, :one)
-    :st16 => @store(rank, instruction, :two)
-    :st32 => @store(rank, instruction, :four)
-    :st64 | :stadd | :stmin | :stmax | :staddc => @store(rank, instruction, :eight)
-
     // These can't be undone, so only the oldest iteration may do them.
     :next | :exit | :halt if rank > 0 => {
       @hold(rank, :cannot_undo)
@@ -236,7 +227,11 @@ fn Processor.execute(edit self, rank: Size) -> Event? {
       return :ends(:halted)
     }
     :div | :rem if @at(rank).core.value(instruction) == 0 => fail Fault.division_by_zero
-    else => @run_ahead(rank)
+    else => match instruction.opcode.transfer {
+      :load(width) => @load(rank, instruction, width)
+      :store(width) => @store(rank, instruction, width)
+      :absent => @run_ahead(rank)
+    }
   }
 
   none
