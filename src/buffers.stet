@@ -2,7 +2,7 @@
 //
 // Most searches would find nothing, so a buffer is only searched if its signature may hold the
 // word.
-import ./change { Change, no_change }
+import ./change { Change }
 import ./memory { Memory, Patch }
 import ./signature { Signature }
 
@@ -24,7 +24,7 @@ pub spec fn change_in(entries: [Write], word: Size) -> Change {
   if entries.find_where(entry => entry.word == word) is some(at) {
     entries[at].change
   } else {
-    no_change
+    :nothing
   }
 }
 
@@ -37,7 +37,7 @@ pub fn WriteBuffer.new(capacity: Size) -> WriteBuffer { WriteBuffer { capacity }
 pub fn WriteBuffer.change_of(self, word: Size) -> Change {
   claim result == change_in(@entries, word)
 
-  if @find(word) is some(at) { @entries[at].change } else { no_change }
+  if @find(word) is some(at) { @entries[at].change } else { :nothing }
 }
 
 // Returns false, and changes nothing, if there's no room, or the word's entry can't hold this too.
@@ -76,8 +76,8 @@ pub fn WriteBuffer.write_to(self, edit target: Memory) {
   }
 
   // Before the first entry is written, nothing has changed.
-  prove every word: Size { change_in(@entries[..0], word) == no_change }
-  prove every value: u64 { no_change.over(value) == value }
+  prove every word: Size { change_in(@entries[..0], word) == :nothing }
+  prove every value: u64 { Change.nothing.over(value) == value }
   for entry in @entries { target.write(entry.word, entry.change) }
 }
 

@@ -6,14 +6,14 @@ import ./sequential { overflows, word_after }
 
 pub type UpdateKind = add | min | max
 
+type PartOfWord = Patch where it.mask != whole_word
+
 pub type Change =
-  | store(Patch)
+  | nothing
+  | partial_store(PartOfWord)
+  | whole_store(starts: Span, u64)  // with the starting values that its checked additions allow
   | update(UpdateKind, Int)
   | checked_add(CheckedSum)
-  | checked_store(starts: Span, u64)  // a whole word, and what its checked additions still need
-
-// A store of no bytes.
-pub const no_change = Change.store(Patch {})
 
 // Returns what an instruction does, if it's a store or an update.
 pub fn Change.new(opcode: Opcode, access: Access, operand: Int) -> Change {
@@ -27,26 +27,33 @@ pub fn Change.new(opcode: Opcode, access: Access, operand: Int) -> Change {
     :stmin => :update(:min, operand)
     :stmax => :update(:max, operand)
     :staddc => :checked_add(CheckedSum(operand))
-    else => :store(access.patch_for(operand))
+    else => Change.store(access.patch_for(operand))
   }
+}
+
+pub fn Change.store(patch: Patch) -> Change {
+  if patch.mask == whole_word { :whole_store(full_span, patch.bits) } else { :partial_store(patch) }
 }
 
 // Returns the word after this change. A checked sum wraps here, and it's `fits` that checks it.
 pub fn Change.over(self, word: u64) -> u64 {
   match self {
-    :store(patch) => patch.over(word)
+    :nothing => word
+    :partial_store(patch) => patch.over(word)
+    :whole_store(_, stored) => stored
     :update(kind, operand) => u64.wrap(kind.combine(Int.wrap(word), operand))
     :checked_add(sum) => sum.over(word)
-    :checked_store(_, stored) => stored
   }
 }
 
 // Whether this change can be made to the word without any checked sum overflowing.
-pub fn Change.fits(self, word: u64) -> Bool {
+pub fn Change.fits(self, word: u64) -> Bool { @starts().has(word) }
+
+fn Change.starts(self) -> Span {
   match self {
-    :store(_) | :update(_, _) => true
-    :checked_add(sum) => sum.starts.has(word)
-    :checked_store(starts, _) => starts.has(word)
+    :nothing | :partial_store(_) | :update(_, _) => full_span
+    :whole_store(starts, _) => starts
+    :checked_add(sum) => sum.starts
   }
 }
 
@@ -63,26 +70,25 @@ pub fn Change.followed_by(self, newer: Change) -> Change? {
   }
 
   match (self, newer) {
-    (:store(patch), _) if patch.mask == 0 => newer
-    (:store(first), :store(second)) => :store(first.followed_by(second))
-    (:store(patch), :update(_, _)) if patch.mask == whole_word =>
-      :store(Patch { mask: whole_word, bits: newer.over(patch.bits) })
-    (:update(_, _), :store(patch)) if patch.mask == whole_word => newer
+    (:nothing, _) => newer
+
+    // Stores share an entry, and so do any number of updates of one kind.
+    (:partial_store(first), :partial_store(second)) => Change.store(first.followed_by(second))
     (:update(kind, first), :update(other, second)) if kind == other =>
       :update(kind, kind.combine(first, second))
     (:checked_add(first), :checked_add(second)) => :checked_add(first.followed_by(second))
-    (:checked_add(sum), :store(patch)) if patch.mask == whole_word =>
-      :checked_store(sum.starts, patch.bits)
-    (:store(patch), :checked_add(_)) if patch.mask == whole_word =>
-      newer.after_storing(patch.bits, full_span)
-    (:checked_store(starts, stored), _) => newer.after_storing(stored, starts)
+
+    // Once all eight bytes are stored, anything just changes what was stored. If it overflows that,
+    // it does so whatever the word started with.
+    (:whole_store(starts, stored), _) =>
+      :whole_store(if newer.fits(stored) { starts } else { empty_span }, newer.over(stored))
+
+    // `st64`, which allows any start, replaces whatever came before it, apart from the check.
+    (_, :whole_store(starts, stored)) if starts == full_span => :whole_store(@starts(), stored)
+
+    // An entry can't hold any other mix.
     else => none
   }
-}
-
-// If this change overflows what was stored, it does so whatever the word started with.
-fn Change.after_storing(self, stored: u64, starts: Span) -> Change {
-  :checked_store(if @fits(stored) { starts } else { empty_span }, @over(stored))
 }
 
 // Returns the part of the inherited word that a load of these bits counts as reading, after its own
@@ -94,9 +100,10 @@ pub fn Change.seen_through(self, mask: u64, inherited: u64) -> Patch {
   }
 
   match self {
-    :store(patch) => Patch { mask, bits: inherited }.outside(patch)
+    :nothing => Patch { mask, bits: inherited }
+    :partial_store(patch) => Patch { mask, bits: inherited }.outside(patch)
+    :whole_store(_, _) => Patch {}
     :update(_, _) | :checked_add(_) => Patch { mask: whole_word, bits: inherited }
-    :checked_store(_, _) => Patch {}
   }
 }
 

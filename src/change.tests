@@ -2,10 +2,10 @@ const most = u64(Int.max_value())
 
 fn checked(amount: Int) -> Change { :checked_add(CheckedSum(amount)) }
 
-fn storing(bits: u64, mask: u64 = whole_word) -> Change { :store(Patch { mask, bits }) }
+fn storing(bits: u64, mask: u64 = whole_word) -> Change { Change.store(Patch { mask, bits }) }
 
 fn entry_for(changes: [Change]) -> Change? {
-  var entry = no_change
+  var entry = Change.nothing
   for change in changes { entry = try entry.followed_by(change) }
   entry
 }

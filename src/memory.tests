@@ -14,7 +14,7 @@ test "memory acts as a plain list of bytes" (data: List<u8>, stores: List<Store>
       expected = concat([model[address..address + size], [u8(0); 8]]).load_le64(0)
       expect access.value_in(memory.words[access.word]) == Int.wrap(expected)
 
-      memory.write(access.word, :store(access.patch_for(value)))
+      memory.write(access.word, Change.store(access.patch_for(value)))
       for i in 0..size { model[address + i] = u8.wrap(value >> (8 * i)) }
     }
 

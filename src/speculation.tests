@@ -26,7 +26,7 @@ fn SpeculativeMemory.put(
   width: Width = :one,
 ) -> StoreResult {
   access = @committed.locate(address, width)
-  @store(rank, Write { word: access.word, change: :store(access.patch_for(value)) })
+  @store(rank, Write { word: access.word, change: Change.store(access.patch_for(value)) })
 }
 
 fn SpeculativeMemory.update(edit self, rank: Size, kind: UpdateKind, operand: Int) -> StoreResult {
