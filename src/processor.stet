@@ -109,26 +109,22 @@ pub fn Processor.run(edit self, print: fn(Int), warn: fn(Reading), tick: fn()) -
 
     // A turn only wakes or restarts later iterations, so one pass also finds the next busy cycle.
     var next_cycle = never_ready, rank: Size = 0
-    while rank < @in_flight() {
-      // If the oldest retires, another takes its rank, and may be ready too.
-      while @at(rank).ready_at <= @now {
-        // Any turn keeps this, so the result doesn't depend on the timing.
-        invariant @can_take_turn(rank)
+    while @find_ready(rank, edit next_cycle) is some(ready) {
+      // Any turn keeps this, so the result doesn't depend on the timing.
+      invariant @is_in_step() and @is_judged() and @config.reaches(@now)
 
-        event = @take_turn(rank)
-        if rank == 0 { @losses.judge(edit @at(0).usage, warn) }
-        match event {
-          some(:prints(number)) => print(number)
-          some(:ends(ending)) => return ending
-          none => {}
-        }
-
-        turns += 1
-        if turns % turns_per_tick == 0 { tick() }
+      // The search goes on from the same rank, since if the oldest retires, another takes its rank.
+      rank = ready
+      event = @take_turn(rank)
+      if rank == 0 { @losses.judge(edit @at(0).usage, warn) }
+      match event {
+        some(:prints(number)) => print(number)
+        some(:ends(ending)) => return ending
+        none => {}
       }
 
-      next_cycle = min(next_cycle, @at(rank).ready_at)
-      rank += 1
+      turns += 1
+      if turns % turns_per_tick == 0 { tick() }
     }
 
     if next_cycle == never_ready { panic("the oldest iteration is never held") }
@@ -163,6 +159,17 @@ fn Processor.slot(self, rank: Size) -> Size { (@oldest + rank) % max_cores }
 
 // An iteration's rank is the number of earlier ones that are still in flight.
 fn Processor.at(self, rank: Size) -> edit Iteration { @ring[@slot(rank)] }
+
+// Returns the first rank from this one on that's ready for a turn. It lowers `next_cycle` to when
+// any that it passes will be ready.
+fn Processor.find_ready(self, first_rank: Size, edit next_cycle: Int) -> Size? {
+  for rank in first_rank..@in_flight() {
+    if @at(rank).ready_at <= @now { return rank }
+    next_cycle = min(next_cycle, @at(rank).ready_at)
+  }
+
+  none
+}
 
 fn Processor.take_turn(edit self, rank: Size) -> Event? {
   proved require @can_take_turn(rank) and @at(rank).ready_at <= @now

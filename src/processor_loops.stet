@@ -19,7 +19,8 @@ fn Processor.begin_loop(edit self, instruction: Instruction) {
   @start_from(1, done_at + start_delay)
 }
 
-fn Processor.retire_oldest(edit self, instruction: Instruction) {
+// `simd` speeds up comparing and copying the registers, which every iteration does here.
+simd fn Processor.retire_oldest(edit self, instruction: Instruction) {
   proved require @is_about_to_run(0, instruction) and instruction.opcode == :next
   proved require @current_loop is not none and @is_judged()
   proved require buffers.writes_fit(@memory.writes_of(1), @memory.committed.words)
