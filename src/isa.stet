@@ -10,8 +10,6 @@
 
 must not panic
 
-import ./memory { Width }
-
 pub const register_count = 16
 const magic = "SLP1"
 const instruction_size = 8
@@ -28,6 +26,14 @@ pub table Form | uses_d: Bool | uses_a: Bool | uses_b_and_constant: Bool | opera
   binary       | true         | true         | true                      | "two registers and a value"
   branch       | false        | true         | true                      | "two registers and a target"
   access       | true         | true         | true                      | "a register and an address in brackets"
+}
+
+// How many bytes a load or a store touches.
+pub table Width | size: u8 | mask: u64 {
+  one           | 1        | 0xff
+  two           | 2        | 0xffff
+  four          | 4        | 0xffff_ffff
+  eight         | 8        | 0xffff_ffff_ffff_ffff
 }
 
 // What an instruction does with memory. An update counts as a store.

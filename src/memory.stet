@@ -2,16 +2,10 @@
 // access is aligned, so it touches only one word.
 import ./change { Change }
 import ./fault { Fault }
+import ./isa { Width }
 
 pub const word_size = 8
 pub const whole_word = Width.eight.mask
-
-pub table Width | size: u8 | mask: u64 {
-  one           | 1        | 0xff
-  two           | 2        | 0xffff
-  four          | 4        | 0xffff_ffff
-  eight         | 8        | 0xffff_ffff_ffff_ffff
-}
 
 // Part of a word's value. Only the bits that are in the mask mean anything.
 pub data Patch { mask: u64 = 0, bits: u64 = 0 }

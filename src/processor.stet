@@ -13,10 +13,10 @@ import ./buffers { Write }
 import ./change { Change }
 import ./core { Core }
 import ./fault { Fault }
-import ./isa { Instruction, Register }
+import ./isa { Instruction, Width }
 import ./iteration { Hold, Iteration, Loop }
 import ./losses { Losses, Reading }
-import ./memory { Access, Memory, Width }
+import ./memory { Access, Memory }
 import ./predictor { HeldLoad, Predictor, ShorterWait, Wait }
 import ./sequential { State, first_core, past_instruction, runs_join, with_register }
 import ./speculation { EarlyRead, Sizes, SpeculativeMemory }

@@ -1,10 +1,10 @@
 // What it means to run a program in order, on one core that has no buffers. This is only for
 // claims, and is never built. Keep it apart from the code that it judges.
 import ./core { Core }
-import ./isa { Instruction, Opcode, Register }
+import ./isa { Instruction, Opcode, Register, Width }
 import ./iteration { Loop }
 import ./losses { Reading, RegisterSet, Usage, differing, only }
-import ./memory { Access, Width, access_at, access_fault }
+import ./memory { Access, access_at, access_fault }
 import ./processor { Ending }
 
 pub spec data State {

@@ -2,7 +2,7 @@ import random
 import ./change { Change, UpdateKind }
 import ./checked_sum { CheckedSum }
 import ./in_order
-import ./memory { Width }
+import ./isa { Width }
 
 fn four_cores(buffer_size: Size = 64) -> SpeculativeMemory {
   SpeculativeMemory(Memory(16, []), Sizes { cores: 4, reads: buffer_size, writes: buffer_size })
