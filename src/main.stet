@@ -1,20 +1,15 @@
 // The command line: reads the arguments and files, and prints the results.
 import cli
 import io
-import system
 import ./assembly
+import ./failure { Exit, Failure, bad_input, complain }
 import ./isa
 import ./losses { Reading }
+import ./output { Output, finish_printing }
 import ./processor { BufferSize, Config, CoreCount, DataAddress, Ending, Processor }
 import ./report
 
 const defaults = Config {}
-
-// Each answer has to be written within a second, but a write for each would be slow.
-const flush_interval = 100ms
-
-// A report with more pairs than this may take about that long to lay out.
-const many_pairs = 10_000
 
 // A dump to one of these is added to the stream, and replaces nothing.
 const stream_names: List<Text> = [
@@ -44,19 +39,6 @@ data AsmOptions {
 Command is cli.Cli
 RunOptions is cli.Cli { program as "PROGRAM", data as "DATA" }
 AsmOptions is cli.Cli { output as "-o PROGRAM" }
-
-table Exit     | code: u8 {
-  done         | 0
-  did_not_halt | 1
-  bad_input    | 2
-  lost_output  | 3
-}
-
-data Failure { exit: Exit, message: Text }
-
-fn complain(message: Str) { Log.line("slp: {system.unquoted_line(message)}") }
-
-fn bad_input(take message: Text) -> Failure { Failure { exit: :bad_input, message } }
 
 // The input is standard input if it has no path, and that may have been redirected from a file.
 fn refuse_to_overwrite(output: cli.File, input: Path?) {
@@ -94,23 +76,6 @@ fn is_redirected_to(stream: Path, file: cli.File) -> Bool {
 fn save(file: cli.File, bytes: [u8]) {
   io.save_or_print(file.path(), add => add(bytes)) catch e {
     fail Failure { exit: :lost_output, message: "{e}" }
-  }
-}
-
-// If this fails, so will `finish_printing`.
-fn flush() { _ = Stdout.flush() }
-
-fn flush_if_due(edit flushed_at: MonotonicTime) {
-  now = Clock.monotonic()
-  if now - flushed_at < flush_interval { return }
-  flush()
-  flushed_at = now
-}
-
-// Printing can't fail, so this is where any of it that was lost comes to light.
-fn finish_printing() {
-  if Stdout.flush() is :failed(_) {
-    fail Failure { exit: :lost_output, message: "standard output couldn't be written" }
   }
 }
 
@@ -162,21 +127,22 @@ fn run_program(options: RunOptions) -> Exit {
     complain("warning: standard input isn't read, since no DATA was given; use - to read it")
   }
 
-  var flushed_at = Clock.monotonic()
+  var output = Output()
   ending = machine.run(
     number => Console.print("answer      {number}"),
     reading => warn(reading, program),
-    () => flush_if_due(edit flushed_at),
+    () => output.prepare_for(:more_turns),
   )
 
-  // The last answers don't wait for a long report. They do go out with a short one, or `| head -1`
-  // could close the pipe in between.
-  if machine.statistics.blame.size > many_pairs { flush() }
+  output.prepare_for(:report(machine.statistics.blame.size))
+  show_ending(ending, machine, program, options.cores)
 
   // The dump comes last, so that if it fails, the rest has already been said.
-  show_ending(ending, machine, program, options.cores)
-  flush()  // A large dump takes seconds to prepare.
-  if options.dump is some(dump) { save(dump, machine.memory.committed.bytes()) }
+  if options.dump is some(dump) {
+    output.prepare_for(:dump)
+    save(dump, machine.memory.committed.bytes())
+  }
+
   finish_printing()
   if ending == :halted { :done } else { :did_not_halt }
 }
