@@ -10,6 +10,41 @@ fn refusal(message: Str) -> CommandResult {
   CommandResult { exit_code: 2, stderr: "slp: {message}\n" }
 }
 
+// What a run that halts should print. Its program has one loop, so every core but one ends up
+// beyond the exit.
+data Report {
+  answer: List<Int>,
+  speedup: Text,
+  cores: Int = 4,
+  cycles: Int,
+  in_order: Int,
+  kept: Int,
+  faulted: Int = 0,
+  load_waits: Int = 0,
+  buffer_waits: Int = 0,
+  pairs: List<(Int, Int, Text, Text)> = [],  // the restarts, those redone, the load and the store
+}
+
+fn Report.text(self) -> Text {
+  var lines: List<Text> = @answer.map(number => "answer      {number}")
+  lines.extend([
+    "speedup     {@speedup} on {@cores} cores",
+    "cycles      {@cycles}, against {@in_order} in order",
+    "iterations  {@kept} kept, {@cores - 1} beyond an exit ({@faulted} of them faulted)",
+    "waits       {@load_waits} by loads that learned to, {@buffer_waits} for a full buffer",
+    "restarts    {@pairs.sum(pair => pair.0)}",
+  ])
+
+  if @pairs.map(pair => pair.2.size).max() is some(width) {
+    lines.extend(["", "restarts  redone  {"early load".pad_end(width)}  correcting store"])
+    for (restarts, redone, load, store) in @pairs {
+      lines.push("{"{restarts}".pad_end(10)}{"{redone}".pad_end(8)}{load.pad_end(width)}  {store}")
+    }
+  }
+
+  lines.join("\n") + "\n"
+}
+
 test "asm writes the program's bytes" with scenarios {
   with_tool(() => {
     write_file("p.s", "out 7")
@@ -77,9 +112,9 @@ test "run names the pair that caused restarts, and dumps the final memory" with 
   })
 }
 
-// Whether the second iteration overflows a buffer when it accesses this many words. The first is
-// slow enough to leave it the time.
-fn overflows(mnemonic: Str, words: Int, options: Str) -> Bool {
+// Whether the second iteration runs out of room in a buffer when it accesses this many words. The
+// first is slow enough to leave it the time.
+fn fills_buffer(mnemonic: Str, words: Int, options: Str) -> Bool {
   accesses = List.filled_by(words, word => "{mnemonic} r4, [{8 * word}]\n").join("")
   delay = "div r4, r4, 1\n".repeat(words)
   source = "loop r3\nbeq r3, r0, first\n{accesses}next\nfirst: {delay}halt"
@@ -98,8 +133,8 @@ test "each buffer has room for exactly the entries that its own option gives it"
     ("--read-buffer 256 --write-buffer 1", 256, 1),
   )
   with_tool(() => {
-    expect not overflows("ld64", reads, options) and overflows("ld64", reads + 1, options)
-    expect not overflows("st64", writes, options) and overflows("st64", writes + 1, options)
+    expect not fills_buffer("ld64", reads, options) and fills_buffer("ld64", reads + 1, options)
+    expect not fills_buffer("st64", writes, options) and fills_buffer("st64", writes + 1, options)
   })
 }
 
@@ -152,15 +187,7 @@ fn warning(register: Int, instruction: Str) -> Text {
 
 test "a total that's kept in a register gets a warning" with scenarios {
   source = "mov r15, 10\nloop r3\nbge r3, r15, done\nadd r5, r5, r3\nnext\ndone: exit\nout r5\nhalt"
-  stdout = """
-    answer      0
-    speedup     2.00x on 4 cores
-    cycles      18, against 36 in order
-    iterations  11 kept, 3 beyond an exit (0 of them faulted)
-    waits       0 by loads that learned to, 0 for a full buffer
-    restarts    0
-
-    """
+  stdout = Report { answer: [0], speedup: "2.00x", cycles: 18, in_order: 36, kept: 11 }.text()
   with_program(source, () => {
     expect run_command("run p --cores 4")
       == CommandResult { stdout, stderr: warning(5, "3: add r5, r5, r3") }
@@ -218,15 +245,8 @@ test "a flag that one iteration sets is still lost after the exit" with scenario
       out r6
       halt
     """
-  stdout = """
-    answer      0
-    speedup     2.21x on 8 cores
-    cycles      19, against 42 in order
-    iterations  8 kept, 7 beyond an exit (0 of them faulted)
-    waits       0 by loads that learned to, 0 for a full buffer
-    restarts    0
-
-    """
+  stdout =
+    Report { answer: [0], speedup: "2.21x", cores: 8, cycles: 19, in_order: 42, kept: 8 }.text()
   with_program(source, () => {
     expect run_command("run p - --cores 8", input: "ab,cdef")
       == CommandResult { stdout, stderr: warning(6, "8: out r6") }
@@ -271,18 +291,15 @@ test "counters, temporaries, unchanged values and work beyond the exit get none"
       out r8
       halt
     """
-  stdout = """
-    answer      5
-    answer      10
-    answer      15
-    answer      5
-    speedup     1.96x on 8 cores
-    cycles      24, against 47 in order
-    iterations  4 kept, 7 beyond an exit (0 of them faulted)
-    waits       0 by loads that learned to, 0 for a full buffer
-    restarts    0
+  stdout = Report {
+    answer: [5, 10, 15, 5],
+    speedup: "1.96x",
+    cores: 8,
+    cycles: 24,
+    in_order: 47,
+    kept: 4,
+  }.text()
 
-    """
   with_program(source, () => {
     expect run_command("run p --cores 8") == CommandResult { stdout }
   })
@@ -314,17 +331,14 @@ const three_totals = """
   """
 
 test "updates need no room in the read buffer, and restart nobody" with scenarios {
-  stdout = """
-    answer      -345
-    answer      -68
-    answer      22
-    speedup     3.51x on 4 cores
-    cycles      251, against 880 in order
-    iterations  13 kept, 3 beyond an exit (0 of them faulted)
-    waits       0 by loads that learned to, 0 for a full buffer
-    restarts    0
+  stdout = Report {
+    answer: [-345, -68, 22],
+    speedup: "3.51x",
+    cycles: 251,
+    in_order: 880,
+    kept: 13,
+  }.text()
 
-    """
   with_program(three_totals, () => {
     input = "the quick brown fox jumps over a lazy dog again."
     expect run_command("run p - --cores 4 --read-buffer 1 --write-buffer 3", input: input)
@@ -333,17 +347,15 @@ test "updates need no room in the read buffer, and restart nobody" with scenario
 }
 
 test "each word that's updated needs an entry in the write buffer" with scenarios {
-  stdout = """
-    answer      -345
-    answer      -68
-    answer      22
-    speedup     1.18x on 4 cores
-    cycles      746, against 880 in order
-    iterations  13 kept, 3 beyond an exit (0 of them faulted)
-    waits       0 by loads that learned to, 11 for a full buffer
-    restarts    0
+  stdout = Report {
+    answer: [-345, -68, 22],
+    speedup: "1.18x",
+    cycles: 746,
+    in_order: 880,
+    kept: 13,
+    buffer_waits: 11,
+  }.text()
 
-    """
   with_program(three_totals, () => {
     input = "the quick brown fox jumps over a lazy dog again."
     expect run_command("run p - --cores 4 --read-buffer 1 --write-buffer 2", input: input)
@@ -372,20 +384,19 @@ const running_totals = """
   """
 
 test "an update is blamed, and waited for, as a store is" with scenarios {
-  stdout = """
-    answer      1971
-    answer      22395
-    speedup     2.06x on 4 cores
-    cycles      325, against 670 in order
-    iterations  21 kept, 3 beyond an exit (0 of them faulted)
-    waits       12 by loads that learned to, 0 for a full buffer
-    restarts    3
+  stdout = Report {
+    answer: [1971, 22395],
+    speedup: "2.06x",
+    cycles: 325,
+    in_order: 670,
+    kept: 21,
+    load_waits: 12,
+    pairs: [
+      (2, 6, "3: ld8 r6, [8]", "5: stmax r4, [8]"),
+      (1, 3, "7: ld64 r5, [0]", "6: stadd r4, [0]"),
+    ],
+  }.text()
 
-    restarts  redone  early load       correcting store
-    2         6       3: ld8 r6, [8]   5: stmax r4, [8]
-    1         3       7: ld64 r5, [0]  6: stadd r4, [0]
-
-    """
   with_program(running_totals, () => {
     input = "abcdaaaaaaaaaaaaaaaz"
     expect run_command("run p - --cores 4", input: input) == CommandResult { stdout }
@@ -420,18 +431,15 @@ const mixed_writes = """
   """
 
 test "a mix that an entry can't hold counts as a full buffer" with scenarios {
-  stdout = """
-    answer      58
-    answer      968
-    answer      144
-    answer      106
-    speedup     1.88x on 4 cores
-    cycles      78, against 147 in order
-    iterations  5 kept, 3 beyond an exit (0 of them faulted)
-    waits       0 by loads that learned to, 3 for a full buffer
-    restarts    0
+  stdout = Report {
+    answer: [58, 968, 144, 106],
+    speedup: "1.88x",
+    cycles: 78,
+    in_order: 147,
+    kept: 5,
+    buffer_waits: 3,
+  }.text()
 
-    """
   with_program(mixed_writes, () => {
     input = "0800\n11"
     expect run_command("run p - --cores 4", input: input) == CommandResult { stdout }
@@ -501,15 +509,14 @@ const sum_of_squares = """
   """
 
 test "a checked total needs one entry in the write buffer, and none for reads" with scenarios {
-  stdout = """
-    answer      7926243571711824048
-    speedup     2.98x on 4 cores
-    cycles      51, against 152 in order
-    iterations  13 kept, 3 beyond an exit (0 of them faulted)
-    waits       0 by loads that learned to, 0 for a full buffer
-    restarts    0
+  stdout = Report {
+    answer: [7926243571711824048],
+    speedup: "2.98x",
+    cycles: 51,
+    in_order: 152,
+    kept: 13,
+  }.text()
 
-    """
   with_program(sum_of_squares, () => {
     input = "000100200300400000010020030040000001002003004000"
     expect run_command("run p - --cores 4 --read-buffer 1 --write-buffer 1", input: input)
@@ -546,15 +553,15 @@ const checked_and_unchecked = """
   """
 
 test "checked additions share an entry with each other, but not with stadd" with scenarios {
-  stdout = """
-    answer      990
-    speedup     2.79x on 4 cores
-    cycles      56, against 156 in order
-    iterations  11 kept, 3 beyond an exit (0 of them faulted)
-    waits       0 by loads that learned to, 1 for a full buffer
-    restarts    0
+  stdout = Report {
+    answer: [990],
+    speedup: "2.79x",
+    cycles: 56,
+    in_order: 156,
+    kept: 11,
+    buffer_waits: 1,
+  }.text()
 
-    """
   with_program(checked_and_unchecked, () => {
     expect run_command("run p - --cores 4", input: "ab,cde,fgh") == CommandResult { stdout }
   })
@@ -581,18 +588,16 @@ const count_digits = """
   """
 
 test "one iteration that stores twice doesn't ruin the speedup" with scenarios {
-  stdout = """
-    answer      1001
-    speedup     3.80x on 4 cores
-    cycles      12103, against 46014 in order
-    iterations  1001 kept, 3 beyond an exit (0 of them faulted)
-    waits       13 by loads that learned to, 0 for a full buffer
-    restarts    3
+  stdout = Report {
+    answer: [1001],
+    speedup: "3.80x",
+    cycles: 12103,
+    in_order: 46014,
+    kept: 1001,
+    load_waits: 13,
+    pairs: [(3, 4, "4: ld64 r4, [0]", "6: st64 r4, [0]")],
+  }.text()
 
-    restarts  redone  early load       correcting store
-    3         4       4: ld64 r4, [0]  6: st64 r4, [0]
-
-    """
   with_program(count_digits, () => {
     input = "1".repeat(20) + "2" + "1".repeat(979)
     expect run_command("run p - --cores 4", input: input) == CommandResult { stdout }
@@ -600,18 +605,17 @@ test "one iteration that stores twice doesn't ruin the speedup" with scenarios {
 }
 
 test "a load goes back to the shorter wait after each odd iteration" with scenarios {
-  stdout = """
-    answer      186
-    speedup     2.88x on 8 cores
-    cycles      2886, against 8324 in order
-    iterations  181 kept, 7 beyond an exit (0 of them faulted)
-    waits       73 by loads that learned to, 0 for a full buffer
-    restarts    5
+  stdout = Report {
+    answer: [186],
+    speedup: "2.88x",
+    cores: 8,
+    cycles: 2886,
+    in_order: 8324,
+    kept: 181,
+    load_waits: 73,
+    pairs: [(5, 18, "4: ld64 r4, [0]", "6: st64 r4, [0]")],
+  }.text()
 
-    restarts  redone  early load       correcting store
-    5         18      4: ld64 r4, [0]  6: st64 r4, [0]
-
-    """
   with_program(count_digits, () => {
     input = ("1".repeat(20) + "3" + "1".repeat(39)).repeat(3)
     expect run_command("run p - --cores 8", input: input) == CommandResult { stdout }
@@ -619,18 +623,16 @@ test "a load goes back to the shorter wait after each odd iteration" with scenar
 }
 
 test "a load keeps waiting for the finish while it needs to" with scenarios {
-  stdout = """
-    answer      150
-    speedup     1.06x on 4 cores
-    cycles      3130, against 3308 in order
-    iterations  61 kept, 3 beyond an exit (0 of them faulted)
-    waits       59 by loads that learned to, 0 for a full buffer
-    restarts    2
+  stdout = Report {
+    answer: [150],
+    speedup: "1.06x",
+    cycles: 3130,
+    in_order: 3308,
+    kept: 61,
+    load_waits: 59,
+    pairs: [(2, 5, "4: ld64 r4, [0]", "6: st64 r4, [0]")],
+  }.text()
 
-    restarts  redone  early load       correcting store
-    2         5       4: ld64 r4, [0]  6: st64 r4, [0]
-
-    """
   with_program(count_digits, () => {
     expect run_command("run p - --cores 4", input: "23".repeat(30)) == CommandResult { stdout }
   })
