@@ -1,49 +1,13 @@
 import random
 import ./assembly { assemble }
-import ./cycle_model { Counts, Hardware }
+import ./cases {
+  Case, Run, add_to_total, after_losing, counted, counting_routines, run_source, set_most,
+  slow_work, small,
+}
 import ./in_order
 import ./predictor { StoreHistory }
 import ./random_programs { Updates }
 import ./statistics { Blame }
-
-data Run {
-  ending: Ending,
-  answer: List<Int>,
-  warnings: List<(Int, Int)>,  // each register, and where it was read
-  memory: List<u8>,
-  statistics: Statistics,
-}
-
-const small = Config { data_address: 32, max_cycles: 1_000_000 }
-
-fn run_source(source: Str, data: [u8] = [], config: Config = small) -> Run {
-  program = assemble(source)
-  var processor = Processor(program, data, config), answer = List<Int>()
-  var warnings = List<(Int, Int)>()
-  ending = processor.run(
-    number => answer.push(number),
-    reading => {
-      for register in losses.members(reading.registers) { warnings.push((register, reading.pc)) }
-    },
-    () => {},
-  )
-
-  Run {
-    ending,
-    answer,
-    warnings,
-    memory: processor.memory.committed.bytes(),
-    statistics: processor.statistics,
-  }
-}
-
-// Runs the body for each r3 below the count, and then prints the word at address 0.
-fn counted(count: Int, body: Str) -> Text {
-  "mov r15, {count}\nloop r3\nbge r3, r15, done\n{body}\nnext\ndone: exit\nld64 r4, [0]\nout r4\nhalt"
-}
-
-const set_most = "mov r9, -1\nshr r9, r9, 1"  // r9 is then the greatest total that fits
-const add_to_total = "ld64 r4, [0]\nadd r4, r4, r3+1\nst64 r4, [0]"
 
 test "independent iterations overlap, with timing worked by hand" {
   run = run_source(counted(2, "div r4, r3, 1\nst8 r4, [r3]"), config: Config { ..small, cores: 2 })
@@ -143,12 +107,6 @@ test "a real fault comes after all that's before it, and nothing that's after it
   expect run.answer == [0, 1] and run.memory[..5] == [9, 9, 9, 0, 0]
 }
 
-// The first iteration loses r4, r5 and r6, and is slow. The second goes straight to the code, at
-// instruction 7, and so begins it while it's speculative.
-fn after_losing(code: Str) -> Text {
-  "loop r3\nbne r3, r0, 7\nmov r4, 1\nmov r5, 1\nmov r6, 1\ndiv r7, r7, 1\nnext\n{code}\nhalt"
-}
-
 fn warnings_of(code: Str) -> List<(Int, Int)> {
   config = Config { ..small, max_cycles: 200 }
   warnings = run_source(after_losing(code), config: config).warnings
@@ -222,10 +180,6 @@ test "an iteration whose buffer is full goes on when it's the oldest" {
   expect run.answer == [55] and run.statistics.buffer_waits > 0
 }
 
-const slow_work = "div r5, r5, 1\ndiv r5, r5, 1\ndiv r5, r5, 1"
-
-fn Run.speedup(self) -> F64 { F64(@statistics.in_order_cycles) / F64(@statistics.cycles) }
-
 test "after two restarts a load waits for its store, and the rest still overlaps" {
   run = run_source(
     counted(500, "ld64 r4, [0]\nmul r4, r4, 1\nadd r4, r4, 1\nst64 r4, [0]\n{slow_work}")
@@ -249,12 +203,15 @@ test "words that nobody loads cause no restart, however they're written" (seed: 
     "{mnemonics[rng.below(mnemonics.size)]} r4, [{8 * rng.below(4)}]\n"
   })
 
-  source = counted(100, "ld8 r4, [r1+r3]\nsub r4, r4, 128\n{writes.join("")}")
-  data = List.filled_by(100, _ => u8(rng.below(256)))
-  config = Config { ..small, cores: 2 + rng.below(63), write_buffer: 1 + rng.below(4) }
-  run = run_source(source, data, config)
+  case = Case {
+    source: counted(100, "ld8 r4, [r1+r3]\nsub r4, r4, 128\n{writes.join("")}"),
+    data: List.filled_by(100, _ => u8(rng.below(256))),
+    config: Config { ..small, cores: 2 + rng.below(63), write_buffer: 1 + rng.below(4) },
+  }
+
+  run = case.run()
   expect run.ending == :halted and run.statistics.restarts() == 0 and run.statistics.load_waits == 0
-  expect run.memory == in_order.run(isa.encode(assemble(source)), data, config.data_address).memory
+  expect run.memory == case.in_order().memory
 }
 
 // The total at address 8 begins 1 short of its limit, with 1 in r7 and -1 in r8. The second
@@ -277,8 +234,6 @@ fn near_limit(first: Str, second: Str) -> Text {
     done: halt
     """
 }
-
-fn Run.word_at(self, address: Size) -> Int { Int.wrap(@memory.load_le64(address)) }
 
 test "a sum that overflows faults, whatever would have become of the total" {
   after = each(
@@ -368,17 +323,12 @@ test "a load whose value always changes seldom restarts, whatever its stores' or
     config: Config { ..small, cores: 2 + rng.below(63) },
   }
 
-  run = run_source(case.source, case.data, case.config)
+  run = case.run()
 
   // It takes two restarts to begin waiting, and then at most one to learn of each store. It may
   // have to learn of them again each time that its wait is shortened.
   lessons = 1 + case.modeled(run.statistics.cycles).shortened_waits
   expect run.answer == [100 * calls] and run.statistics.restarts() <= 2 + stores * lessons
-}
-
-// Subroutines of four instructions each, which add 1 to r4, store it and return through r10.
-fn counting_routines(count: Int) -> Text {
-  "routines:\n" + "div r5, r5, 1\nadd r4, r4, 1\nst64 r4, [0]\njmp r10\n".repeat(count)
 }
 
 test "a load doesn't wait forever for a store that's skipped" {
@@ -467,8 +417,6 @@ test "a load that has been woken doesn't wait again when the oldest retires" {
   expect cycle_of_load(:for_store(3), 2, body) == 8
 }
 
-data Case { source: Text, data: List<u8>, config: Config }
-
 fn random_cases(seed: u64, updates: Updates) -> List<Case> {
   var rng = random.new(seed)
   List.filled_by(10, _ => {
@@ -489,9 +437,8 @@ fn random_cases(seed: u64, updates: Updates) -> List<Case> {
 }
 
 test "random programs do what they do in order" (seed: u64) {
-  for Case { source, data, config } in random_cases(seed, each(Updates.all)) {
-    expected = in_order.run(isa.encode(assemble(source)), data, config.data_address)
-    run = run_source(source, data, config)
+  for case in random_cases(seed, each(Updates.all)) {
+    (run, expected) = (case.run(), case.in_order())
     expect run.answer == expected.answer
     expect run.warnings == expected.warnings
     expect run.memory == expected.memory
@@ -501,25 +448,18 @@ test "random programs do what they do in order" (seed: u64) {
     } else {
       expect run.ending == :halted
       expect run.statistics.in_order_cycles == expected.cycles
-      expect run.statistics.cycles * config.cores >= expected.cycles
-      expect run_source(source, data, Config { ..config, cores: 1 }).statistics.cycles
-        == expected.cycles
+      expect run.statistics.cycles * case.config.cores >= expected.cycles
+      on_one_core = Case { ..case, config: Config { ..case.config, cores: 1 } }
+      expect on_one_core.run().statistics.cycles == expected.cycles
     }
   }
 }
 
 const modeled_cycles = 2000
 
-fn Case.modeled(self, cycles: Int = modeled_cycles) -> Counts {
-  Config { cores, read_buffer, write_buffer, data_address, .. } = @config
-  hardware = Hardware { cores, read_buffer, write_buffer }
-  cycle_model.run(isa.encode(assemble(@source)), @data, data_address, hardware, cycles)
-}
-
 fn expect_modeled_counts(case: Case) {
-  expected = case.modeled()
-  Run { ending, statistics, .. } =
-    run_source(case.source, case.data, Config { ..case.config, max_cycles: modeled_cycles })
+  expected = case.modeled(modeled_cycles)
+  Run { ending, statistics, .. } = case.run_until(modeled_cycles)
 
   expect expected.halted_after == if ending == :halted { statistics.cycles } else { none }
   expect statistics.load_waits == expected.load_waits
@@ -557,7 +497,9 @@ test "loops with a few odd iterations learn and unlearn waits as the model does"
 }
 
 test "those loops go back to a shorter wait often enough to be a test" {
-  counts = [u64(1), 2, 3, 4, 5].flat_map(seed => steered_cases(seed)).map(case => case.modeled())
+  counts = [u64(1), 2, 3, 4, 5]
+    .flat_map(seed => steered_cases(seed))
+    .map(case => case.modeled(modeled_cycles))
   expect counts.count(one => one.shortened_waits > 0) >= 15
   expect counts.count(one => one.shortened_waits > 1) >= 5
 }
@@ -579,12 +521,12 @@ test "an odd iteration only slows the next few, wherever it comes" (seed: u64) {
 // Stops the run after each of its first cycles, and compares it with as many instructions in order
 // as the model has reached by then.
 fn expect_to_stop_as_modeled(case: Case, cycles: Int) {
-  code = isa.encode(assemble(case.source))
+  code = case.program_bytes()
   var machine = in_order.start(case.data, case.config.data_address), steps = 0
   for cycle, reached in case.modeled(cycles).reached {
     for _ in steps..reached { expect machine.step(code[4..]) }
     steps = reached
-    run = run_source(case.source, case.data, Config { ..case.config, max_cycles: cycle + 1 })
+    run = case.run_until(cycle + 1)
     expect run.ending == :out_of_cycles and run.warnings == machine.outcome.warnings
     expect run.answer == machine.outcome.answer and run.memory == machine.outcome.memory
   }
@@ -600,7 +542,7 @@ test "a stopped run warns of just the reads that it reached, whatever held them 
 
   body = List.filled_by(1 + rng.below(12), _ => "{statements[rng.below(statements.size)]}\n")
   source = after_losing(body.join("") + each("next", "exit\nout r6"))
-  expect_to_stop_as_modeled(Case { source, data: [], config }, 60)
+  expect_to_stop_as_modeled(Case { source, config }, 60)
 }
 
 test "a random program that's stopped has done just what the model has" (seed: u64) {
@@ -608,25 +550,27 @@ test "a random program that's stopped has done just what the model has" (seed: u
 }
 
 test "running ahead changes neither the timing nor the restarts" (seed: u64) {
-  for Case { source, data, config } in random_cases(seed, each(Updates.all)) {
-    expect run_source(source, data, config)
-      == run_source(source, data, Config { ..config, run_ahead: 1 })
+  for case in random_cases(seed, each(Updates.all)) {
+    expect case.run() == Case { ..case, config: Config { ..case.config, run_ahead: 1 } }.run()
   }
 }
 
 test "where every sum fits, putting staddc for each stadd changes nothing" (seed: u64) {
-  for Case { source, data, config } in random_cases(seed, :checked) {
-    (checked, unchecked) = (source.replace("stadd ", "staddc "), source.replace("staddc", "stadd"))
-    expected = in_order.run(isa.encode(assemble(checked)), data, config.data_address)
-    if expected.fault is some((_, message)) and message.ends_with("overflows") { continue }
-    expect run_source(checked, data, config) == run_source(unchecked, data, config)
+  for case in random_cases(seed, :checked) {
+    checked = Case { ..case, source: case.source.replace("stadd ", "staddc ") }
+    unchecked = Case { ..case, source: case.source.replace("staddc", "stadd") }
+    if checked.in_order().fault is some((_, message)) and message.ends_with("overflows") {
+      continue
+    }
+
+    expect checked.run() == unchecked.run()
   }
 }
 
 fn hundred_runs(updates: Updates) -> List<Run> {
   [u64(1), 2, 3, 4, 5, 6, 7, 8, 9, 10]
     .flat_map(seed => random_cases(seed, updates))
-    .map(case => run_source(case.source, case.data, case.config))
+    .map(case => case.run())
 }
 
 test "the random programs run long, restart, wait and fault often enough to be a test" {
