@@ -1,8 +1,10 @@
-// Random programs whose iterations often depend on one another.
+// Three generators of random programs, all of which always end.
 //
-// They always end. A marked loop exits, at the latest, when its counter r13 reaches r15. An inner
-// loop counts r12 down, and a subroutine returns through r11. The other instructions leave those
-// four alone, only branch forward, and use r14 to work out addresses.
+// - `program` has long loops whose iterations often depend on one another, for comparing results
+//   and timing.
+// - `short_program` loses and reads a few registers, for the warnings.
+// - `steered_loop`, with `steady_data`, has a few odd iterations, for learning and unlearning
+//   waits.
 import random
 
 const subroutine_count = 2
@@ -15,6 +17,9 @@ pub type Updates = absent | unchecked | checked
 
 data Writer { rng: random.Rng, memory_size: Size, updates: Updates, lines: List<Text> = [] }
 
+// A marked loop exits, at the latest, when its counter r13 reaches r15. An inner loop counts r12
+// down, and a subroutine returns through r11. The other instructions leave those four alone, only
+// branch forward, and use r14 to work out addresses.
 pub fn program(seed: u64, updates: Updates) -> Program {
   var rng = random.new(seed)
 
