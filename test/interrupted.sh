@@ -1,9 +1,8 @@
 #!/bin/sh
-# Interrupts the built program, $PROGRAM, and checks that it has written its answers.
-set -eu
+# Interrupts the built program, $PROGRAM, and checks that it has written its answers and warnings.
+. "$(dirname "$0")/helpers.sh"
 
-printf '%s\n' 'out 7' 'x: jmp x' > p.s
-"$PROGRAM" asm p.s -o p
+assemble 'out 7' 'x: jmp x'
 echo 'answer      7' > expected
 timeout -s INT 3 "$PROGRAM" run p > file || test $? = 124
 cmp file expected
@@ -15,8 +14,8 @@ expect_answers() {
   count=$1 code=$2
   shift 2
   echo "up to answer $count, and then $code"
-  echo "add r9, r9, 1|out r9|sub r4, r9, $count|bne r4, r0, 0|$code" | tr '|' '\n' > p.s
-  "$PROGRAM" asm p.s -o p
+  assemble 'add r9, r9, 1' 'out r9' "sub r4, r9, $count" 'bne r4, r0, 0' \
+    "$(echo "$code" | tr '|' '\n')"
   seq -f 'answer      %.0f' "$count" > expected
   timeout -s KILL 1.5 "$PROGRAM" run p "$@" > file &
   timeout -s KILL 1.5 "$PROGRAM" run p "$@" | cat > piped
@@ -40,11 +39,24 @@ mkfifo unread
 expect_answers 5 halt --dump unread
 
 # Later answers keep coming, even if they're too far apart to fill a buffer.
-printf '%s\n' 'out 7' 'mov r4, 10000000' 'x: sub r4, r4, 1' 'bne r4, r0, x' 'jmp 0' > p.s
-"$PROGRAM" asm p.s -o p
+assemble 'out 7' 'mov r4, 10000000' 'x: sub r4, r4, 1' 'bne r4, r0, x' 'jmp 0'
 timeout -s KILL 3 "$PROGRAM" run p > file &
 sleep 1.3
 so_far=$(wc -l < file)
 wait
 test "$so_far" -gt 0
 test "$(wc -l < file)" -gt "$so_far"
+
+# A run that never ends still warns, even if the iteration that reads the register never finishes.
+for ending in next 'spin: bne r3, r0, spin'; do
+  assemble 'loop r3' 'add r1, r1, 1' 'div r4, r3, 1' "$ending" next
+  rm -f err
+  "$PROGRAM" run p 2> err &
+  for _ in $(seq 200); do
+    if [ -s err ]; then break; fi
+    sleep 0.1
+  done
+
+  kill -9 $!
+  expect_text err "r1 isn't carried past next"
+done

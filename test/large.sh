@@ -1,6 +1,6 @@
 #!/bin/sh
 # Runs the built program, $PROGRAM, on 8 MB of data with the smallest and the largest processors.
-set -eu
+. "$(dirname "$0")/helpers.sh"
 
 # Adds up the data in blocks of 4,096 bytes, and adds 1 to each byte. A block has twice as many
 # words as the largest buffers hold.
@@ -26,18 +26,9 @@ done:   exit
 END
 "$PROGRAM" asm blocks.s -o blocks.slp
 
-size=8388608
-head -c $size /dev/zero | tr '\0' a > input
-tr a b < input > expected
-for options in \
-  '--cores 1' \
-  '--cores 2 --read-buffer 1 --write-buffer 1' \
-  '--cores 64 --read-buffer 256 --write-buffer 256'
-do
-  echo "with $options"
-  "$PROGRAM" run blocks.slp input --dump memory $options > out 2> err
+expect_warning() {
   echo "slp: warning: r7 isn't carried past next, but is read at instruction 5: add r7, r7, r6" |
     cmp - err
-  grep -x "answer  *$((97 * size))" out
-  tail -c $size memory | cmp - expected
-done
+}
+
+run_on_large_input blocks.slp 8388608 expect_warning

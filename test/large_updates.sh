@@ -1,6 +1,6 @@
 #!/bin/sh
 # Runs updates in the built program, $PROGRAM, with the smallest and the largest processors.
-set -eu
+. "$(dirname "$0")/helpers.sh"
 
 # Finds the data's sum and its greatest byte, and adds 1 to each byte, a word at a time. A block of
 # 4,096 bytes has twice as many words as the largest buffers hold.
@@ -30,22 +30,14 @@ done:   exit
 END
 "$PROGRAM" asm updates.s -o updates.slp
 
-size=2097152
-head -c $size /dev/zero | tr '\0' a > input
-tr a b < input > expected
-for options in \
-  '--cores 1' \
-  '--cores 2 --read-buffer 1 --write-buffer 1' \
-  '--cores 64 --read-buffer 256 --write-buffer 256'
-do
-  echo "with $options"
-  "$PROGRAM" run updates.slp input --dump memory $options > out 2> err
+expect_no_restarts() {
   test ! -s err
-  grep -x "answer  *$((97 * size))" out
   grep -x 'answer  *97' out
   grep -x 'restarts  *0' out
-  tail -c $size memory | cmp - expected
-done
+}
+
+size=2097152
+run_on_large_input updates.slp $size expect_no_restarts
 
 # A checked total that the whole input takes exactly to its limit, so one more byte overflows it.
 cat > checked.s <<END
@@ -73,9 +65,7 @@ for cores in 1 64; do
   grep -x 'answer  *9223372036854775807' out
   "$PROGRAM" run unchecked.slp input --cores $cores | cmp - out
 
-  code=0
-  "$PROGRAM" run checked.slp longer --cores $cores --dump memory > out 2> err || code=$?
-  test $code = 1
+  expect_exit 1 "$PROGRAM" run checked.slp longer --cores $cores --dump memory
   test ! -s out
   grep -Fx 'slp: fault at instruction 7: staddc r4, [0]: the total at address 0 overflows' err
   test "$(od -An -tx1 -N8 memory)" = ' ff ff ff ff ff ff ff 7f'
