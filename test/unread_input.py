@@ -10,8 +10,8 @@ from pathlib import Path
 WARNING = b"slp: warning: standard input isn't read, since no DATA was given; use - to read it\n"
 REPORT = b"""answer      0
 speedup     1.00x on 4 cores
-cycles      8, against 8 in order
-iterations  1 kept, 3 beyond an exit (0 of them faulted)
+cycles      2, against 2 in order
+iterations  0 kept, 0 beyond an exit (0 of them faulted)
 waits       0 by loads that learned to, 0 for a full buffer
 restarts    0
 """
@@ -27,27 +27,10 @@ def expect(case, got, expected):
     assert got == expected, f"{case}: expected {expected}, but got {got}"
 
 
-Path("count.s").write_text("""
-        mov  r15, 48
-        loop r3
-        bge  r3, r2, done
-        ld8  r6, [r1+r3]
-again:  ld64 r4, [0]
-        add  r4, r4, 1
-        st64 r4, [0]
-        sub  r6, r6, 1
-        blt  r15, r6, again
-        div  r5, r3, 7
-        div  r5, r5, 7
-        div  r5, r5, 7
-        next
-done:   exit
-        ld64 r4, [0]
-        out  r4
-        halt
-""")
-expect("asm", slp("asm", "count.s", "-o", "count", input=b"123"), (0, b"", b""))
-expect("piped data", slp("run", "count", input=b"123"), (0, REPORT, WARNING))
+# The program prints the size of its data.
+Path("size.s").write_text("out r2\nhalt\n")
+expect("asm", slp("asm", "size.s", "-o", "size", input=b"123"), (0, b"", b""))
+expect("piped data", slp("run", "size", input=b"123"), (0, REPORT, WARNING))
 
 
 def new_file(flags, read_already=0, is_removed=False):
@@ -91,8 +74,8 @@ for case, make_input, unread in [
     ("a file that's been removed", lambda: new_file(os.O_RDONLY, is_removed=True), b"123"),
 ]:
     stdin = make_input()
-    expect(case, slp("run", "count", stdin=stdin), (0, REPORT, WARNING))
-    expect(f"{case}, with DATA", slp("run", "count", "/dev/null", stdin=stdin), (0, REPORT, b""))
+    expect(case, slp("run", "size", stdin=stdin), (0, REPORT, WARNING))
+    expect(f"{case}, with DATA", slp("run", "size", "/dev/null", stdin=stdin), (0, REPORT, b""))
     if unread:
         expect(f"what's left of {case}", os.read(stdin, 10), unread)
 
@@ -102,17 +85,17 @@ for case, options in [
     ("a folder", {"stdin": os.open(".", os.O_RDONLY)}),
     ("a closed input", {"preexec_fn": lambda: os.close(0)}),
 ]:
-    expect(case, slp("run", "count", **options), (0, REPORT, b""))
+    expect(case, slp("run", "size", **options), (0, REPORT, b""))
 
 # An input that is read gets none, whatever it's called.
 for name in ["/dev/stdin", "/dev/fd/0", "/proc/self/fd/0"]:
-    expect(f"{name}, piped", slp("run", name, input=Path("count").read_bytes()), (0, REPORT, b""))
-    expect(f"{name}, from a file", slp("run", name, stdin=open("count")), (0, REPORT, b""))
+    expect(f"{name}, piped", slp("run", name, input=Path("size").read_bytes()), (0, REPORT, b""))
+    expect(f"{name}, from a file", slp("run", name, stdin=open("size")), (0, REPORT, b""))
 
-expect("PROGRAM's own file", slp("run", "count", stdin=open("count")), (0, REPORT, b""))
-expect("-", slp("run", "count", "-", input=b""), (0, REPORT, b""))
+expect("PROGRAM's own file", slp("run", "size", stdin=open("size")), (0, REPORT, b""))
+expect("-", slp("run", "size", "-", input=b""), (0, REPORT, b""))
 
 # It comes before anything that the run says, and a run that's refused gets none.
 stopped = b"slp: the program didn't halt within --max-cycles\n"
-expect("stopped", slp("run", "count", "--max-cycles", "0", input=b""), (1, b"", WARNING + stopped))
-expect("refused", slp("run", "count.s", input=b""), slp("run", "count.s", stdin=subprocess.DEVNULL))
+expect("stopped", slp("run", "size", "--max-cycles", "0", input=b""), (1, b"", WARNING + stopped))
+expect("refused", slp("run", "size.s", input=b""), slp("run", "size.s", stdin=subprocess.DEVNULL))
