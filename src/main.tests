@@ -153,6 +153,61 @@ test "a program that doesn't halt exits with 1, after what it had printed" with 
   })
 }
 
+// Puts the first line in capitals, and never checks for the data's end.
+const capitals = """
+  newline = 0x0a
+    mov r15, newline
+    loop r3
+    ld8 r4, [r1+r3]
+    beq r4, r15, done
+    call r14, capital
+    st8 r4, [r1+r3]
+    next
+  done: exit
+    out r3
+    halt
+  capital: mov r5, 97
+    blt r4, r5, back
+    sub r4, r4, 97-65
+  back: jmp r14
+  """
+
+test "a fault beyond the exit is only counted" with scenarios {
+  stdout = Report {
+    answer: [12],
+    speedup: "3.00x",
+    cycles: 42,
+    in_order: 126,
+    kept: 13,
+    faulted: 2,
+  }.text()
+
+  with_program(capitals, () => {
+    expect run_command("run p - --scratch 0 --dump memory", input: "hello, world\n")
+      == CommandResult { stdout }
+    expect read_file("memory") == "HELLO, WORLD\n"
+  })
+}
+
+test "a real fault still dumps what came before it" with scenarios {
+  stderr =
+    "slp: fault at instruction 2: ld8 r4, [r1+r3]: the access at address 10 is outside memory\n"
+  with_program(capitals, () => {
+    expect run_command("run p - --scratch 0 --dump memory", input: "no newline")
+      == CommandResult { exit_code: 1, stderr }
+    expect read_file("memory") == "NO NEWLINE"
+  })
+}
+
+test "a dump that's refused leaves the program as it was" with scenarios {
+  with_program(capitals, () => {
+    before = read_file_bytes("p")
+    expect run_command("run p - --dump ./p", input: "a\n")
+      == refusal("./p is an input, so it can't be written to")
+    expect read_file_bytes("p") == before
+  })
+}
+
 test "a dump that can't be written adds an error, and hides nothing of the run" with scenarios {
   ending = each("div r1, r1, 0", "halt", "spin: jmp spin")
   dump = each("nowhere/memory", "p/memory", ".")

@@ -69,5 +69,10 @@ done
 expect_exit 0 dump_to /dev/stderr
 cmp err data
 
+# That goes for a run that faults too.
+assemble next
+expect_exit 1 "$PROGRAM" run p data --scratch 0 --dump /dev/stdout
+cmp out data
+
 # A device has nothing to replace.
 dump_to /dev/null > /dev/null 2>&1
