@@ -55,12 +55,10 @@
 - If a load learns a new wait while it's held, it may wait, and be counted, a second time.
 
 ### The report
-- The answer is the numbers that the program gives to `out`, in order.
-- The iteration that runs `exit` or `halt` counts as kept, so a loop that tests for its end first
-  shows one more iteration than it has items.
+- An iteration that leaves its loop by `halt` counts as kept, as one that runs `exit` does.
 - An overflow beyond an exit isn't counted among the iterations that "faulted".
 - Restarts and waits are counted even in iterations that are later redone or dropped.
-- Every pair is listed, with the most restarts first, and in the program's order if they tie.
+- Pairs with equally many restarts are listed in the program's order.
 - If a store corrects several loads, the blame goes to the earliest reader, and to the first such
   entry in its read buffer.
 - After a fault or `--max-cycles`, the answers so far are printed and `--dump` is written, but

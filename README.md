@@ -1,9 +1,14 @@
 # slp, a speculative loop processor
 
-Could hardware run your sequential loop in parallel? This emulator of an invented processor starts
-successive iterations on different cores, before it knows whether they're independent. It keeps
-their writes private, and restarts those that read a value too early. Then it prints the answer,
-the speedup and the pairs of instructions that caused the restarts.
+Could hardware run your sequential loop in parallel? `slp` lets you find out, by emulating an
+invented processor. You write the loop in its assembly language, and it starts successive iterations
+on different cores before it knows whether they're independent. It keeps their writes private, and
+restarts any that read a value too early, so the answer is the same as in order. Then it tells you
+the speedup, and which instructions caused the restarts.
+
+## Running a program
+Build the command, assemble a program and run it. This example finds the number up to 10,000 with
+the longest Collatz sequence, and how many steps that has.
 
     $ stet build -o tmp/slp
     $ tmp/slp asm examples/collatz.s -o tmp/collatz.slp
@@ -19,18 +24,24 @@ the speedup and the pairs of instructions that caused the restarts.
     restarts  redone  early load        correcting store
     19        55      16: ld64 r6, [0]  18: st64 r5, [0]
 
-`redone` counts the readers and their successors. Instructions are numbered from 0.
+- Each `answer` is a number that the program printed with `out`, in order.
+- `speedup` says how many times faster it ran than it would on one core.
+- `cycles` gives the time that it took on these cores, and the time that one core takes.
+- `iterations` counts those whose work was kept, including the one that left the loop. Those beyond
+  an exit were started before the loop was known to be over. Their work is dropped, and so are their
+  faults.
+- `waits` counts how often a load held back because it had read too early before, and how often an
+  iteration had no more room to keep its reads or writes.
+- `restarts` counts how often an iteration read a value that an earlier one then changed.
+- The table lists each load that read too early, with the store that corrected it, and puts the
+  worst pair first. `redone` counts the iterations that had to start again, which are the readers
+  and their successors. Instructions are numbered from 0.
 
-Any file can be a program's data, and `-` is standard input:
+The command is `slp run PROGRAM [DATA]`. Any file can be the data, and `-` is standard input. This
+finds the commonest byte in a file, on eight cores:
 
     $ tmp/slp asm examples/histogram.s -o tmp/histogram.slp
     $ tmp/slp run tmp/histogram.slp SPEC.md --cores 8
-
-With no DATA, `run` warns if standard input is a pipe, a socket or an ordinary file, unless that's
-where PROGRAM comes from. It doesn't read it or wait for it, so an empty pipe gets the warning too.
-To keep it quiet in a script, add `< /dev/null`.
-
-    slp: warning: standard input isn't read, since no DATA was given; use - to read it
 
 | Option of `run` | Meaning | Default |
 |-|-|-|
@@ -41,9 +52,45 @@ To keep it quiet in a script, add `< /dev/null`.
 | `--dump FILE` | write the final memory to a file | |
 
 It exits with 1 if the program faults or runs out of cycles, 2 for a bad option or input, and 3 if a
-file or standard output can't be written, even after a fault.
+file or standard output can't be written, even after a fault. Each answer reaches a file or a pipe
+within a second, so you can interrupt a run that never ends.
 
-Each answer reaches a file or a pipe within a second, so you can interrupt a run that never ends.
+## What's proved, and what's only tested
+These are proved for any program, number of cores and size of buffers, however loads wait.
+- If a program halts or faults, running it in order ends the same way, with the same answer, memory
+  and warnings about registers. So work that's redone, or is beyond an exit, leaves no trace in them.
+- If `--max-cycles` stops it, those three are what a run in order has partway through.
+- The cycles "in order" are exactly what the instructions of that run cost.
+- If it halts or faults with no [warning about a register](#warnings), its answer, memory and fault
+  are what they would be if every register but the counter kept its value between iterations.
+- A [checked total](#checked-totals) never wraps in memory, and at a good address it only faults if
+  its sum in order doesn't fit. The number that's added may already have wrapped.
+- A load gets what memory would hold after the writes so far, by earlier iterations and its own. A
+  checked total may wrap there while it's speculative.
+- No recorded read is ever out of date. A correction names a load whose read has changed, and empties
+  the buffers of that reader and its successors. A word that nobody loads corrects nobody.
+- Only the oldest iteration can change memory, print, halt, fault or end a loop, and no full buffer
+  or waiting load ever holds it up.
+- Each buffer has the size that you asked for, and each access touches just its own bytes, or faults.
+- No bytes can crash the decoder, or get an invalid instruction past it.
+
+Everything else is only tested.
+- The cycles on several cores are tested, and so the speedup is too. So are the waits, the restarts,
+  the pairs that are blamed, and that nobody restarts needlessly.
+- It's tested that a run ends if it would in order, and how far it has got when `--max-cycles` stops
+  it, which includes warning only of the reads that it reached.
+- It's tested which writes share a buffer's entry, which bytes a load counts as reading, and that
+  checking a total costs no cycles.
+- The assembler, the instructions' costs and widths, the other options, and loading the program and
+  its data are tested. So are all printing, `--dump` and the warning about standard input.
+
+The tests compare random programs with a separate, plain interpreter, and their first 2,000 cycles
+with a separate model of the timing. src/sequential.stet defines running in order for the proofs,
+and `stet prove --list-claims` lists every claim.
+
+Outside the decoder, indexes and sums that the compiler can't prove safe are checked at run time.
+So are two assumptions: that some iteration can always go on, and that iterations only start in a
+loop. The proofs say nothing of a run that fails such a check.
 
 ## Writing a program
 There are 16 registers of 64 bits, and r0 is always zero. Memory is the scratch bytes and then the
@@ -131,6 +178,7 @@ of those fit, putting `staddc` for each `stadd` changes no number in the report.
 kinds of update, though, so an iteration that uses both on one word may have to wait.
 
 ## Warnings
+### A register that isn't carried
 The program on the left tries to add up 0 to 9 in a register. Its answer is 0, and `run` says why on
 standard error. The one on the right keeps the total in memory with an update, and its answer is 45.
 
@@ -146,7 +194,7 @@ standard error. The one on the right keeps the total in memory with an update, a
 
     slp: warning: r5 isn't carried past next, but is read at instruction 3: add r5, r5, r3
 
-Warnings go by the run in order, and change nothing else, not even the exit code.
+These warnings go by the run in order, and change nothing else, not even the exit code.
 - At `next`, a register other than the counter becomes *lost* if it holds something other than it
   did when the loop began. It stays lost, even past the exit, until an instruction writes it.
 - An instruction reads each register that it names as an operand, in an address or as the thing to
@@ -155,6 +203,13 @@ Warnings go by the run in order, and change nothing else, not even the exit code
   program runs, in the order of the reads, with the lower register first within an instruction.
 
 If each iteration is meant to start afresh, say so with a `mov` at its top, and there's no warning.
+
+### Standard input that isn't read
+With no DATA, `run` warns if standard input is a pipe, a socket or an ordinary file, unless that's
+where PROGRAM comes from. It doesn't read it or wait for it, so an empty pipe gets the warning too.
+To keep it quiet in a script, add `< /dev/null`.
+
+    slp: warning: standard input isn't read, since no DATA was given; use - to read it
 
 ## How it runs
 - The oldest iteration uses memory directly. Each later one has a write buffer, with an entry for
@@ -175,9 +230,10 @@ If each iteration is meant to start afresh, say so with a `mov` at its top, and 
   nobody, and nor does a `stmax` that's outdone by one in between.
 - A speculative `staddc` is buffered as `stadd` is, and its entry also keeps the starting values for
   which every sum fits, even after a `st64`. That's checked as the iteration becomes the oldest. If a
-  sum overflows, the iteration is run again as far as the fault, which takes no cycles.
+  sum overflows, the iteration is run again as far as the fault. That takes no cycles, even of
+  `--max-cycles`.
 - For blame and for learning to wait, an update counts as a store.
-- An iteration that finishes, prints, faults or overflows a buffer waits until it's the oldest.
+- An iteration that finishes, prints, faults or finds a buffer full waits until it's the oldest.
 - After its second restart, a load waits until every earlier iteration has run the store that
   corrected it, or has finished. It waits for them to finish if that store is repeating, as in an
   inner loop, or if waiting for that store has already proved too short. An iteration has finished
@@ -203,84 +259,10 @@ If each iteration is meant to start afresh, say so with a `mov` at its top, and 
 - Restarts beyond the exit are counted and blamed, since they happened. So the report can name a
   pair that a run in order never reaches.
 - `--dump` refuses a file that's an input or is being printed to, but a pipe's source isn't
-  protected: `cat f | slp run p - --dump f` replaces f.
+  protected: `cat f | slp run p - --dump f` replaces f. Nor is a file on standard input that has
+  been partly read, or is open for writing too.
 - Many cores take longer to emulate. On 2.7 MB, histogram.s takes about 0.3 s with one core and 3 s
   with 64. If large buffers hold the same words, 64 cores can take 40 times as long as one, or more.
 - A run needs about twice the data's size in memory, or three times with `--dump`, and data that's
   too large isn't refused. If memory runs out, the run either says so and exits with 102, or uses
   all of the machine's and is killed by the system, with no message.
-
-## What's proved, and what's tested
-Proved of a whole run, for any program, number of cores and size of buffers, and however loads wait.
-The warnings here are those about lost registers.
-- If it halts or faults, then running in order from the same start halts or faults in the same way,
-  with the same answer, memory and warnings. So work that's redone, or is beyond an exit, leaves no
-  trace in any of those, and an update that's redone counts once.
-- `staddc` never leaves a wrapped total in memory. At a good address it faults only if its sum in
-  order doesn't fit. It checks just that sum: the number that it adds may already have wrapped, as
-  in a `mul`.
-- If it halts or faults with no warning about a register, its answer, memory and fault are what they
-  would be if every register but the counter kept its value at `next`.
-- If `--max-cycles` stops it, its answer, memory and warnings are those of a run in order that's
-  stopped partway.
-- The cycles "in order", which the speedup is measured against, are exactly what the instructions
-  of that run cost.
-
-src/sequential.stet defines running in order, and the claim is on `Processor.run`.
-src/processor_lemmas.stet says why it holds, and src/carrying.stet has the claim about no warning.
-
-Proved of each operation on the buffers:
-- A load gets what memory would hold if the stores and updates so far, by earlier iterations and its
-  own, had been made in order. A `staddc` that's still speculative counts as a `stadd` here.
-- Each speculative read is recorded, and a read buffer never holds a value that's out of date.
-- Only a load records a read, and only of its own word. So a word that nobody loads corrects nobody.
-- A correction names a load whose read is now out of date, and empties the buffers of that reader
-  and its successors. Otherwise no load, store or update loses any iteration's reads or writes.
-- Moving an iteration's writes to memory, as it becomes the oldest, changes neither the later ones'
-  buffers nor what they see. That leaves out an iteration whose `staddc` overflows, since its work
-  and theirs is dropped instead.
-- Sharing an entry in the write buffer neither hides an overflow nor makes one up.
-
-Also proved:
-- Each load, store and update touches just the bytes at its address, or faults.
-- Only the oldest iteration can change memory, print, halt, raise a fault or end a loop.
-- Whenever no loop is running, every buffer is empty.
-- Each buffer has the size that its own option asks for, and never holds more entries than that.
-- No full buffer, waiting load or update ever holds up the oldest iteration. Each of its turns runs
-  an instruction or ends the program.
-- The record of which stores an iteration has run, which waiting loads go by, never takes one store
-  for another.
-- No bytes can crash the decoder or get an invalid instruction past it, and each valid instruction
-  decodes as it was encoded.
-
-The proofs stop there, and these are only tested:
-- That a run ends if it would in order. That needs the oldest iteration to keep getting turns.
-- That `--max-cycles` stops a run, and how far the run has got by then. That includes warning only
-  of the reads that it reached.
-- Passing on the options other than the buffers' sizes, splitting the program's bytes into
-  instructions, putting the data in memory and setting r1 and r2 at the start.
-- Writing out the answer, the fault, the warnings and `--dump`, and which files `--dump` refuses.
-- The warning that standard input isn't read.
-- That a run which never ends still writes its answers within a second and prints its warnings, and
-  that warnings don't change its timing.
-- The cycles that a run takes on its cores, which are the other half of the speedup. That includes
-  when a load waits and goes on, and that one core takes just the cycles "in order".
-- That checking a total costs no cycles, and changes no number in the report.
-- That nobody restarts needlessly: work is only dropped for a correction, an overflow or an exit.
-- That loads learn, shorten and unlearn waits, and which pairs the report blames and how often.
-- That a loop is emulated as quickly wherever it is in a program.
-- Which mixes of stores and updates share an entry, and which bytes of its word a load counts as
-  reading.
-- The assembler, the rest of the report, and that instructions have the costs and widths that the
-  table above gives.
-
-The tests compare random programs, with and without updates and overflows, with a separate, plain
-interpreter. Those programs have inner loops, calls, exits that depend on a load, and loops of up to
-1,100 iterations. The timing, waits and blame in their first 2,000 cycles are compared with a
-separate model that visits every cycle. So are those of loops with a few odd iterations, and what a
-run has done if it's stopped in any of its first 60 cycles. Short programs, which often get no
-warning, are also compared with a run that loses no register.
-
-Outside the decoder, indexes and sums that the compiler can't prove safe are checked at run time.
-So are two assumptions: that some iteration can always go on, and that iterations only start in a
-loop. The proofs say nothing of a run that fails such a check.
