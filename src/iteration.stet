@@ -15,7 +15,11 @@ pub type Hold = cannot_undo | faulted | buffer_full | load(Wait)
 // Outside a loop, the program runs as the only iteration.
 pub data Iteration {
   core: Core = Core {},
-  ready_at: Int = 0,  // the cycle in which its next instruction begins
+
+  // The cycle in which its next instruction begins. That's only in the past while it's replayed to
+  // find an overflow.
+  ready_at: Int = 0,
+
   hold: Hold? = none,
   has_finished: Bool = false,   // it has reached `next`, `exit` or `halt`
   work: Int = 0,                // the cycles of the instructions that it has run
