@@ -105,6 +105,8 @@ fn run_and_report(
   cores: CoreCount,
   edit output: Output,
 ) -> Ending {
+  proved require machine.can_run()
+
   ending = machine.run(
     number => Console.print("answer      {number}"),
     reading => warn_of_lost_registers(reading, program),

@@ -98,7 +98,7 @@ pub fn Processor.new(program: [Instruction], data: [u8], config: Config) -> Proc
 // first read of each register while it's lost. It calls `tick` many times a second, whatever the
 // program does.
 pub fn Processor.run(edit self, print: fn(Int), warn: fn(Reading), tick: fn()) -> Ending {
-  proved require @is_in_step() and @is_judged()
+  proved require @can_run()
   claim @has_ended_in_order(result) and @is_judged()
   claim @initial == old @initial and @program == old @program and @config == old @config
   claim if result == :out_of_cycles { @config.max_cycles is some(limit) and @now >= limit }
@@ -111,7 +111,7 @@ pub fn Processor.run(edit self, print: fn(Int), warn: fn(Reading), tick: fn()) -
     var next_cycle = never_ready, rank: Size = 0
     while @find_ready(rank, edit next_cycle) is some(ready) {
       // Any turn keeps this, so the result doesn't depend on the timing.
-      invariant @is_in_step() and @is_judged() and @config.reaches(@now)
+      invariant @can_run() and @config.reaches(@now)
 
       // The search goes on from the same rank, since if the oldest retires, another takes its rank.
       rank = ready
@@ -131,6 +131,9 @@ pub fn Processor.run(edit self, print: fn(Int), warn: fn(Reading), tick: fn()) -
     @now = next_cycle
   }
 }
+
+// This is true of a new processor.
+pub spec fn Processor.can_run(self) -> Bool { @is_in_step() and @is_judged() }
 
 // Whether a run in order reaches the same memory, answer and warnings, and then halts or faults in
 // the same way. If it halts, it has taken the cycles that the speedup is measured against.
