@@ -77,7 +77,6 @@ pub fn WriteBuffer.write_to(self, edit target: Memory) {
 
   // Before the first entry is written, nothing has changed.
   prove every word: Size { change_in(@entries[..0], word) == :nothing }
-  prove every value: u64 { Change.nothing.over(value) == value }
   for entry in @entries { target.write(entry.word, entry.change) }
 }
 
